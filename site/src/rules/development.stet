@@ -1,0 +1,106 @@
+// How development accumulates as the temperature drifts.
+//
+// Each thermometer reading begins a leg. If the table asks for eight minutes at a leg's
+// temperature, each minute of that leg does an eighth of the work. The film is done when the legs
+// add up to the whole.
+import json { Json }
+import ./temperature { Temperature }
+import ./time_table { Fit, TimeTable }
+import ./times { BathTime, Elapsed }
+import ./wear { Wear, lengthen }
+
+// Progress is counted in billionths of a full development.
+pub const complete = 1_000_000_000
+
+// `full_time` is how long the whole development would take at this temperature.
+pub data Reading is Json { at: Elapsed, temperature: Temperature, full_time: BathTime, fit: Fit }
+
+// The progress that this reading's temperature makes up to a time, if nothing replaces it.
+pub fn Reading.progress_by(self, time: Elapsed) -> Int {
+  max(time - @at, 0) * complete / @full_time
+}
+
+// A reading that another has replaced.
+pub data Leg is Json { reading: Reading, until: Elapsed }
+
+fn Leg.progress_by(self, time: Elapsed) -> Int { @reading.progress_by(min(time, @until)) }
+
+pub type Development {
+  pub readonly time_table: TimeTable,
+  pub readonly wear: Wear,
+  pub readonly past: List<Leg>,
+  pub readonly latest: Reading,
+}
+  claim every leg in @past { leg.until <= @latest.at }
+  // Every reading that the film has felt has the table's time and the table's flag.
+  claim follows_table(@latest, @time_table, @wear)
+  claim every leg in @past { follows_table(leg.reading, @time_table, @wear) }
+
+pub Development is Json
+
+fn follows_table(reading: Reading, time_table: TimeTable, wear: Wear) -> Bool {
+  found = time_table.look_up(reading.temperature)
+  reading.fit == found.fit and reading.full_time == lengthen(found.time, wear)
+}
+
+fn take_reading(
+  time_table: TimeTable,
+  wear: Wear,
+  temperature: Temperature,
+  at: Elapsed,
+) -> Reading {
+  found = time_table.look_up(temperature)
+  Reading { at, temperature, full_time: lengthen(found.time, wear), fit: found.fit }
+}
+
+pub fn Development.new(time_table: TimeTable, wear: Wear, temperature: Temperature) -> Development {
+  Development { time_table, wear, past: [], latest: take_reading(time_table, wear, temperature, 0) }
+}
+
+// How much is done at a time. Past the latest reading, that's a forecast.
+pub fn Development.progress_at(self, time: Elapsed) -> Int {
+  @past.sum(leg => leg.progress_by(time)) + @latest.progress_by(time)
+}
+
+// When the film will be done, if the temperature holds.
+pub fn Development.ends_at(self) -> Int {
+  to_come = max(complete - @progress_at(@latest.at), 0)
+  @latest.at + (to_come * @latest.full_time).ceil_div(complete)
+}
+
+// The countdown ends at the very millisecond at which the legs add up to a full development.
+pub proof fn ends_when_complete(development: Development, time: Elapsed) {
+  require time >= development.latest.at
+  claim (time >= development.ends_at()) == (development.progress_at(time) >= complete)
+}
+
+// Takes a thermometer reading. If the device's clock has been set back, the reading counts from the
+// one before it.
+pub fn Development.read(edit self, temperature: Temperature, now: Elapsed) {
+  // What had been done at each moment up to now stays as it was.
+  claim every time: Elapsed {
+    if time <= now { @progress_at(time) == (old self).progress_at(time) }
+  }
+
+  // From here on, the new temperature sets the pace.
+  claim @latest.temperature == temperature and @latest.at == max(now, old @latest.at)
+  claim every time: Elapsed {
+    if time >= @latest.at {
+      @progress_at(time) - @progress_at(@latest.at)
+        == (time - @latest.at) * complete / @latest.full_time
+    }
+  }
+
+  claim @time_table == old @time_table and @wear == old @wear
+
+  at = max(now, @latest.at)
+  if at > @latest.at { @past.push(Leg { reading: @latest, until: at }) }
+  @latest = take_reading(@time_table, @wear, temperature, at)
+}
+
+// Oldest first.
+pub fn Development.readings(self) -> List<Reading> { @past.map(leg => leg.reading) + [@latest] }
+
+pub fn Development.has_left_table(self) -> Bool {
+  @readings().any(reading => reading.fit != :inside)
+}

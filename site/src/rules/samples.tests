@@ -1,0 +1,15 @@
+// Values that several tests share. Their numbers are easy to work with by hand.
+import ./temperature { Temperature }
+import ./time_table { Row, TimeTable }
+
+pub fn celsius(degrees: Int) -> Temperature { degrees * 90 }
+
+// Ten minutes at 18 °C, eight at 20 °C and four at 24 °C.
+pub fn round_table() -> TimeTable {
+  rows = [(18, 600), (20, 480), (24, 240)].map(((degrees, time)) => Row {
+    temperature: celsius(degrees),
+    time,
+  })
+
+  TimeTable.from_rows(rows) else panic("it's a valid table")
+}
