@@ -1,4 +1,6 @@
 // Values that several tests share. Their numbers are easy to work with by hand.
+import ./bath { Bath }
+import ./shelf { Bottle }
 import ./temperature { Temperature }
 import ./time_table { Row, TimeTable }
 
@@ -12,4 +14,9 @@ pub fn round_table() -> TimeTable {
   })
 
   TimeTable.from_rows(rows) else panic("it's a valid table")
+}
+
+// It lasts four rolls, and each adds a tenth.
+pub fn bottle_of(bath: Bath) -> Bottle {
+  Bottle { name: bath.title, bath, volume: 1000, capacity: 4, percent_per_roll: 10 }
 }

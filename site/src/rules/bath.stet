@@ -1,0 +1,14 @@
+// The four baths, in the order that the film meets them.
+import json { Json }
+
+pub table Bath | title: Str | liquid: Str {
+  develop      | "Develop"  | "developer"
+  stop         | "Stop"     | "stop bath"
+  fix          | "Fix"      | "fixer"
+  wash         | "Wash"     | "wash water"
+}
+
+pub Bath is Json
+
+// The baths that can be kept in a bottle and used again.
+pub const chemicals: List<Bath> = [:develop, :stop, :fix]

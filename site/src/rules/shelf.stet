@@ -1,0 +1,86 @@
+// The bottles of reusable chemicals, and which of them the next roll will use.
+import json { Json }
+import ./bath { Bath }
+import ./wear { PercentPerRoll }
+
+pub type Milliliters = Int
+  where 1 <= it <= 99_999, "Enter a whole number of milliliters, up to 99999."
+
+pub type Capacity = Int where 1 <= it <= 9999, "Enter a number of rolls from 1 to 9999."
+pub type EarlierRolls = Int where 0 <= it <= 9999, "Enter a number of rolls from 0 to 9999."
+
+// `earlier_rolls` went through it without this page. The rest are counted from the log.
+pub data Bottle is Json {
+  name: Text,
+  bath: Bath,
+  volume: Milliliters,
+  capacity: Capacity,
+  percent_per_roll: PercentPerRoll,
+  earlier_rolls: EarlierRolls = 0,
+  batch: Int = 1,
+  is_retired: Bool = false,
+}
+
+pub fn Bottle.label(self) -> Text {
+  if @batch == 1 { @name } else { "{@name} (batch {@batch})" }
+}
+
+// A bottle's place on the shelf. Bottles are retired and never removed, so an id in the log always
+// means the same one.
+pub type BottleId = Size
+
+// A bath that has no bottle chosen is mixed for one use.
+pub type Shelf {
+  pub readonly bottles: List<Bottle> = [],
+  pub readonly chosen: Map<Bath, BottleId> = Map(),
+}
+  // Fixer is never chosen as the developer, and nor is a bottle that's been poured away.
+  claim every bath, id in @chosen { offers(@bottles, bath, id) }
+
+pub Shelf is Json
+
+fn offers(bottles: [Bottle], bath: Bath, id: BottleId) -> Bool {
+  id < bottles.size and bottles[id].bath == bath and not bottles[id].is_retired
+}
+
+pub fn Shelf.new() -> Shelf { Shelf {} }
+
+pub fn Shelf.bottles_of(self, bath: Bath) -> List<BottleId> {
+  var ids = List<BottleId>()
+  for id in 0..@bottles.size {
+    if offers(@bottles, bath, id) { ids.push(id) }
+  }
+
+  ids
+}
+
+pub fn Shelf.choose(edit self, bath: Bath, choice: BottleId?) {
+  match choice {
+    some(id) => if offers(@bottles, bath, id) { @chosen[bath] = id }
+    none => _ = @chosen.swap_remove(bath)
+  }
+}
+
+// The new bottle is chosen if its bath had none.
+pub fn Shelf.add(edit self, bottle: Bottle) {
+  id = @bottles.size
+  @bottles.push(bottle)
+  if not @chosen.has(bottle.bath) { @choose(bottle.bath, id) }
+}
+
+// Corrects what's written on a bottle. It can't become another chemical, or another batch.
+pub fn Shelf.relabel(edit self, id: BottleId, bottle: Bottle) {
+  was = @bottles.get(id) else return
+  @bottles[id] = Bottle { ..bottle, bath: was.bath, batch: was.batch, is_retired: was.is_retired }
+}
+
+// Takes a bottle out of use. With `mixes_fresh`, a new batch of the same chemical takes its place.
+pub fn Shelf.retire(edit self, id: BottleId, mixes_fresh: Bool) {
+  was = @bottles.get(id) else return
+  if was.is_retired { return }
+  if @chosen.get(was.bath) == id { @choose(was.bath, none) }
+  @bottles[id].is_retired = true
+  if mixes_fresh {
+    @add(Bottle { ..was, earlier_rolls: 0, batch: was.batch + 1 })
+  }
+}
