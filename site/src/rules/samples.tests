@@ -1,5 +1,8 @@
 // Values that several tests share. Their numbers are easy to work with by hand.
+import ./agitation { usual_agitation }
 import ./bath { Bath }
+import ./recipe { Recipe }
+import ./run { Plan, Run, Source }
 import ./shelf { Bottle }
 import ./temperature { Temperature }
 import ./time_table { Row, TimeTable }
@@ -19,4 +22,27 @@ pub fn round_table() -> TimeTable {
 // It lasts four rolls, and each adds a tenth.
 pub fn bottle_of(bath: Bath) -> Bottle {
   Bottle { name: bath.title, bath, volume: 1000, capacity: 4, percent_per_roll: 10 }
+}
+
+pub fn second(count: Int) -> Moment { Moment.from_seconds(count) }
+
+pub fn round_recipe() -> Recipe {
+  Recipe {
+    name: "Round",
+    time_table: round_table(),
+    agitation: usual_agitation,
+    stop: 60,
+    fix: 300,
+    wash: 600,
+  }
+}
+
+// Two rolls at 20 °C, in fresh developer, a stop bath that's used once, and fixer that adds a
+// fifth.
+pub fn sample_run() -> Run {
+  sources: List<Source> = [
+    Source { bath: :develop, bottle: 0, label: "D-76", wear: 0 },
+    Source { bath: :fix, bottle: 1, label: "Hypam", wear: 20 },
+  ]
+  Run(Plan { recipe: round_recipe(), rolls: 2, volume: 600, sources }, celsius(20), second(0))
 }

@@ -1,0 +1,138 @@
+// One tankful of film, on its way from the developer to the wash.
+import json { Json }
+import ./bath { Bath }
+import ./development { Development }
+import ./recipe { Recipe }
+import ./shelf { BottleId, Milliliters }
+import ./temperature { Temperature }
+import ./times { Elapsed }
+import ./wear { Wear, lengthen }
+
+// Pouring out is called this many milliseconds early, so that the tank is empty on time.
+const drain_time = 10_000
+
+pub type RollCount = Int where 1 <= it <= 99, "Enter a number from 1 to 99."
+
+// The bottle that a bath comes from, as it was when the run began.
+pub data Source is Json { bath: Bath, bottle: BottleId, label: Text, wear: Wear }
+
+// All that's settled before the first pour. Editing a table or a bottle later doesn't change it.
+pub data Plan is Json {
+  recipe: Recipe,
+  rolls: RollCount,
+  volume: Milliliters,
+  sources: List<Source>,
+}
+
+pub fn Plan.source(self, bath: Bath) -> Source? {
+  @sources.first_where(source => source.bath == bath)
+}
+
+pub fn Plan.wear(self, bath: Bath) -> Wear { @source(bath)?.wear else 0 }
+
+pub type Phase = waiting | soaking(since: Moment) | ended
+pub Phase is Json
+
+pub type Command = press | cut_short | abandon | read(Temperature)
+
+// `spent` has the time that the film spent in each bath that has been drained.
+pub type Run {
+  pub readonly plan: Plan,
+  pub readonly began: Moment,
+  pub readonly development: Development,
+  pub readonly spent: List<Elapsed> = [],
+  pub readonly phase: Phase = :waiting,
+  pub readonly is_abandoned: Bool = false,
+}
+  claim @spent.size < 4 or (@spent.size == 4 and @phase == :ended)
+
+pub Run is Json
+
+pub fn Run.new(plan: Plan, temperature: Temperature, began: Moment) -> Run {
+  claim result.pours() == 0
+
+  development = Development(plan.recipe.time_table, plan.wear(:develop), temperature)
+  Run { plan, began, development }
+}
+
+// How many baths have gone into the tank.
+pub fn Run.pours(self) -> Int {
+  @spent.size + if @phase is :soaking(_) { 1 } else { 0 }
+}
+
+// How many rolls this run has put through a bottle.
+pub fn Run.rolls_through(self, bottle: BottleId) -> Size {
+  is_used = @plan.sources.any(source => source.bottle == bottle and Int(source.bath) < @pours())
+  if is_used { @plan.rolls } else { 0 }
+}
+
+// The bath that's in the tank, or is next to go in.
+pub fn Run.bath(self) -> Bath { Bath.all[min(@spent.size, 3)] }
+
+pub fn Run.elapsed(self, now: Moment) -> Elapsed {
+  if @phase is :soaking(since) { times.between(since, now) } else { 0 }
+}
+
+// How long a bath should last, in milliseconds.
+pub fn Run.time_for(self, bath: Bath) -> Int {
+  match bath {
+    :develop => @development.ends_at()
+    :stop => lengthen(@plan.recipe.stop, @plan.wear(:stop))
+    :fix => lengthen(@plan.recipe.fix, @plan.wear(:fix))
+    :wash => @plan.recipe.wash * 1000
+  }
+}
+
+// When to begin pouring out. Even a very short bath gets half of its time first.
+pub fn Run.drains_at(self) -> Int {
+  time = @time_for(@bath())
+  if @bath() == :wash { time } else { time - min(drain_time, time / 2) }
+}
+
+// The key is locked while a bath works, so that a stray elbow can't end it.
+pub fn Run.is_locked(self, now: Moment) -> Bool {
+  @phase is :soaking(_) and @elapsed(now) < @drains_at()
+}
+
+// Whether there's any development still to come for a reading to change.
+pub fn Run.takes_readings(self, now: Moment) -> Bool {
+  @phase != :ended and @bath() == :develop and @elapsed(now) < @development.ends_at()
+}
+
+pub fn Run.apply(edit self, command: Command, now: Moment) {
+  // Only a press that answers the call for a bath pours one, and nothing takes a pour back.
+  claim @pours() == old @pours() + if command == :press and old @phase == :waiting { 1 } else { 0 }
+  claim @plan == old @plan
+  claim if command == :press and (old self).is_locked(now) { identical(self, old self) }
+
+  // No command changes the development that has already happened.
+  claim every time: Elapsed {
+    if time <= (old self).elapsed(now) {
+      @development.progress_at(time) == (old @development).progress_at(time)
+    }
+  }
+
+  match (command, @phase) {
+    (_, :ended) | (:cut_short, :waiting) => {}
+    (:press, :waiting) => @phase = :soaking(now)
+    (:press, :soaking(_)) => if not @is_locked(now) { @drain(now) }
+    (:cut_short, :soaking(_)) => @drain(now)
+    (:abandon, _) => @abandon(now)
+    (:read(temperature), _) => if @takes_readings(now) {
+      @development.read(temperature, @elapsed(now))
+    }
+  }
+}
+
+fn Run.drain(edit self, now: Moment) {
+  require @phase is :soaking(_)
+
+  @spent.push(@elapsed(now))
+  @phase = if @spent.size == Bath.all.size { :ended } else { :waiting }
+}
+
+fn Run.abandon(edit self, now: Moment) {
+  if @phase is :soaking(_) { @drain(now) }
+  @phase = :ended
+  @is_abandoned = true
+}

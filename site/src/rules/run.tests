@@ -1,0 +1,38 @@
+import ./samples { celsius, sample_run, second }
+
+fn pressed_at(seconds: [Int]) -> Run {
+  var run = sample_run()
+  for count in seconds { run.apply(:press, second(count)) }
+  run
+}
+
+test "eight presses take the film through four baths" {
+  run = pressed_at([10, 492, 500, 560, 570, 930, 940, 1540])
+  expect run.spent == [482_000, 60_000, 360_000, 600_000]
+  expect run.phase == :ended and not run.is_abandoned
+  expect [0, 1, 2].map(bottle => run.rolls_through(bottle)) == [2, 2, 0]
+}
+
+test "the key unlocks ten seconds before the end" {
+  expect pressed_at([0, 469]).spent.is_empty()
+  expect pressed_at([0, 470]).spent == [470_000]
+}
+
+test "each bath is lengthened by its own bottle" {
+  expect Bath.all.map(bath => sample_run().time_for(bath) / 1000) == [480, 60, 360, 600]
+}
+
+test "an abandoned run has used what was poured, and pours no more" {
+  var run = pressed_at([0])
+  run.apply(:abandon, second(5))
+  for count in 1..10 { run.apply(:press, second(count * 1000)) }
+  expect run.is_abandoned and run.spent == [5000]
+  expect run.rolls_through(0) == 2 and run.rolls_through(1) == 0
+}
+
+test "a reading can't reopen a development that's over" {
+  var run = pressed_at([100])
+  run.apply(:read(celsius(24)), second(340))
+  run.apply(:read(celsius(10)), second(460))
+  expect run.time_for(:develop) == 360_000 and not run.development.has_left_table()
+}
