@@ -1,0 +1,125 @@
+// Everything that the page remembers.
+//
+// A bottle has no counter to bump, and so none to bump twice or to forget. Its rolls are added up
+// from the log, which a run is in from its first call.
+import json { Json }
+import ./bath { Bath, chemicals }
+import ./run { Command, Plan, Run, Source }
+import ./setup { Setup }
+import ./shelf { Bottle, BottleId, Shelf }
+import ./wear { Wear }
+
+// `is_busy` says that the last run is still on the timer. `notes` goes by a run's place in `runs`.
+pub type Darkroom {
+  pub setup: Setup,
+  pub notes: Map<Size, Text> = Map(),
+  pub readonly shelf: Shelf = Shelf(),
+  pub readonly runs: List<Run> = [],
+  is_busy: Bool = false,
+}
+  claim if @is_busy { @runs.size > 0 }
+  // Nothing takes a roll off a bottle, and only a command to the run on the timer can add one.
+  claim every method {
+    every id: BottleId { rolls_through(@runs, id) >= rolls_through(old @runs, id) }
+  }
+  claim every method except [apply] {
+    every id: BottleId { rolls_through(@runs, id) == rolls_through(old @runs, id) }
+  }
+
+pub Darkroom is Json
+
+pub fn Darkroom.new(setup: Setup) -> Darkroom { Darkroom { setup } }
+
+fn rolls_through(runs: [Run], id: BottleId) -> Int { runs.sum(run => run.rolls_through(id)) }
+
+pub fn Darkroom.rolls_used(self, id: BottleId) -> Int {
+  @shelf.bottles[id].earlier_rolls + rolls_through(@runs, id)
+}
+
+pub fn Darkroom.wear_of(self, id: BottleId) -> Wear {
+  wear.after(@rolls_used(id), @shelf.bottles[id].percent_per_roll)
+}
+
+pub fn Darkroom.current(self) -> Run? {
+  if @is_busy { @runs.last() } else { none }
+}
+
+// The run that would begin now, or none if there's no recipe.
+pub fn Darkroom.next_run(self, now: Moment) -> Run? {
+  plan = Plan {
+    recipe: try @setup.recipe(),
+    rolls: @setup.rolls_in_tank(),
+    volume: @setup.tank.volume,
+    sources: chemicals.filter_map(bath => @source_for(bath)),
+  }
+
+  Run(plan, @setup.temperature, now)
+}
+
+fn Darkroom.source_for(self, bath: Bath) -> Source? {
+  id = try @shelf.chosen.get(bath)
+  Source { bath, bottle: id, label: @shelf.bottles[id].label(), wear: @wear_of(id) }
+}
+
+pub fn Darkroom.begin(edit self, now: Moment) {
+  if @is_busy { return }
+  @runs.push(@next_run(now) else return)
+  @is_busy = true
+}
+
+// Which call the timer is showing. A command names the one that it answers, so that a tab or a
+// question that's out of date can't answer the next.
+pub type Stage { runs: Size, pours: Int = 0, drains: Size = 0 }
+
+pub fn Darkroom.stage(self) -> Stage {
+  run = @runs.last() else return Stage { runs: 0 }
+  Stage { runs: @runs.size, pours: run.pours(), drains: run.spent.size }
+}
+
+// The rolls that pouring the next bath would put through a bottle for the first time.
+spec fn Darkroom.rolls_awaiting(self, id: BottleId) -> Int {
+  run = @current() else return 0
+  sources = run.plan.sources
+  is_next = any source in sources { source.bottle == id and Int(source.bath) == run.spent.size }
+  was_used = any source in sources { source.bottle == id and Int(source.bath) < run.spent.size }
+  if run.phase == :waiting and is_next and not was_used { run.plan.rolls } else { 0 }
+}
+
+pub fn Darkroom.apply(edit self, command: Command, seen: Stage, now: Moment) {
+  // A pour counts each roll once against the bottle that's poured, and nothing else is counted.
+  claim every id: BottleId {
+    is_answer = command == :press and seen == (old self).stage()
+    added = if is_answer { (old self).rolls_awaiting(id) } else { 0 }
+    rolls_through(@runs, id) == rolls_through(old @runs, id) + added
+  }
+
+  if @is_busy and seen == @stage() { @runs[@runs.size - 1].apply(command, now) }
+}
+
+// Clears the timer of a run that has ended. One that never got wet is left out of the log.
+pub fn Darkroom.put_away(edit self) {
+  run = @current() else return
+  if run.phase != :ended { return }
+  @is_busy = false
+  if run.pours() == 0 { _ = @runs.pop() }
+}
+
+pub fn Darkroom.is_in_use(self, id: BottleId) -> Bool {
+  run = @current() else return false
+  run.phase != :ended and run.plan.sources.any(source => source.bottle == id)
+}
+
+pub fn Darkroom.add_bottle(edit self, bottle: Bottle) { @shelf.add(bottle) }
+
+pub fn Darkroom.relabel_bottle(edit self, id: BottleId, bottle: Bottle) {
+  @shelf.relabel(id, bottle)
+}
+
+pub fn Darkroom.choose_bottle(edit self, bath: Bath, choice: BottleId?) {
+  @shelf.choose(bath, choice)
+}
+
+// A bottle stays until its run is over, or the run would count against one that it never met.
+pub fn Darkroom.retire_bottle(edit self, id: BottleId, mixes_fresh: Bool) {
+  if not @is_in_use(id) { @shelf.retire(id, mixes_fresh) }
+}

@@ -1,0 +1,85 @@
+import ./samples { bottle_of, round_recipe, second }
+import ./setup { Tank }
+
+// Two rolls are in the tank, and bottles 0, 1 and 2 are the developer, the stop and the fixer.
+fn stocked() -> Darkroom {
+  var room = Darkroom(Setup { tank: Tank { volume: 600, reels: 2 }, rolls: 2 })
+  room.setup.save_recipe("round", round_recipe())
+  for bath in chemicals { room.add_bottle(bottle_of(bath)) }
+  room
+}
+
+fn send(edit room: Darkroom, commands: [Command]) {
+  for command in commands { room.apply(command, room.stage(), second(0)) }
+}
+
+fn counts(room: Darkroom) -> List<Int> {
+  List.filled_by(room.shelf.bottles.size, id => room.rolls_used(id))
+}
+
+test "an abandoned run lengthens the next one, by the bottles that it used" {
+  var room = stocked()
+  room.begin(second(0))
+  send(edit room, [:press, :cut_short, :press, :cut_short, :abandon])
+  room.put_away()
+  expect counts(room) == [2, 2, 0]
+  next = room.next_run(second(0)) else panic("there's a recipe")
+  expect Bath.all.map(bath => next.time_for(bath) / 1000) == [576, 72, 300, 600]
+}
+
+test "two answers to one call pour nothing further" {
+  var room = stocked()
+  room.begin(second(0))
+  send(edit room, [:press])
+  seen = room.stage()
+  room.apply(:press, seen, second(480))
+  room.apply(:press, seen, second(481))
+  expect counts(room) == [2, 0, 0]
+}
+
+test "a run that never got wet isn't logged" {
+  var room = stocked()
+  room.begin(second(0))
+  send(edit room, [:abandon])
+  room.put_away()
+  expect room == stocked()
+}
+
+type Move = begin | next | next_twice | abandon | put_away | mix_fresh(Bath) | reload
+
+test "the counts match a tally that's kept on each bottle" (moves: List<Move>) {
+  var room = stocked(), tally: List<Int> = [0, 0, 0]
+
+  // A run takes eight presses, and the first, third and fifth pour from a bottle.
+  var presses = 0, is_on_timer = true, clock = 0
+  room.begin(second(0))
+  for move in moves {
+    match move {
+      :begin => {
+        room.begin(second(clock))
+        if not is_on_timer { (presses, is_on_timer) = (0, true) }
+      }
+      :next | :next_twice => for _ in 0..(if move == :next { 1 } else { 2 }) {
+        clock += 10_000
+        room.apply(:press, room.stage(), second(clock))
+        if presses is 0 | 2 | 4 { tally[room.shelf.chosen[chemicals[presses / 2]]] += 2 }
+        presses = min(presses + 1, 8)
+      }
+      :abandon => {
+        send(edit room, [:abandon])
+        presses = 8
+      }
+      :put_away => {
+        room.put_away()
+        if presses == 8 { is_on_timer = false }
+      }
+      :mix_fresh(bath) => if room.shelf.chosen.get(bath) is some(id) {
+        room.retire_bottle(id, mixes_fresh: true)
+        if presses == 8 { tally.push(0) }
+      }
+      :reload => room = json.decode<Darkroom>(json.encode(room))
+    }
+
+    expect counts(room) == tally
+  }
+}
