@@ -1,0 +1,71 @@
+// What the timer tells the photographer to do, and in which words.
+import ./agitation { Spell }
+import ./run { Run }
+import ./times
+
+pub type Call = pour_in | agitate | rest | pour_out | overdue | finished | abandoned
+
+pub fn spells(run: Run) -> List<Spell> {
+  run.plan.recipe.agitation_in(run.bath()).spells(run.drains_at())
+}
+
+pub fn call_at(run: Run, now: Moment) -> Call {
+  // She's never told to pour while the key is locked, or to wait while it isn't.
+  claim (result is :agitate | :rest) == run.is_locked(now)
+
+  if run.phase == :waiting { return :pour_in }
+  if run.phase == :ended {
+    return if run.is_abandoned { :abandoned } else { :finished }
+  }
+
+  elapsed = run.elapsed(now)
+  if elapsed >= run.drains_at() {
+    return if elapsed >= run.time_for(run.bath()) { :overdue } else { :pour_out }
+  }
+
+  if spells(run).any(spell => spell.from <= elapsed < spell.until) { :agitate } else { :rest }
+}
+
+// A few words, to be read across the room or spoken aloud.
+pub fn headline(run: Run, now: Moment) -> Text {
+  bath = run.bath()
+  match call_at(run, now) {
+    :pour_in => if bath == :wash { "Start the wash" } else { "Pour in the {bath.liquid}" }
+    :agitate => "Agitate"
+    :rest => if bath == :wash { "Keep washing" } else { "Let it rest" }
+    :pour_out => "Pour out the {bath.liquid}"
+    :overdue => "Time is up"
+    :finished => "Hang it up to dry"
+    :abandoned => "Abandoned"
+  }
+}
+
+pub fn detail(run: Run, now: Moment) -> Text {
+  bottle = run.plan.source(run.bath())?.label
+  match (call_at(run, now), bottle) {
+    (:pour_in, _) if run.bath() == :wash => "Fill the tank with running water."
+    (:pour_in, some(label)) => "{run.plan.volume} ml from {label}."
+    (:pour_in, none) => "{run.plan.volume} ml, mixed for one use."
+    (:agitate | :rest, _) => what_comes_next(run, run.elapsed(now))
+    (:pour_out | :overdue, some(label)) => "Drain the tank back into {label}."
+    (:pour_out | :overdue, none) => "Drain the tank. The {run.bath().liquid} isn't kept."
+    (:finished, _) => "It's in the log."
+    (:abandoned, _) => "It's in the log, and counts against any bottle that was poured."
+  }
+}
+
+fn what_comes_next(run: Run, elapsed: Int) -> Text {
+  spell = spells(run).first_where(spell => elapsed < spell.until)
+    else return "Pour out in {times.show_left(run.drains_at() - elapsed)}."
+
+  if elapsed < spell.from { return "Agitate in {times.show_left(spell.from - elapsed)}." }
+  "Keep going for {times.show_left(spell.until - elapsed)}."
+}
+
+// What's written on the big key.
+pub table answer(call: Call) -> Str {
+  :pour_in                => "Pouring now"
+  :agitate or :rest       => "Wait for the call"
+  :pour_out or :overdue   => "Tank is empty"
+  :finished or :abandoned => "Next roll"
+}

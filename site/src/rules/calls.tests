@@ -1,0 +1,27 @@
+import ./samples { celsius, sample_run, second }
+
+fn words(run: Run, at: Int) -> Text { "{headline(run, second(at))}: {detail(run, second(at))}" }
+
+test "a bath is called from its pour to its drain" {
+  var run = sample_run()
+  expect words(run, 0) == "Pour in the developer: 600 ml from D-76."
+  run.apply(:press, second(0))
+  expect words(run, 0) == "Agitate: Keep going for 0:30."
+  expect words(run, 30) == "Let it rest: Agitate in 0:30."
+  expect words(run, 63) == "Agitate: Keep going for 0:07."
+  expect words(run, 430) == "Let it rest: Pour out in 0:40."
+  expect words(run, 470) == "Pour out the developer: Drain the tank back into D-76."
+  expect words(run, 480) == "Time is up: Drain the tank back into D-76."
+  run.apply(:press, second(480))
+  expect words(run, 480) == "Pour in the stop bath: 600 ml, mixed for one use."
+  run.apply(:press, second(490))
+  expect words(run, 540) == "Pour out the stop bath: Drain the tank. The stop bath isn't kept."
+}
+
+test "a bath that cools gets more agitations, on the same beat" {
+  var run = sample_run()
+  run.apply(:press, second(0))
+  expect spells(run).last()?.from == 420_000
+  run.apply(:read(celsius(18)), second(240))
+  expect spells(run).last()?.from == 480_000
+}
