@@ -1,0 +1,12 @@
+// Steps and questions that the page tests share.
+import test_tabs { BrowserTab, css, wait }
+
+// Presses the big key, which has to have this label, and lets a second pass.
+pub fn answer(tab: BrowserTab, label: Str) {
+  tab.click(css("#big-key", text: label))
+  wait(1s)
+}
+
+pub fn call(tab: BrowserTab) -> Text { tab.texts(css(".call > h2, .call > p")).join(": ") }
+
+pub fn bath_times(tab: BrowserTab) -> List<Text> { tab.texts(css(".film-strip strong")) }

@@ -1,0 +1,42 @@
+.film-strip {
+  --sprockets: linear-gradient(90deg, transparent 25%, var(--background) 0 75%, transparent 0);
+  display: grid;
+  grid-template-columns: repeat(4, minmax(0, 1fr));
+  gap: 0.35rem;
+  margin: 0;
+  padding: 17px 0.35rem;
+  border-radius: 0.3rem;
+  background:
+    var(--sprockets) 0 5px / 20px 7px repeat-x,
+    var(--sprockets) 0 calc(100% - 5px) / 20px 7px repeat-x,
+    #43251a;
+  list-style: none;
+}
+
+li {
+  display: flex;
+  flex-wrap: wrap;
+  place-content: start space-between;
+  align-items: baseline;
+  padding: 0.45rem clamp(0.4rem, 1.5vw, 1rem);
+  border-radius: 0.2rem;
+  background: #190e0b;
+}
+
+span {
+  font-size: 0.75rem;
+  font-weight: 600;
+  letter-spacing: 0.1em;
+  text-transform: uppercase;
+}
+
+strong { font-size: 1.4rem; line-height: 1.2 }
+small { width: 100%; color: var(--muted-foreground); line-height: 1.25; overflow-wrap: anywhere }
+.drained { background: #2a1812; color: var(--muted-foreground) }
+[aria-current="true"] { background: var(--safelight); color: #fff4e8 }
+[aria-current="true"] small { color: inherit }
+
+@media (width < 44rem) {
+  span { width: 100%; letter-spacing: 0.03em }
+  small { font-size: 0.7rem }
+}

@@ -1,0 +1,47 @@
+import test_tabs { css, open_tab, wait }
+import ../hands { answer, bath_times, call }
+
+with test_tabs
+
+test "one key takes a roll from the developer to the drying line" {
+  tab = open_tab("/")
+  expect bath_times(tab) == ["7:30", "1:00", "5:00", "10:00"]
+  answer(tab, "Begin")
+  for (pour, time) in [
+    ("Pour in the developer: 600 ml from D-76 stock.", 452s),
+    ("Pour in the stop bath: 600 ml from Citric stop.", 55s),
+    ("Pour in the fixer: 600 ml from Rapid fixer.", 300s),
+    ("Start the wash: Fill the tank with running water.", 610s),
+  ] {
+    expect call(tab) == pour
+    tab.click("Pouring now")
+    wait(time)
+    answer(tab, "Tank is empty")
+  }
+
+  expect call(tab) == "Hang it up to dry: It's in the log."
+  expect bath_times(tab) == ["7:32", "0:55", "5:00", "10:10"]
+  answer(tab, "Next roll")
+  expect bath_times(tab) == ["8:15", "1:00", "5:12", "10:00"]
+  expect tab.texts(css(".film-strip small"))
+    == ["D-76 stock +10%", "Citric stop", "Rapid fixer +4%", "Water"]
+}
+
+test "a bounce pours nothing, and a stray press ends nothing" {
+  tab = open_tab("/")
+  tab.double_click("Begin")
+  wait(1s)
+  answer(tab, "Pouring now")
+  wait(40s)
+  tab.press_in(css("#big-key"), "enter")
+  expect call(tab).starts_with("Let it rest")
+}
+
+test "the clock runs on while the page is closed" {
+  tab = open_tab("/")
+  answer(tab, "Begin")
+  tab.click("Pouring now")
+  tab.close()
+  wait(63.5s)
+  expect call(open_tab("/")) == "Agitate: Keep going for 0:07."
+}
