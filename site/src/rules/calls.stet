@@ -69,3 +69,9 @@ pub table answer(call: Call) -> Str {
   :pour_out or :overdue   => "Tank is empty"
   :finished or :abandoned => "Next roll"
 }
+
+// The time left in the bath, or after a plus sign, how far it has run over.
+pub fn countdown(run: Run, now: Moment) -> Text {
+  left = run.time_for(run.bath()) - run.elapsed(now)
+  if left <= -1000 { "+{times.show_passed(-left)}" } else { times.show_left(max(left, 0)) }
+}

@@ -1,23 +1,40 @@
 // The screen that she works from.
 import ../rules/calls
+import ../rules/run { Run }
 import ../state/saved
 import ../state/timer
 import ./big_key { BigKey }
+import ./dial { Dial }
 import ./film_strip { FilmStrip }
 
 pub view TimerScreen() {
   <div class="timer-screen">
     if timer.current is some(run) {
-      <FilmStrip run={run} is_live={true}/>
-      <div class="bench">
-        <div class="call">
-          <h2 aria-live="assertive">{calls.headline(run, timer.now)}</h2>
-          <p>{calls.detail(run, timer.now)}</p>
-        </div>
-      </div>
+      <Running run={run}/>
     } else if saved.room.next_run(timer.now) is some(run) {
-      <FilmStrip run={run}/>
+      <Ready run={run}/>
     }
     <BigKey/>
+  </div>
+}
+
+view Ready(run: Run) {
+  <FilmStrip run={run}/>
+  <div class="bench">
+    <div class="stage"><Dial run={run} now={timer.now}/></div>
+  </div>
+}
+
+view Running(run: Run) {
+  <FilmStrip run={run} is_live={true}/>
+  <div class="bench">
+    <div class="stage">
+      if run.phase != :ended { <Dial run={run} now={timer.now}/> }
+      <div class="call">
+        <small>"{run.plan.recipe.name} · {run.plan.rolls.with_noun("roll", "rolls")}"</small>
+        <h2 aria-live="assertive">{calls.headline(run, timer.now)}</h2>
+        <p>{calls.detail(run, timer.now)}</p>
+      </div>
+    </div>
   </div>
 }
