@@ -61,3 +61,15 @@
   background: #ff5230;
   box-shadow: 0 0 1.1rem 0.3rem #ff3c1a99;
 }
+
+.flag {
+  display: flex;
+  gap: 0.6rem;
+  align-items: center;
+  padding: 0.5rem 0.9rem;
+  border: 1px solid var(--flag);
+  border-radius: var(--radius);
+  background: #3a120c;
+}
+
+.flag svg { flex: none; color: var(--flag) }

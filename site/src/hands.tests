@@ -10,3 +10,16 @@ pub fn answer(tab: BrowserTab, label: Str) {
 pub fn call(tab: BrowserTab) -> Text { tab.texts(css(".call > h2, .call > p")).join(": ") }
 
 pub fn bath_times(tab: BrowserTab) -> List<Text> { tab.texts(css(".film-strip strong")) }
+
+pub fn countdown(tab: BrowserTab) -> Text { tab.texts(css("[role=timer]")).join("") }
+
+pub fn enter_reading(tab: BrowserTab, degrees: Str) {
+  tab.type("Developer temperature", degrees)
+  tab.press("enter")
+}
+
+// Begins a run and pours the developer. No time passes after the pour.
+pub fn pour_developer(tab: BrowserTab) {
+  answer(tab, "Begin")
+  tab.click("Pouring now")
+}

@@ -1,5 +1,6 @@
 // The clock, and the big key.
 import ../rules/run { Command, Run }
+import ../rules/temperature { Temperature }
 import ./saved
 
 // Wet fingers bounce, so the key takes no second press for this long.
@@ -39,4 +40,14 @@ fn send(command: Command) {
   @now = Clock.now()
   (seen, moment) = (saved.room.stage(), @now)
   saved.change(room => room.apply(command, seen, moment))
+}
+
+// The reading is also where the next run starts from.
+pub fn take_reading(temperature: Temperature) {
+  saved.change(room => room.setup.temperature = temperature)
+  send(:read(temperature))
+}
+
+pub fn nudge(tenths: i8) {
+  take_reading(saved.scale.nudge(saved.room.setup.temperature, tenths) else return)
 }

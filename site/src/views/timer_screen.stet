@@ -6,6 +6,7 @@ import ../state/timer
 import ./big_key { BigKey }
 import ./dial { Dial }
 import ./film_strip { FilmStrip }
+import ./thermometer { TableFlag, Thermometer }
 
 pub view TimerScreen() {
   <div class="timer-screen">
@@ -20,13 +21,18 @@ pub view TimerScreen() {
 
 view Ready(run: Run) {
   <FilmStrip run={run}/>
+  <TableFlag development={run.development}/>
   <div class="bench">
     <div class="stage"><Dial run={run} now={timer.now}/></div>
+    <div class="card stack">
+      <Thermometer/>
+    </div>
   </div>
 }
 
 view Running(run: Run) {
   <FilmStrip run={run} is_live={true}/>
+  <TableFlag development={run.development}/>
   <div class="bench">
     <div class="stage">
       if run.phase != :ended { <Dial run={run} now={timer.now}/> }
@@ -35,6 +41,9 @@ view Running(run: Run) {
         <h2 aria-live="assertive">{calls.headline(run, timer.now)}</h2>
         <p>{calls.detail(run, timer.now)}</p>
       </div>
+    </div>
+    <div class="card stack">
+      if run.takes_readings(timer.now) { <Thermometer/> }
     </div>
   </div>
 }
