@@ -75,3 +75,11 @@ pub fn countdown(run: Run, now: Moment) -> Text {
   left = run.time_for(run.bath()) - run.elapsed(now)
   if left <= -1000 { "+{times.show_passed(-left)}" } else { times.show_left(max(left, 0)) }
 }
+
+// How long the figures stay as they are. Agitations count seconds from the pour, and the countdown
+// counts them from the end, so the two may tick at different moments.
+pub fn until_next_second(run: Run, now: Moment) -> Duration {
+  since_pour = run.elapsed(now)
+  since_end = since_pour - run.time_for(run.bath())
+  1s - max(since_pour % 1000, since_end.floor_mod(1000)) * 1ms
+}

@@ -25,3 +25,14 @@ test "a bath that cools gets more agitations, on the same beat" {
   run.apply(:read(celsius(18)), second(240))
   expect spells(run).last()?.from == 480_000
 }
+
+test "the clock wakes for the countdown's seconds and for the agitation's" {
+  var run = sample_run()
+  run.apply(:press, second(0))
+  expect until_next_second(run, second(0)) == 1s
+
+  // Development now ends at 4:00.5, and a millisecond more since progress is rounded down.
+  run.apply(:read(celsius(24)), second(1))
+  expect until_next_second(run, second(1) + 200ms) == 301ms
+  expect until_next_second(run, second(1) + 600ms) == 400ms
+}

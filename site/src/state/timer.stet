@@ -1,4 +1,5 @@
 // The clock, and the big key.
+import ../rules/calls
 import ../rules/run { Command, Run }
 import ../rules/temperature { Temperature }
 import ./saved
@@ -13,11 +14,13 @@ pub live current: Run? = saved.room.current()
 pub live is_running = @current is some(run) and run.phase != :ended
 
 task tick {
-  run while @is_running
+  restart on @current
 
   loop {
     @now = Clock.now()
-    await sleep(200ms)
+    run = @current else return
+    if run.phase is not :soaking(_) { return }
+    await sleep(calls.until_next_second(run, @now))
   }
 }
 
