@@ -5,6 +5,7 @@ import ../state/saved
 import ../state/timer
 import ./big_key { BigKey }
 import ./dial { Dial }
+import ./drift_graph { DriftGraph }
 import ./film_strip { FilmStrip }
 import ./thermometer { TableFlag, Thermometer }
 
@@ -26,6 +27,7 @@ view Ready(run: Run) {
     <div class="stage"><Dial run={run} now={timer.now}/></div>
     <div class="card stack">
       <Thermometer/>
+      <DriftGraph run={run} now={timer.now}/>
     </div>
   </div>
 }
@@ -44,6 +46,7 @@ view Running(run: Run) {
     </div>
     <div class="card stack">
       if run.takes_readings(timer.now) { <Thermometer/> }
+      <DriftGraph run={run} now={timer.now}/>
     </div>
   </div>
 }

@@ -1,0 +1,27 @@
+import test_tabs { css, open_tab, wait }
+import ../hands { enter_reading, pour_developer }
+
+with test_tabs
+
+test "the graph draws each reading where it was taken" {
+  tab = open_tab("/")
+  pour_developer(tab)
+  wait(179.5s)
+  enter_reading(tab, "24")
+  wait(61s)
+
+  // Six minutes span x = 44 to 344, and 18 °C to 24 °C span y = 110 to 10.
+  expect tab.attribute(css(".drift polyline"), "points") == "44,77 194,77 194,10 244,10"
+  expect tab.texts(css(".drift text")) == ["24.0°", "18.0°", "0:00", "6:00"]
+  expect tab.is_visible("Drift takes 1:30 off the planned 7:30.")
+}
+
+test "a reading below the table is drawn below the band" {
+  tab = open_tab("/")
+  pour_developer(tab)
+  wait(225s)
+  enter_reading(tab, "16")
+  expect tab.attribute(css(".drift rect"), "height") == "75"
+  expect tab.attribute(css(".drift circle"), "cy") == "110"
+  expect tab.is_visible("Drift adds 0:45 to the planned 7:30.")
+}
