@@ -1,5 +1,7 @@
 // The clock, and the big key.
+import widgets/dialog
 import ../rules/calls
+import ../rules/darkroom { Stage }
 import ../rules/run { Command, Run }
 import ../rules/temperature { Temperature }
 import ./saved
@@ -12,6 +14,7 @@ pub var now = Clock.now()
 
 pub live current: Run? = saved.room.current()
 pub live is_running = @current is some(run) and run.phase != :ended
+pub live takes_readings = @current?.takes_readings(@now) else true
 
 task tick {
   restart on @current
@@ -33,24 +36,57 @@ pub action press_key() {
     none => saved.change(room => room.begin(moment))
     some(run) if run.is_locked(moment) => return
     some(run) if run.phase == :ended => saved.change(room => room.put_away())
-    some(_) => send(:press)
+    some(_) => send(:press, saved.room.stage())
   }
 
   await sleep(bounce_time)
 }
 
-fn send(command: Command) {
+fn send(command: Command, seen: Stage) {
   @now = Clock.now()
-  (seen, moment) = (saved.room.stage(), @now)
+  moment = @now
   saved.change(room => room.apply(command, seen, moment))
 }
 
 // The reading is also where the next run starts from.
 pub fn take_reading(temperature: Temperature) {
   saved.change(room => room.setup.temperature = temperature)
-  send(:read(temperature))
+  send(:read(temperature), saved.room.stage())
 }
 
 pub fn nudge(tenths: i8) {
   take_reading(saved.scale.nudge(saved.room.setup.temperature, tenths) else return)
+}
+
+pub action ask_to_abandon() {
+  skip if running
+
+  seen = saved.room.stage()
+  is_dry = @current?.pours() == 0
+  if not is_dry
+      and not await dialog.confirm(
+        "Abandon this roll?",
+        detail: "It stays in the log, and still counts against each bottle that has been poured.",
+        accept: "Abandon it",
+        decline: "Keep going",
+        is_destructive: true,
+      ) {
+    return
+  }
+
+  send(:abandon, seen)
+  if is_dry { saved.change(room => room.put_away()) }
+}
+
+pub action ask_to_cut_short() {
+  skip if running
+
+  seen = saved.room.stage()
+  if await dialog.confirm(
+    "End this bath before its time?",
+    accept: "End it now",
+    decline: "Keep going",
+  ) {
+    send(:cut_short, seen)
+  }
 }

@@ -1,8 +1,21 @@
 .key-well {
   position: sticky;
   bottom: 0;
-  padding: 0.5rem 0 1.5rem;
+  padding-block: 0.5rem;
   background: var(--background);
+}
+
+.legend {
+  display: flex;
+  gap: 1.5rem;
+  justify-content: center;
+  margin-top: 1.1rem;
+  color: var(--muted-foreground);
+  font-size: 0.8rem;
+}
+
+@media (hover: none) {
+  .legend span { display: none }
 }
 
 button {

@@ -1,5 +1,7 @@
 // The one key that gets a roll through every bath.
+import widgets/shortcuts
 import ../rules/calls
+import ../state/keys
 import ../state/saved
 import ../state/timer
 
@@ -19,5 +21,10 @@ pub view BigKey() {
     <button id="big-key" class="plain" aria-disabled={@is_locked} on.click={timer.press_key()}>
       {@label}
     </button>
+    <p class="legend">
+      for command in keys.commands key command.label {
+        <span><shortcuts.KeyCaps keys={command.keys}/>" {command.label}"</span>
+      }
+    </p>
   </div>
 }

@@ -2,6 +2,7 @@
 import icons { Icon }
 import ../rules/development { Development }
 import ../rules/time_table { Fit }
+import ../state/keys
 import ../state/saved
 import ../state/timer
 
@@ -18,6 +19,13 @@ pub view Thermometer() {
     @is_refused = reading is none
     timer.take_reading(reading else return)
     @typed = none
+  }
+
+  // A number has no use for the timer's keys, so they go on working while it has the focus.
+  fn hear(event: KeyEvent) {
+    if event.key is not "Enter" | " " | "ArrowUp" | "ArrowDown" { return }
+    enter()
+    if not @is_refused { keys.hear(KeyEvent { ..event, in_text_field: false }) }
   }
 
   task show_newer_reading {
@@ -38,7 +46,7 @@ pub view Thermometer() {
         value={@typed else saved.scale.number(saved.room.setup.temperature)}
         on.input={(@typed, @is_refused) = (value, false)}
         on.blur={enter()}
-        on.keydown.enter={enter()}
+        on.keydown={hear(event)}
       />
       <span>{saved.scale.symbol}</span>
     </div>

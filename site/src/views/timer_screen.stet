@@ -42,11 +42,23 @@ view Running(run: Run) {
         <small>"{run.plan.recipe.name} · {run.plan.rolls.with_noun("roll", "rolls")}"</small>
         <h2 aria-live="assertive">{calls.headline(run, timer.now)}</h2>
         <p>{calls.detail(run, timer.now)}</p>
+        if run.phase != :ended { <WaysOut run={run}/> }
       </div>
     </div>
     <div class="card stack">
       if run.takes_readings(timer.now) { <Thermometer/> }
       <DriftGraph run={run} now={timer.now}/>
     </div>
+  </div>
+}
+
+view WaysOut(run: Run) {
+  <div class="row">
+    <button class="small" on.click={timer.ask_to_abandon()}>
+      if run.pours() == 0 { "Go back" } else { "Abandon" }
+    </button>
+    if run.is_locked(timer.now) {
+      <button class="small" on.click={timer.ask_to_cut_short()}>"End bath early"</button>
+    }
   </div>
 }

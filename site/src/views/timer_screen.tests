@@ -1,5 +1,5 @@
 import test_tabs { css, open_tab, wait }
-import ../hands { answer, bath_times, call }
+import ../hands { answer, bath_times, call, pour_developer }
 
 with test_tabs
 
@@ -44,4 +44,48 @@ test "the clock runs on while the page is closed" {
   tab.close()
   wait(63.5s)
   expect call(open_tab("/")) == "Agitate: Keep going for 0:07."
+}
+
+test "an abandoned roll wears the bottles that were poured, and no others" {
+  tab = open_tab("/")
+  pour_developer(tab)
+  wait(20s)
+  tab.click("Abandon")
+  tab.click("Keep going")
+  wait(20s)
+  tab.click("Abandon")
+  tab.click("Abandon it")
+  expect bath_times(tab) == ["0:40", "–", "–", "–"]
+  tab.reload()
+  answer(tab, "Next roll")
+  expect bath_times(tab) == ["8:15", "1:00", "5:00", "10:00"]
+}
+
+test "going back before the first pour wears nothing" {
+  tab = open_tab("/")
+  answer(tab, "Begin")
+  tab.click("Go back")
+  expect tab.is_visible("Begin") and bath_times(tab)[0] == "7:30"
+}
+
+test "a bath can be ended early" {
+  tab = open_tab("/")
+  pour_developer(tab)
+  wait(90s)
+  tab.click("End bath early")
+  tab.click("End it now")
+  expect call(tab).starts_with("Pour in the stop bath") and bath_times(tab)[0] == "1:30"
+}
+
+test "two tabs share one run, and a question that's out of date ends nothing" {
+  (first, second) = (open_tab("/"), open_tab("/"))
+  answer(first, "Begin")
+  answer(second, "Pouring now")
+  first.click("End bath early")
+  second.click("End bath early")
+  second.click("End it now")
+  answer(second, "Pouring now")
+  first.click("End it now")
+  expect call(first).starts_with("Agitate")
+  expect first.texts(css("[aria-current=true] span")) == ["Stop"]
 }

@@ -1,0 +1,37 @@
+import test_tabs { open_tab, wait }
+import ../hands { call, countdown }
+
+with test_tabs
+
+test "the space bar is the big key, even after another button has been clicked" {
+  tab = open_tab("/")
+  tab.press("space")
+  wait(1s)
+  tab.click("+0.5")
+  tab.press("space")
+  expect call(tab).starts_with("Agitate") and countdown(tab) == "7:10"
+}
+
+test "holding the space bar presses it once" {
+  tab = open_tab("/")
+  tab.key_down("space")
+  wait(2s)
+  tab.key_repeat("space")
+  expect call(tab).starts_with("Pour in the developer")
+}
+
+test "the arrows follow the thermometer" {
+  tab = open_tab("/")
+  for key in ["up", "up", "up", "down"] { tab.press(key) }
+  expect tab.value("Developer temperature") == "20.2"
+}
+
+test "in the thermometer's field, the space bar takes the reading and then presses the key" {
+  tab = open_tab("/")
+  tab.type("Developer temperature", "2o")
+  tab.press("space")
+  expect tab.is_visible("Begin")
+  tab.type("Developer temperature", "22")
+  tab.press("space")
+  expect call(tab).starts_with("Pour in the developer") and countdown(tab) == "6:10"
+}
