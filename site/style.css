@@ -30,7 +30,7 @@
   padding-inline: clamp(0.75rem, 3vw, 2rem);
 }
 
-.page > main {
+.page > main, [role="tabpanel"] {
   display: flex;
   flex: 1;
   flex-direction: column;
@@ -73,3 +73,21 @@
 }
 
 .flag svg { flex: none; color: var(--flag) }
+
+.reminder {
+  display: flex;
+  flex-wrap: wrap;
+  justify-content: space-between;
+  padding: 0.7rem 1rem;
+  border-radius: var(--radius);
+  background: var(--safelight);
+  color: #fff4e8;
+}
+
+.screen { display: grid; grid-template-columns: minmax(0, 1fr); gap: 1.5rem; padding-block: 1.25rem 3rem }
+.screen > header { display: flex; flex-wrap: wrap; gap: 1rem; align-items: center; justify-content: space-between }
+.screen h2 { font-size: 1.9rem }
+.cards { display: grid; grid-template-columns: repeat(auto-fill, minmax(min(21rem, 100%), 1fr)); gap: 1rem }
+.cards h3 { font-size: 1.3rem; overflow-wrap: anywhere }
+.fields { display: grid; grid-auto-columns: minmax(0, 1fr); grid-auto-flow: column; gap: 0.75rem; align-items: end }
+.fields :is(input, select) { width: 100%; min-width: 0 }

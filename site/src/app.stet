@@ -1,13 +1,51 @@
 import widgets/dialog
+import widgets/tabs
+import ./rules/calls
 import ./state/keys
+import ./state/timer
+import ./views/bottles_screen { BottlesScreen }
 import ./views/timer_screen { TimerScreen }
 
+table Screen | title: Str {
+  timer      | "Timer"
+  bottles    | "Bottles"
+}
+
+var screen = Screen.timer
+
 view Page() {
-  <div class="page dark" on.keydown={keys.hear(event)}>
+  <div class="page dark" on.keydown={if @screen == :timer { keys.hear(event) }}>
     <header class="masthead">
       <h1>"Darkroom Timer"</h1>
+      <tabs.Tabs
+        id="screens"
+        aria-label="Screens"
+        items={Screen.all}
+        selected={@screen}
+        on.select={@screen = value}
+      >
+        view label(choice) { {choice.title} }
+      </tabs.Tabs>
     </header>
-    <main><TimerScreen/></main>
+    <main>
+      if @screen != :timer { <RunningReminder/> }
+      <tabs.Panel id="screens">
+        match @screen {
+          :timer => <TimerScreen/>
+          :bottles => <BottlesScreen/>
+        }
+      </tabs.Panel>
+    </main>
     <dialog.ConfirmDialog/>
   </div>
+}
+
+// Keeps the call in sight on the other screens.
+view RunningReminder() {
+  if timer.is_running and timer.current is some(run) {
+    <button class="plain reminder" on.click={@screen = :timer}>
+      <strong>"{calls.countdown(run, timer.now)} · {calls.headline(run, timer.now)}"</strong>
+      <span>"Back to the timer"</span>
+    </button>
+  }
 }

@@ -1,5 +1,5 @@
 // Steps and questions that the page tests share.
-import test_tabs { BrowserTab, css, wait }
+import test_tabs { BrowserTab, css, role, wait }
 
 // Presses the big key, which has to have this label, and lets a second pass.
 pub fn answer(tab: BrowserTab, label: Str) {
@@ -23,3 +23,13 @@ pub fn pour_developer(tab: BrowserTab) {
   answer(tab, "Begin")
   tab.click("Pouring now")
 }
+
+// Abandons the run, and clears the timer for the next.
+pub fn abandon(tab: BrowserTab) {
+  tab.click("Abandon")
+  tab.click("Abandon it")
+  wait(1s)
+  answer(tab, "Next roll")
+}
+
+pub fn go_to(tab: BrowserTab, screen: Str) { tab.click(role(:tab, screen)) }

@@ -1,0 +1,65 @@
+import test_tabs { css, in_row, open_tab }
+import ../hands { abandon, bath_times, go_to, pour_developer }
+
+with test_tabs
+
+test "a bottle is counted as it's poured, and can't be swapped during its run" {
+  tab = open_tab("/")
+  pour_developer(tab)
+  go_to(tab, "Bottles")
+  expect tab.texts(css(".used"))
+    == ["1 of 4 rolls used", "0 of 15 rolls used", "0 of 24 rolls used"]
+  expect tab.texts(css(".wear")) == ["Next time +10%", "No extra time", "No extra time"]
+  expect tab.attribute(css(".develop .liquid"), "height") == "75"
+  expect tab.texts(css(".develop text")) == ["3", "left"]
+  expect tab.is_disabled(in_row("Rapid fixer", "Mix fresh"))
+  expect tab.texts(css(".reminder strong")) == ["7:30 · Agitate"]
+  tab.click(css(".reminder"))
+  expect bath_times(tab)[0] == "7:30"
+}
+
+test "a fresh batch starts from nothing" {
+  tab = open_tab("/")
+  pour_developer(tab)
+  abandon(tab)
+  go_to(tab, "Bottles")
+  tab.click(in_row("D-76 stock", "Mix fresh"))
+  tab.click("Replace it")
+  expect tab.texts(css(".develop h3, .develop .used"))
+    == ["D-76 stock (batch 2)", "0 of 4 rolls used"]
+  go_to(tab, "Timer")
+  expect bath_times(tab)[0] == "7:30"
+}
+
+test "editing a bottle keeps the rolls that are in the log" {
+  tab = open_tab("/")
+  pour_developer(tab)
+  abandon(tab)
+  go_to(tab, "Bottles")
+  tab.click(in_row("D-76 stock", "Edit"))
+  tab.type("Rolls that aren't in the log", "3")
+  tab.click("Save")
+  expect tab.texts(css(".develop p, .badge")) == ["4 of 4 rolls used", "Next time +40%", "Spent"]
+}
+
+test "a bottle is added to an empty shelf once its form is complete" {
+  tab = open_tab("/")
+  go_to(tab, "Bottles")
+  for name in ["D-76 stock", "Citric stop", "Rapid fixer"] {
+    tab.click(in_row(name, "Retire"))
+    tab.click("Retire it")
+  }
+
+  tab.click("Add a bottle")
+  tab.type("Name", "Hypam")
+  tab.type("Chemical", "fixer")
+  tab.click("Save")
+  expect tab.count(css(".bottle")) == 0 and tab.count(css(".empty")) == 1
+  tab.type("Rolls it lasts", "20")
+  tab.type("% longer per roll", "5")
+  tab.type("Rolls that aren't in the log", "4")
+  tab.click("Save")
+  go_to(tab, "Timer")
+  expect bath_times(tab) == ["7:30", "1:00", "6:00", "10:00"]
+  expect tab.texts(css(".film-strip small")) == ["One use", "One use", "Hypam +20%", "Water"]
+}
