@@ -11,6 +11,8 @@
   --card: #1e120e;
   --popover: #1e120e;
   --muted: #2a1a15;
+  --secondary: #35211a;
+  --accent: #432a20;
   --border: #3d271e;
   --safelight: #b9311a;
   --amber: #ffa94d;

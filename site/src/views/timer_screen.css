@@ -22,6 +22,7 @@
 }
 
 .call { display: grid; flex: 1 1 17rem; gap: 0.5rem; min-width: 0; overflow-wrap: anywhere }
+.call > * { margin: 0 }
 .call > small { color: var(--muted-foreground) }
 .call > h2 { color: var(--amber); font-size: clamp(1.8rem, 4.2vw, 3.4rem); line-height: 1.05 }
 .call > p { font-size: clamp(1.05rem, 2vw, 1.5rem) }

@@ -7,6 +7,7 @@ import ./big_key { BigKey }
 import ./dial { Dial }
 import ./drift_graph { DriftGraph }
 import ./film_strip { FilmStrip }
+import ./load_form { BottleWarnings, LoadForm }
 import ./thermometer { TableFlag, Thermometer }
 
 pub view TimerScreen() {
@@ -23,8 +24,18 @@ pub view TimerScreen() {
 view Ready(run: Run) {
   <FilmStrip run={run}/>
   <TableFlag development={run.development}/>
+  <BottleWarnings plan={run.plan}/>
   <div class="bench">
-    <div class="stage"><Dial run={run} now={timer.now}/></div>
+    <div class="stage">
+      <Dial run={run} now={timer.now}/>
+      <div class="call">
+        <h2>"Load the tank"</h2>
+        <small>
+          "Take the developer's temperature, and begin. Every pour and agitation is called, and one key answers them all."
+        </small>
+        <LoadForm/>
+      </div>
+    </div>
     <div class="card stack">
       <Thermometer/>
       <DriftGraph run={run} now={timer.now}/>

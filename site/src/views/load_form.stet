@@ -1,0 +1,63 @@
+// What's in the tank, and which bottles it will meet.
+import icons { Icon }
+import ../rules/bath { Bath, chemicals }
+import ../rules/run { Plan }
+import ../rules/shelf { BottleId }
+import ../state/saved
+
+pub view LoadForm() {
+  live setup = saved.room.setup
+
+  <div class="load">
+    <label class="film">
+      "Film and developer"
+      <select
+        value={@setup.recipe_id}
+        on.change={saved.change(room => room.setup.recipe_id = copy value)}
+      >
+        for id, recipe in @setup.recipes { <option value={id}>{recipe.name}</option> }
+      </select>
+    </label>
+    <label>
+      "Rolls in tank"
+      <select
+        value={@setup.rolls_in_tank()}
+        on.change={saved.change(room => room.setup.rolls = value)}
+      >
+        for count in 1..=@setup.tank.reels { <option value={count}>{count}</option> }
+      </select>
+    </label>
+    for bath in chemicals { <BottlePicker bath={bath}/> }
+  </div>
+}
+
+view BottlePicker(bath: Bath) {
+  live shelf = saved.room.shelf
+  live chosen: BottleId? = @shelf.chosen.get(bath)
+
+  <label>
+    "{bath.title} in"
+    <select value={@chosen} on.change={saved.change(room => room.choose_bottle(bath, value))}>
+      for id in @shelf.bottles_of(bath) { <option value={id}>{@shelf.bottles[id].label()}</option> }
+      <option value="">"One use"</option>
+    </select>
+  </label>
+}
+
+// These warn her and don't stop her, since she knows her chemicals best.
+pub view BottleWarnings(plan: Plan) {
+  for source in plan.sources key source.bath {
+    bottle = saved.room.shelf.bottles[source.bottle]
+    total = saved.room.rolls_used(source.bottle) + plan.rolls
+    if total > bottle.capacity {
+      <Warning text="This would be roll {total} for {source.label}, which lasts for {bottle.capacity}."/>
+    }
+    if bottle.volume < plan.volume {
+      <Warning text="{source.label} holds {bottle.volume} ml, and your tank needs {plan.volume} ml."/>
+    }
+  }
+}
+
+view Warning(text: Str) {
+  <p class="flag" role="alert"><Icon name={icons.flask_conical}/>{text}</p>
+}

@@ -1,0 +1,38 @@
+import test_tabs { css, in_row, open_tab }
+import ../hands { abandon, answer, bath_times, call, go_to, pour_developer }
+
+with test_tabs
+
+test "each roll in the tank counts, and she's warned before a bottle is overused" {
+  tab = open_tab("/")
+  tab.type("Rolls in tank", "2")
+  for expected in ["9:00", "10:30"] {
+    expect tab.count(css(".flag")) == 0
+    pour_developer(tab)
+    abandon(tab)
+    expect bath_times(tab)[0] == expected
+  }
+
+  expect tab.texts(css(".flag")) == ["This would be roll 6 for D-76 stock, which lasts for 4."]
+}
+
+test "developer that's mixed for one use wears no bottle" {
+  tab = open_tab("/")
+  tab.type("Develop in", "One use")
+  answer(tab, "Begin")
+  expect call(tab) == "Pour in the developer: 600 ml, mixed for one use."
+  answer(tab, "Pouring now")
+  abandon(tab)
+  tab.type("Develop in", "D-76 stock")
+  expect tab.texts(css(".film-strip small"))[0] == "D-76 stock"
+}
+
+test "she's warned of a bottle that won't fill the tank" {
+  tab = open_tab("/")
+  go_to(tab, "Bottles")
+  tab.click(in_row("Rapid fixer", "Edit"))
+  tab.type("Volume in ml", "599")
+  tab.click("Save")
+  go_to(tab, "Timer")
+  expect tab.texts(css(".flag")) == ["Rapid fixer holds 599 ml, and your tank needs 600 ml."]
+}
