@@ -4,10 +4,12 @@ import ./rules/calls
 import ./state/keys
 import ./state/timer
 import ./views/bottles_screen { BottlesScreen }
+import ./views/tables_screen { TablesScreen }
 import ./views/timer_screen { TimerScreen }
 
 table Screen | title: Str {
   timer      | "Timer"
+  tables     | "Tables"
   bottles    | "Bottles"
 }
 
@@ -32,6 +34,7 @@ view Page() {
       <tabs.Panel id="screens">
         match @screen {
           :timer => <TimerScreen/>
+          :tables => <TablesScreen/>
           :bottles => <BottlesScreen/>
         }
       </tabs.Panel>

@@ -75,3 +75,8 @@ fn interpolate(colder: Row, warmer: Row, temperature: Temperature) -> Seconds {
   change = (warmer.time - colder.time) * (temperature - colder.temperature)
   colder.time + (change + gap / 2).floor_div(gap)
 }
+
+// No developer does this, so it usually means that a row was mistyped.
+pub fn TimeTable.slows_as_it_warms(self) -> Bool {
+  any index in 1..@rows.size { @rows[index].time > @rows[index - 1].time }
+}

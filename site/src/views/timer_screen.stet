@@ -16,6 +16,8 @@ pub view TimerScreen() {
       <Running run={run}/>
     } else if saved.room.next_run(timer.now) is some(run) {
       <Ready run={run}/>
+    } else {
+      <p class="empty">"The timer needs a table of times. Add one under Tables."</p>
     }
     <BigKey/>
   </div>
