@@ -9,7 +9,7 @@ import ./views/timer_screen { TimerScreen }
 
 table Screen | title: Str {
   timer      | "Timer"
-  tables     | "Tables"
+  tables     | "Tables & tank"
   bottles    | "Bottles"
 }
 

@@ -1,4 +1,4 @@
-// Her tables of times and temperatures.
+// Her tank, and her tables of times and temperatures.
 import page
 import widgets/dialog
 import ../rules/agitation { Agitation }
@@ -8,12 +8,14 @@ import ../rules/times
 import ../state/saved
 import ./plot { Axis, BottomLabel, Plot, SideLabel }
 import ./recipe_form { RecipeForm }
+import ./tank_form { TankForm }
 
 pub view TablesScreen() {
   // The id of the recipe that's open, which may be a new one.
   var editing: Text? = none
 
   <div class="screen">
+    <TankForm/>
     <header>
       <hgroup>
         <h2>"Your tables"</h2>

@@ -5,7 +5,7 @@ with test_tabs
 
 test "her own table is listed, drawn and followed" {
   tab = open_tab("/")
-  go_to(tab, "Tables")
+  go_to(tab, "Tables & tank")
   tab.click("Add a table")
   tab.click("Add a row")
   for (field, text) in [
@@ -40,7 +40,7 @@ test "her own table is listed, drawn and followed" {
 
 test "a canceled edit changes nothing, and an unlikely one is questioned" {
   tab = open_tab("/")
-  go_to(tab, "Tables")
+  go_to(tab, "Tables & tank")
   for (button, flags) in [("Cancel", 0), ("Save", 1)] {
     tab.click("Edit")
     expect tab.value("Time 4") == "5:00"
@@ -53,7 +53,7 @@ test "a canceled edit changes nothing, and an unlikely one is questioned" {
 test "a run outlasts its table, and the next can't begin without one" {
   tab = open_tab("/")
   pour_developer(tab)
-  go_to(tab, "Tables")
+  go_to(tab, "Tables & tank")
   tab.click("Delete")
   tab.click("Delete it")
   go_to(tab, "Timer")
@@ -61,5 +61,5 @@ test "a run outlasts its table, and the next can't begin without one" {
   expect bath_times(tab)[0] == "7:10"
   abandon(tab)
   tab.press("space")
-  expect tab.is_visible("The timer needs a table of times. Add one under Tables.")
+  expect tab.is_visible("The timer needs a table of times. Add one under Tables & tank.")
 }

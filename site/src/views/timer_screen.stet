@@ -17,7 +17,7 @@ pub view TimerScreen() {
     } else if saved.room.next_run(timer.now) is some(run) {
       <Ready run={run}/>
     } else {
-      <p class="empty">"The timer needs a table of times. Add one under Tables."</p>
+      <p class="empty">"The timer needs a table of times. Add one under Tables & tank."</p>
     }
     <BigKey/>
   </div>
