@@ -4,6 +4,7 @@ import ./rules/calls
 import ./state/keys
 import ./state/timer
 import ./views/bottles_screen { BottlesScreen }
+import ./views/log_screen { LogScreen }
 import ./views/tables_screen { TablesScreen }
 import ./views/timer_screen { TimerScreen }
 
@@ -11,6 +12,7 @@ table Screen | title: Str {
   timer      | "Timer"
   tables     | "Tables & tank"
   bottles    | "Bottles"
+  log        | "Log"
 }
 
 var screen = Screen.timer
@@ -36,6 +38,7 @@ view Page() {
           :timer => <TimerScreen/>
           :tables => <TablesScreen/>
           :bottles => <BottlesScreen/>
+          :log => <LogScreen/>
         }
       </tabs.Panel>
     </main>

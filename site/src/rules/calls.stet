@@ -6,7 +6,7 @@ import ./times
 pub type Call = pour_in | agitate | rest | pour_out | overdue | finished | abandoned
 
 pub fn spells(run: Run) -> List<Spell> {
-  run.plan.recipe.agitation_in(run.bath()).spells(run.drains_at())
+  run.plan.recipe.agitation_in(run.bath()).spells(run.drains_at(run.bath()))
 }
 
 pub fn call_at(run: Run, now: Moment) -> Call {
@@ -19,7 +19,7 @@ pub fn call_at(run: Run, now: Moment) -> Call {
   }
 
   elapsed = run.elapsed(now)
-  if elapsed >= run.drains_at() {
+  if elapsed >= run.drains_at(run.bath()) {
     return if elapsed >= run.time_for(run.bath()) { :overdue } else { :pour_out }
   }
 
@@ -56,7 +56,7 @@ pub fn detail(run: Run, now: Moment) -> Text {
 
 fn what_comes_next(run: Run, elapsed: Int) -> Text {
   spell = spells(run).first_where(spell => elapsed < spell.until)
-    else return "Pour out in {times.show_left(run.drains_at() - elapsed)}."
+    else return "Pour out in {times.show_left(run.drains_at(run.bath()) - elapsed)}."
 
   if elapsed < spell.from { return "Agitate in {times.show_left(spell.from - elapsed)}." }
   "Keep going for {times.show_left(spell.until - elapsed)}."

@@ -84,14 +84,14 @@ pub fn Run.time_for(self, bath: Bath) -> Int {
 }
 
 // When to begin pouring out. Even a very short bath gets half of its time first.
-pub fn Run.drains_at(self) -> Int {
-  time = @time_for(@bath())
-  if @bath() == :wash { time } else { time - min(drain_time, time / 2) }
+pub fn Run.drains_at(self, bath: Bath) -> Int {
+  time = @time_for(bath)
+  if bath == :wash { time } else { time - min(drain_time, time / 2) }
 }
 
 // The key is locked while a bath works, so that a stray elbow can't end it.
 pub fn Run.is_locked(self, now: Moment) -> Bool {
-  @phase is :soaking(_) and @elapsed(now) < @drains_at()
+  @phase is :soaking(_) and @elapsed(now) < @drains_at(@bath())
 }
 
 // Whether there's any development still to come for a reading to change.

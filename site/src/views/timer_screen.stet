@@ -8,6 +8,7 @@ import ./dial { Dial }
 import ./drift_graph { DriftGraph }
 import ./film_strip { FilmStrip }
 import ./load_form { BottleWarnings, LoadForm }
+import ./note_field { NoteField }
 import ./thermometer { TableFlag, Thermometer }
 
 pub view TimerScreen() {
@@ -55,7 +56,11 @@ view Running(run: Run) {
         <small>"{run.plan.recipe.name} · {run.plan.rolls.with_noun("roll", "rolls")}"</small>
         <h2 aria-live="assertive">{calls.headline(run, timer.now)}</h2>
         <p>{calls.detail(run, timer.now)}</p>
-        if run.phase != :ended { <WaysOut run={run}/> }
+        if run.phase != :ended {
+          <WaysOut run={run}/>
+        } else {
+          <NoteField index={saved.room.runs.size - 1}/>
+        }
       </div>
     </div>
     <div class="card stack">

@@ -1,0 +1,81 @@
+// The log, as it's read on the page and in a spreadsheet.
+import csv
+import fields
+import ./bath { Bath }
+import ./darkroom { Darkroom }
+import ./run { Run }
+import ./temperature { Scale }
+import ./times
+
+// `number` is the run's place in the log, counted from 1.
+pub data Entry {
+  number: Int,
+  began: Moment,
+  film: Text,
+  rolls: Int,
+  temperature: Text,
+  developed: Text,
+  bottles: Text,
+  remarks: Text,
+  note: Text,
+}
+
+pub Entry is fields.Fields
+Entry is csv.Csv
+
+// Every run that has had a pour, oldest first.
+pub fn entries(room: Darkroom) -> List<Entry> {
+  var found = List<Entry>()
+  for index, run in room.runs {
+    if run.pours() == 0 { continue }
+    found.push(Entry {
+      number: index + 1,
+      began: run.began,
+      film: run.plan.recipe.name,
+      rolls: run.plan.rolls,
+      temperature: temperature_range(run, room.setup.scale),
+      developed: run.spent.first().map(time => times.show_passed(time)) else "",
+      bottles: bottles_used(run),
+      remarks: remarks(run),
+      note: room.notes.get(index) else "",
+    })
+  }
+
+  found
+}
+
+pub fn to_csv(room: Darkroom) -> Text {
+  var writer = csv.Writer.for_people(',')
+  writer.write_header<Entry>()
+  for entry in entries(room) { writer.write_record(entry) }
+  writer.take_text()
+}
+
+fn temperature_range(run: Run, scale: Scale) -> Text {
+  sorted = run.development.readings().map(reading => reading.temperature).sorted()
+  (low, high) = (sorted[0], sorted[sorted.size - 1])
+  if low == high { scale.show(low) } else { "{scale.number(low)}–{scale.show(high)}" }
+}
+
+fn bottles_used(run: Run) -> Text {
+  poured = run.plan.sources.filter(source => run.rolls_through(source.bottle) > 0)
+  poured.map(source => source.label).join(", ")
+}
+
+fn remarks(run: Run) -> Text {
+  var text = if run.is_abandoned {
+    "Abandoned"
+  } else if run.phase == :ended {
+    "Finished"
+  } else {
+    "In progress"
+  }
+
+  for index, time in run.spent {
+    bath = Bath.all[index]
+    if time < run.drains_at(bath) and not run.is_abandoned { text.add(", {bath.liquid} cut short") }
+  }
+
+  if run.development.has_left_table() { text.add(", outside the table") }
+  text
+}

@@ -1,0 +1,67 @@
+import test_tabs { css, open_tab, wait }
+import ../hands { abandon, answer, bath_times, enter_reading, go_to, pour_developer }
+
+with test_tabs
+
+test "a roll is in the log from its first pour" {
+  tab = open_tab("/")
+  answer(tab, "Begin")
+  go_to(tab, "Log")
+  expect tab.is_visible("A roll is logged as soon as its developer is poured.")
+  go_to(tab, "Timer")
+  answer(tab, "Pouring now")
+  go_to(tab, "Log")
+  expect tab.is_visible("1 roll so far") and tab.is_visible("In progress")
+}
+
+test "the log says what happened to each roll, newest first" {
+  tab = open_tab("/")
+  pour_developer(tab)
+  wait(100s)
+  enter_reading(tab, "25")
+  wait(20s)
+  abandon(tab)
+
+  enter_reading(tab, "24")
+  tab.type("Rolls in tank", "2")
+  answer(tab, "Begin")
+  for time in [325s, 60s, 300s] {
+    tab.click("Pouring now")
+    wait(time)
+    answer(tab, "Tank is empty")
+  }
+
+  answer(tab, "Pouring now")
+  tab.click("End bath early")
+  tab.click("End it now")
+  tab.type("Note", "Lisbon trams")
+  tab.reload()
+  go_to(tab, "Log")
+  expect tab.is_visible("3 rolls so far")
+  expect tab.texts(css("tbody tr")) == [
+    "2 Example: HP5 Plus in D-76 Lisbon trams Mar 1, 2027 2 24.0 °C 5:25 "
+      + "D-76 stock, Citric stop, Rapid fixer Finished, wash water cut short",
+    "1 Example: HP5 Plus in D-76 Mar 1, 2027 1 20.0–25.0 °C 2:00 "
+      + "D-76 stock Abandoned, outside the table",
+  ]
+
+  tab.click(css("tbody tr:last-child button"))
+  expect bath_times(tab) == ["2:00", "–", "–", "–"]
+  expect tab.texts(css(".readings li")) == ["20.0 °C at 0:00", "25.0 °C at 1:40, above the table"]
+}
+
+test "the log can be downloaded, with its notes" {
+  tab = open_tab("/")
+  pour_developer(tab)
+  abandon(tab)
+  go_to(tab, "Log")
+  tab.click("Example: HP5 Plus in D-76")
+  tab.type("Note", "Lid fell off, alas")
+  tab.click("Close")
+  tab.click("Download as CSV")
+  text = tab.downloads()[0].text()
+  expect text.starts_with("number,began,film,rolls,temperature,developed,bottles,remarks,note")
+
+  // The apostrophe stops a spreadsheet from reading a time of day.
+  expect text.contains(`"1","20.0 °C","'0:00","D-76 stock","Abandoned","Lid fell off, alas"`)
+}
