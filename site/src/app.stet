@@ -1,12 +1,17 @@
+import icons { Icon }
 import widgets/dialog
 import widgets/tabs
 import ./rules/calls
 import ./state/keys
+import ./state/speaker { BrowserSpeaker, Speaker }
 import ./state/timer
+import ./state/voice
 import ./views/bottles_screen { BottlesScreen }
 import ./views/log_screen { LogScreen }
 import ./views/tables_screen { TablesScreen }
 import ./views/timer_screen { TimerScreen }
+
+with Speaker = BrowserSpeaker {}
 
 table Screen | title: Str {
   timer      | "Timer"
@@ -17,8 +22,13 @@ table Screen | title: Str {
 
 var screen = Screen.timer
 
+fn hear(event: KeyEvent) {
+  voice.notice_touch()
+  if @screen == :timer { keys.hear(event) }
+}
+
 view Page() {
-  <div class="page dark" on.keydown={if @screen == :timer { keys.hear(event) }}>
+  <div class="page dark" on.click={voice.notice_touch()} on.keydown={hear(event)}>
     <header class="masthead">
       <h1>"Darkroom Timer"</h1>
       <tabs.Tabs
@@ -30,8 +40,19 @@ view Page() {
       >
         view label(choice) { {choice.title} }
       </tabs.Tabs>
+      <button
+        class="ghost icon"
+        aria-label="Mute"
+        aria-pressed={voice.is_muted}
+        on.click={voice.toggle()}
+      >
+        <Icon name={if voice.is_muted { icons.volume_x } else { icons.volume_2 }}/>
+      </button>
     </header>
     <main>
+      if voice.needs_touch {
+        <p class="flag" role="alert">"Tap the page or press a key to hear the calls."</p>
+      }
       if @screen != :timer { <RunningReminder/> }
       <tabs.Panel id="screens">
         match @screen {

@@ -1,0 +1,52 @@
+// The device's speaker. It's a port so that tests can listen to it.
+import browser
+
+pub port Speaker {
+  // Some browsers allow sound only if this is called during a click or a key press.
+  wake()
+
+  // Plays notes, which are in hertz, and says the words.
+  announce(notes: [F64], words: Str)
+}
+
+pub data BrowserSpeaker {}
+
+const note_seconds = 0.16
+
+var audio: AudioContext? = none
+
+pub BrowserSpeaker is Speaker {
+  fn wake(self) { start_audio() }
+
+  fn announce(self, notes: [F64], words: Str) {
+    for index, frequency in notes { beep(frequency, F64(index) * note_seconds) }
+    if not window.supports("speechSynthesis") { return }
+    utterance = SpeechSynthesisUtterance(words)
+    utterance.lang = "en"
+    window.speech_synthesis.cancel()
+    window.speech_synthesis.speak(utterance)
+  }
+}
+
+// A phone suspends sound when it rings. If it won't resume yet, the next touch tries again.
+action start_audio() {
+  restart if running
+
+  if @audio is none and window.supports("AudioContext") { @audio = AudioContext() }
+  context = @audio else return
+  await context.resume() catch _ { return }
+}
+
+fn beep(frequency: F64, delay: F64) {
+  context = @audio else return
+  start = context.current_time + delay
+  end = start + note_seconds * 2.0
+  tone = OscillatorNode(context, frequency: frequency, type: :triangle)
+  volume = GainNode(context)
+  volume.gain.set_value_at_time(0.5, start)
+  volume.gain.exponential_ramp_to_value_at_time(0.001, end)
+  tone.connect(volume)
+  volume.connect(context.destination)
+  tone.start(start)
+  tone.stop(end)
+}

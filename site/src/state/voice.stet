@@ -1,0 +1,50 @@
+// Makes each call aloud, since her eyes are on the tank.
+import storage
+import ../rules/calls { Call }
+import ./saved
+import ./speaker { Speaker }
+import ./timer
+
+// A bath that has run over is called this many times, this far apart.
+const overdue_calls = 6
+const overdue_gap = 10s
+
+live muting = storage.slot("muted", false)
+var has_been_touched = false
+
+pub live is_muted: Bool = @muting.value
+
+// A browser keeps a page silent until it's touched, which matters after a reload in mid-roll.
+pub live needs_touch = timer.is_running and not @is_muted and not @has_been_touched
+
+live cue = timer.current.map(run => (saved.room.stage(), calls.call_at(run, timer.now)))
+
+pub fn toggle() { @muting.set(not @is_muted) }
+
+pub fn notice_touch() {
+  Speaker.wake()
+  @has_been_touched = true
+}
+
+task announce {
+  run while @has_been_touched and not @is_muted
+  restart on @cue
+
+  run = timer.current else return
+  call = calls.call_at(run, timer.now)
+  for _ in 0..(if call == :overdue { overdue_calls } else { 1 }) {
+    Speaker.announce(tune(call), calls.headline(run, timer.now))
+    await sleep(overdue_gap)
+  }
+}
+
+// Each call has its own tune, for a device that has no voice.
+table tune(call: Call) -> List<F64> {
+  :pour_in   => [659.0]
+  :agitate   => [523.0, 784.0]
+  :rest      => [784.0, 523.0]
+  :pour_out  => [880.0, 880.0, 880.0]
+  :overdue   => [1175.0, 880.0, 1175.0, 880.0]
+  :finished  => [523.0, 659.0, 784.0, 1047.0]
+  :abandoned => [330.0]
+}

@@ -1,0 +1,46 @@
+import test_tabs { open_tab, wait }
+import ../hands { enter_reading, go_to, pour_developer }
+
+with test_tabs, Speaker = QuietSpeaker {}
+
+type QuietSpeaker {}
+
+QuietSpeaker is Speaker {
+  fn wake(self) {}
+  fn announce(self, _notes: [F64], _words: Str) {}
+}
+
+fn heard() -> List<Text> { Speaker.announce.calls.map(call => call.args.words) }
+
+test "each call is spoken once on any screen, and an overrun is repeated" {
+  tab = open_tab("/")
+  pour_developer(tab)
+  enter_reading(tab, "24")
+  go_to(tab, "Log")
+  tab.hide()
+  wait(315s)
+  agitations = "Agitate, Let it rest, ".repeat(5)
+  expect heard().join(", ")
+    == "Pour in the developer, {agitations}Pour out the developer, Time is up, Time is up"
+}
+
+test "a muted page says nothing, even after a reload" {
+  tab = open_tab("/")
+  tab.click("Mute")
+  tab.reload()
+  pour_developer(tab)
+  expect heard().is_empty()
+  tab.click("Mute")
+  expect heard() == ["Agitate"]
+}
+
+test "after a reload, it asks for the touch that allows sound" {
+  request = "Tap the page or press a key to hear the calls."
+  tab = open_tab("/")
+  pour_developer(tab)
+  tab.reload()
+  wait(40s)
+  expect tab.is_visible(request)
+  tab.press("space")
+  expect not tab.is_visible(request) and heard().last() == "Let it rest"
+}
