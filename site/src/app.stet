@@ -3,6 +3,7 @@ import widgets/dialog
 import widgets/tabs
 import ./rules/calls
 import ./state/keys
+import ./state/saved
 import ./state/speaker { BrowserSpeaker, Speaker }
 import ./state/timer
 import ./state/voice
@@ -22,6 +23,10 @@ table Screen | title: Str {
 
 var screen = Screen.timer
 
+// Anything that she entered on the other screens would be thrown away with a rehearsal.
+live closed_screens =
+  Screen.all.filter(other => saved.is_rehearsing and other != :timer).map(other => Int(other))
+
 fn hear(event: KeyEvent) {
   voice.notice_touch()
   if @screen == :timer { keys.hear(event) }
@@ -36,6 +41,7 @@ view Page() {
         aria-label="Screens"
         items={Screen.all}
         selected={@screen}
+        disabled={@closed_screens}
         on.select={@screen = value}
       >
         view label(choice) { {choice.title} }

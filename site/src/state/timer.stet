@@ -9,28 +9,41 @@ import ./saved
 // Wet fingers bounce, so the key takes no second press for this long.
 const bounce_time = 1s
 
+pub const rehearsal_speed = 10
+
 // Times are worked out from the moment of the pour, so a late tick or a reload loses nothing.
 pub var now = Clock.now()
+var rehearsal_began = Clock.now()
 
+live speed = if saved.is_rehearsing { rehearsal_speed } else { 1 }
 pub live current: Run? = saved.room.current()
 pub live is_running = @current is some(run) and run.phase != :ended
 pub live takes_readings = @current?.takes_readings(@now) else true
+
+fn read_clock() {
+  @now = @rehearsal_began + (Clock.now() - @rehearsal_began) * @speed
+}
+
+pub fn rehearse() {
+  @rehearsal_began = Clock.now()
+  saved.start_rehearsal(@rehearsal_began)
+}
 
 task tick {
   restart on @current
 
   loop {
-    @now = Clock.now()
+    read_clock()
     run = @current else return
     if run.phase is not :soaking(_) { return }
-    await sleep(calls.until_next_second(run, @now))
+    await sleep(calls.until_next_second(run, @now) / @speed)
   }
 }
 
 pub action press_key() {
   skip if running
 
-  @now = Clock.now()
+  read_clock()
   moment = @now
   match @current {
     none => saved.change(room => room.begin(moment))
@@ -43,7 +56,7 @@ pub action press_key() {
 }
 
 fn send(command: Command, seen: Stage) {
-  @now = Clock.now()
+  read_clock()
   moment = @now
   saved.change(room => room.apply(command, seen, moment))
 }

@@ -13,10 +13,8 @@ import ./thermometer { TableFlag, Thermometer }
 
 pub view TimerScreen() {
   <div class="timer-screen">
-    if timer.current is some(run) {
-      <Running run={run}/>
-    } else if saved.room.next_run(timer.now) is some(run) {
-      <Ready run={run}/>
+    if (timer.current else saved.room.next_run(timer.now)) is some(run) {
+      <Bench run={run} has_begun={timer.current is not none}/>
     } else {
       <p class="empty">"The timer needs a table of times. Add one under Tables & tank."</p>
     }
@@ -24,57 +22,66 @@ pub view TimerScreen() {
   </div>
 }
 
-view Ready(run: Run) {
-  <FilmStrip run={run}/>
+// Until a run has begun, this previews the one that would.
+view Bench(run: Run, has_begun: Bool) {
+  <FilmStrip run={run} is_live={has_begun}/>
   <TableFlag development={run.development}/>
-  <BottleWarnings plan={run.plan}/>
+  if not has_begun { <BottleWarnings plan={run.plan}/> }
   <div class="bench">
-    <div class="stage">
-      <Dial run={run} now={timer.now}/>
+    <div class="stage" class.begun={has_begun}>
+      if run.phase != :ended { <Dial run={run} now={timer.now}/> }
       <div class="call">
-        <h2>"Load the tank"</h2>
-        <small>
-          "Take the developer's temperature, and begin. Every pour and agitation is called, and one key answers them all."
-        </small>
-        <LoadForm/>
+        if has_begun { <Calling run={run}/> } else { <Loading/> }
       </div>
     </div>
     <div class="card stack">
-      <Thermometer/>
+      if timer.takes_readings { <Thermometer/> }
       <DriftGraph run={run} now={timer.now}/>
     </div>
   </div>
 }
 
-view Running(run: Run) {
-  <FilmStrip run={run} is_live={true}/>
-  <TableFlag development={run.development}/>
-  <div class="bench">
-    <div class="stage">
-      if run.phase != :ended { <Dial run={run} now={timer.now}/> }
-      <div class="call">
-        <small>"{run.plan.recipe.name} · {run.plan.rolls.with_noun("roll", "rolls")}"</small>
-        <h2 aria-live="assertive">{calls.headline(run, timer.now)}</h2>
-        <p>{calls.detail(run, timer.now)}</p>
-        if run.phase != :ended {
-          <WaysOut run={run}/>
-        } else {
-          <NoteField index={saved.room.runs.size - 1}/>
-        }
-      </div>
-    </div>
-    <div class="card stack">
-      if run.takes_readings(timer.now) { <Thermometer/> }
-      <DriftGraph run={run} now={timer.now}/>
-    </div>
+view Loading() {
+  <h2>"Load the tank"</h2>
+  <small>
+    "Take the developer's temperature, and begin. "
+    "Each pour and agitation is called, and one key does the rest."
+  </small>
+  <LoadForm/>
+  <div class="row">
+    <button class="small" on.click={timer.rehearse()}>
+      "Rehearse at {timer.rehearsal_speed}× speed"
+    </button>
   </div>
+}
+
+view Calling(run: Run) {
+  if saved.is_rehearsing {
+    <strong class="flag">"Rehearsal. Don't develop real film by this clock."</strong>
+  } else {
+    <small>"{run.plan.recipe.name} · {run.plan.rolls.with_noun("roll", "rolls")}"</small>
+  }
+  <h2 aria-live="assertive">{calls.headline(run, timer.now)}</h2>
+  if run.phase != :ended {
+    <p>{calls.detail(run, timer.now)}</p>
+    <WaysOut run={run}/>
+  } else if saved.is_rehearsing {
+    <p>"Nothing was logged, and no bottle was worn."</p>
+  } else {
+    <p>{calls.detail(run, timer.now)}</p>
+    <NoteField index={saved.room.runs.size - 1}/>
+  }
 }
 
 view WaysOut(run: Run) {
   <div class="row">
-    <button class="small" on.click={timer.ask_to_abandon()}>
-      if run.pours() == 0 { "Go back" } else { "Abandon" }
-    </button>
+    if saved.is_rehearsing {
+      <button class="small" on.click={saved.end_rehearsal()}>"End rehearsal"</button>
+    } else {
+      <button class="small" on.click={timer.ask_to_abandon()}>
+        if run.pours() == 0 { "Go back" } else { "Abandon" }
+      </button>
+    }
     if run.is_locked(timer.now) {
       <button class="small" on.click={timer.ask_to_cut_short()}>"End bath early"</button>
     }

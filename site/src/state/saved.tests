@@ -1,0 +1,33 @@
+import test_tabs { open_tab, role, wait }
+import ../hands { answer, bath_times, call, countdown, pour_developer }
+
+with test_tabs
+
+test "a rehearsal runs fast, and saves nothing" {
+  tab = open_tab("/")
+  tab.click("Rehearse at 10× speed")
+  expect tab.is_disabled(role(:tab, "Bottles"))
+  for time in [45s, 6s, 30s, 61s] {
+    tab.click("Pouring now")
+    wait(time)
+    answer(tab, "Tank is empty")
+  }
+
+  expect call(tab) == "Hang it up to dry: Nothing was logged, and no bottle was worn."
+  expect bath_times(tab) == ["7:30", "1:00", "5:00", "10:10"]
+  answer(tab, "Next roll")
+  expect tab.stored(:unsent, "darkroom") is none
+  answer(tab, "Begin")
+  expect tab.stored(:unsent, "darkroom") is not none
+}
+
+test "after a rehearsal is broken off, the clock and the bottles are real again" {
+  tab = open_tab("/")
+  tab.click("Rehearse at 10× speed")
+  answer(tab, "Pouring now")
+  tab.click("+0.5")
+  tab.click("End rehearsal")
+  pour_developer(tab)
+  wait(10.5s)
+  expect countdown(tab) == "7:20"
+}
