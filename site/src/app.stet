@@ -4,7 +4,7 @@ import widgets/tabs
 import ./rules/calls
 import ./state/keys
 import ./state/saved
-import ./state/speaker { BrowserSpeaker, Speaker }
+import ./state/device { BrowserDevice, Device }
 import ./state/timer
 import ./state/voice
 import ./views/bottles_screen { BottlesScreen }
@@ -12,7 +12,7 @@ import ./views/log_screen { LogScreen }
 import ./views/tables_screen { TablesScreen }
 import ./views/timer_screen { TimerScreen }
 
-with Speaker = BrowserSpeaker {}
+with Device = BrowserDevice {}
 
 table Screen | title: Str {
   timer      | "Timer"

@@ -1,5 +1,6 @@
 // Steps and questions that the page tests share.
 import test_tabs { BrowserTab, css, role, wait }
+import ./state/device { Device }
 
 // Presses the big key, which has to have this label, and lets a second pass.
 pub fn answer(tab: BrowserTab, label: Str) {
@@ -33,3 +34,12 @@ pub fn abandon(tab: BrowserTab) {
 }
 
 pub fn go_to(tab: BrowserTab, screen: Str) { tab.click(role(:tab, screen)) }
+
+// With this in place of the real device, a test needs no Chromium.
+pub data QuietDevice {}
+
+pub QuietDevice is Device {
+  fn allow_sound(self) {}
+  fn announce(self, _notes: [F64], _words: Str) {}
+  fn keep_awake(self, _is_wanted: Bool) {}
+}

@@ -1,7 +1,8 @@
 import test_tabs { open_tab, wait }
-import ../hands { call, countdown }
+import ../hands { QuietDevice, call, countdown }
+import ./device { Device }
 
-with test_tabs
+with test_tabs, Device = QuietDevice {}
 
 test "the space bar is the big key, even after another button has been clicked" {
   tab = open_tab("/")

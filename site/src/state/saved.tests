@@ -1,7 +1,8 @@
 import test_tabs { open_tab, role, wait }
-import ../hands { answer, bath_times, call, countdown, pour_developer }
+import ../hands { QuietDevice, answer, bath_times, call, countdown, pour_developer }
+import ./device { Device }
 
-with test_tabs
+with test_tabs, Device = QuietDevice {}
 
 test "a rehearsal runs fast, and saves nothing" {
   tab = open_tab("/")

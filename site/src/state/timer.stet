@@ -4,6 +4,7 @@ import ../rules/calls
 import ../rules/darkroom { Stage }
 import ../rules/run { Command, Run }
 import ../rules/temperature { Temperature }
+import ./device { Device }
 import ./saved
 
 // Wet fingers bounce, so the key takes no second press for this long.
@@ -37,6 +38,16 @@ task tick {
     run = @current else return
     if run.phase is not :soaking(_) { return }
     await sleep(calls.until_next_second(run, @now) / @speed)
+  }
+}
+
+// A browser lets go of the screen whenever the page is hidden, so it has to be asked again.
+task stay_awake {
+  restart on @is_running
+
+  loop {
+    if Window.is_visible() { Device.keep_awake(@is_running) }
+    await Window.wait_for(["visibilitychange"])
   }
 }
 

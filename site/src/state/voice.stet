@@ -2,7 +2,7 @@
 import storage
 import ../rules/calls { Call }
 import ./saved
-import ./speaker { Speaker }
+import ./device { Device }
 import ./timer
 
 // A bath that has run over is called this many times, this far apart.
@@ -22,7 +22,7 @@ live cue = timer.current.map(run => (saved.room.stage(), calls.call_at(run, time
 pub fn toggle() { @muting.set(not @is_muted) }
 
 pub fn notice_touch() {
-  Speaker.wake()
+  Device.allow_sound()
   @has_been_touched = true
 }
 
@@ -33,7 +33,7 @@ task announce {
   run = timer.current else return
   call = calls.call_at(run, timer.now)
   for _ in 0..(if call == :overdue { overdue_calls } else { 1 }) {
-    Speaker.announce(tune(call), calls.headline(run, timer.now))
+    Device.announce(tune(call), calls.headline(run, timer.now))
     await sleep(overdue_gap)
   }
 }

@@ -1,16 +1,9 @@
 import test_tabs { open_tab, wait }
-import ../hands { enter_reading, go_to, pour_developer }
+import ../hands { QuietDevice, enter_reading, go_to, pour_developer }
 
-with test_tabs, Speaker = QuietSpeaker {}
+with test_tabs, Device = QuietDevice {}
 
-type QuietSpeaker {}
-
-QuietSpeaker is Speaker {
-  fn wake(self) {}
-  fn announce(self, _notes: [F64], _words: Str) {}
-}
-
-fn heard() -> List<Text> { Speaker.announce.calls.map(call => call.args.words) }
+fn heard() -> List<Text> { Device.announce.calls.map(call => call.args.words) }
 
 test "each call is spoken once on any screen, and an overrun is repeated" {
   tab = open_tab("/")

@@ -1,7 +1,8 @@
 import test_tabs { css, in_row, open_tab }
-import ../hands { abandon, bath_times, go_to, pour_developer }
+import ../hands { QuietDevice, abandon, bath_times, go_to, pour_developer }
+import ../state/device { Device }
 
-with test_tabs
+with test_tabs, Device = QuietDevice {}
 
 test "a bottle is counted as it's poured, and can't be swapped during its run" {
   tab = open_tab("/")

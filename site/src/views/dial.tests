@@ -1,7 +1,9 @@
 import test_tabs { css, open_tab, wait }
-import ../hands { answer }
+import ../hands { QuietDevice, answer }
+import ../state/device { Device }
 
-test "the dial counts down, fills up, and then counts the overrun" with test_tabs {
+test "the dial counts down, fills up, and then counts the overrun"
+    with test_tabs, Device = QuietDevice {} {
   tab = open_tab("/")
   expect tab.count(css(".spell")) == 8
   answer(tab, "Begin")

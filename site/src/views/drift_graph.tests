@@ -1,7 +1,8 @@
 import test_tabs { css, open_tab, wait }
-import ../hands { enter_reading, pour_developer }
+import ../hands { QuietDevice, enter_reading, pour_developer }
+import ../state/device { Device }
 
-with test_tabs
+with test_tabs, Device = QuietDevice {}
 
 test "the graph draws each reading where it was taken" {
   tab = open_tab("/")

@@ -1,7 +1,8 @@
 import test_tabs { css, in_row, open_tab }
-import ../hands { abandon, answer, bath_times, call, go_to, pour_developer }
+import ../hands { QuietDevice, abandon, answer, bath_times, call, go_to, pour_developer }
+import ../state/device { Device }
 
-with test_tabs
+with test_tabs, Device = QuietDevice {}
 
 test "each roll in the tank counts, and she's warned before a bottle is overused" {
   tab = open_tab("/")

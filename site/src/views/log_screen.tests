@@ -1,7 +1,8 @@
 import test_tabs { css, open_tab, wait }
-import ../hands { abandon, answer, bath_times, enter_reading, go_to, pour_developer }
+import ../hands { QuietDevice, abandon, answer, bath_times, enter_reading, go_to, pour_developer }
+import ../state/device { Device }
 
-with test_tabs
+with test_tabs, Device = QuietDevice {}
 
 test "a roll is in the log from its first pour" {
   tab = open_tab("/")

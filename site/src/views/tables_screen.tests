@@ -1,7 +1,8 @@
 import test_tabs { css, open_tab, wait }
-import ../hands { abandon, bath_times, call, go_to, pour_developer }
+import ../hands { QuietDevice, abandon, bath_times, call, go_to, pour_developer }
+import ../state/device { Device }
 
-with test_tabs
+with test_tabs, Device = QuietDevice {}
 
 test "her own table is listed, drawn and followed" {
   tab = open_tab("/")

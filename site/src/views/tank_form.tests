@@ -1,7 +1,8 @@
 import test_tabs { css, open_tab }
-import ../hands { answer, call, countdown, enter_reading, go_to }
+import ../hands { QuietDevice, answer, call, countdown, enter_reading, go_to }
+import ../state/device { Device }
 
-with test_tabs
+with test_tabs, Device = QuietDevice {}
 
 test "a smaller tank takes less to fill, and fewer rolls" {
   tab = open_tab("/")

@@ -1,7 +1,8 @@
 import test_tabs { css, open_tab, wait }
-import ../hands { answer, bath_times, countdown, enter_reading, pour_developer }
+import ../hands { QuietDevice, answer, bath_times, countdown, enter_reading, pour_developer }
+import ../state/device { Device }
 
-with test_tabs
+with test_tabs, Device = QuietDevice {}
 
 test "before the pour, a reading sets the whole time" {
   tab = open_tab("/")

@@ -1,7 +1,8 @@
 import test_tabs { css, open_tab, wait }
-import ../hands { answer, bath_times, call, pour_developer }
+import ../hands { QuietDevice, answer, bath_times, call, pour_developer }
+import ../state/device { Device }
 
-with test_tabs
+with test_tabs, Device = QuietDevice {}
 
 test "one key takes a roll from the developer to the drying line" {
   tab = open_tab("/")

@@ -1,22 +1,27 @@
-// The device's speaker. It's a port so that tests can listen to it.
+// The device's speaker and screen. They're behind a port so that tests can listen in.
 import browser
 
-pub port Speaker {
+pub port Device {
   // Some browsers allow sound only if this is called during a click or a key press.
-  wake()
+  allow_sound()
 
   // Plays notes, which are in hertz, and says the words.
   announce(notes: [F64], words: Str)
+
+  keep_awake(is_wanted: Bool)
 }
 
-pub data BrowserSpeaker {}
+pub data BrowserDevice {}
 
 const note_seconds = 0.16
 
 var audio: AudioContext? = none
+var wake_lock: WakeLockSentinel? = none
 
-pub BrowserSpeaker is Speaker {
-  fn wake(self) { start_audio() }
+pub BrowserDevice is Device {
+  fn allow_sound(self) { start_audio() }
+
+  fn keep_awake(self, is_wanted: Bool) { hold_screen(is_wanted) }
 
   fn announce(self, notes: [F64], words: Str) {
     for index, frequency in notes { beep(frequency, F64(index) * note_seconds) }
@@ -49,4 +54,17 @@ fn beep(frequency: F64, delay: F64) {
   volume.connect(context.destination)
   tone.start(start)
   tone.stop(end)
+}
+
+// A device that's low on power may refuse, and the timer works all the same.
+action hold_screen(is_wanted: Bool) {
+  queue if running
+
+  if @wake_lock.take() is some(held) {
+    await held.release() catch _ {}
+  }
+
+  if is_wanted and navigator.supports("wakeLock") {
+    @wake_lock = await navigator.wake_lock.request(:screen) catch _ { return }
+  }
 }
