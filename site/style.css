@@ -17,6 +17,7 @@
   --safelight: #b9311a;
   --amber: #ffa94d;
   --flag: #ff7a66;
+  --dial-size: clamp(13rem, min(43dvh, 32vw), 23rem);
   --radius: 0.7rem;
   --font-size: 1rem;
   --font-heading: "Iowan Old Style", "Palatino Linotype", Georgia, serif;
@@ -51,6 +52,7 @@
   flex: 1;
   gap: 0.7rem;
   align-items: center;
+  margin: 0;
   font-size: 1.5rem;
   white-space: nowrap;
 }
@@ -68,6 +70,7 @@
   display: flex;
   gap: 0.6rem;
   align-items: center;
+  margin: 0;
   padding: 0.5rem 0.9rem;
   border: 1px solid var(--flag);
   border-radius: var(--radius);
@@ -93,3 +96,11 @@
 .cards h3 { font-size: 1.3rem; overflow-wrap: anywhere }
 .fields { display: grid; grid-auto-columns: minmax(0, 1fr); grid-auto-flow: column; gap: 0.75rem; align-items: end }
 .fields :is(input, select) { width: 100%; min-width: 0 }
+
+@media (width < 36rem) {
+  :root { --dial-size: 43vw }
+
+  /* Only the safelight is left of the title, which keeps the masthead to one row. */
+  .masthead { flex-wrap: nowrap; gap: 0.5rem; padding-block: 0.4rem 0.6rem }
+  .masthead h1 { gap: 0; font-size: 0 }
+}

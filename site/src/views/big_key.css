@@ -1,10 +1,3 @@
-.key-well {
-  position: sticky;
-  bottom: 0;
-  padding-block: 0.5rem;
-  background: var(--background);
-}
-
 .legend {
   display: flex;
   gap: 1.5rem;
@@ -14,7 +7,7 @@
   font-size: 0.8rem;
 }
 
-@media (hover: none) {
+@media (hover: none) or (width < 36rem) {
   .legend span { display: none }
 }
 
@@ -22,7 +15,7 @@ button {
   display: grid;
   place-content: center;
   width: 100%;
-  height: clamp(5.5rem, 17dvh, 12rem);
+  height: clamp(5.5rem, min(17dvh, 25vw), 12rem);
   border-radius: 1.25rem;
   background: linear-gradient(#ffb55e, #f58a2e);
   box-shadow: 0 0.55rem 0 #9a4a12, 0 0.5rem 2.5rem #f58a2e30;

@@ -17,7 +17,7 @@ pub view BigKey() {
   }
 
   // A disabled button would lose the focus each time that a bath was poured.
-  <div class="key-well">
+  <div>
     <button id="big-key" class="plain" aria-disabled={@is_locked} on.click={timer.press_key()}>
       {@label}
     </button>

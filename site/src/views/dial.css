@@ -3,7 +3,7 @@
   container-type: inline-size;
   position: relative;
   flex: none;
-  width: clamp(13rem, min(44dvh, 30vw), 26rem);
+  width: var(--dial-size);
   aspect-ratio: 1;
   border-radius: 50%;
   background: radial-gradient(closest-side, color-mix(in srgb, var(--glow) 22%, transparent), transparent);
@@ -29,7 +29,7 @@
 small { color: var(--muted-foreground); font-size: max(0.8rem, 5cqw) }
 
 .tank { width: 19cqw; fill: var(--glow); transition: rotate 0.5s }
-.reel { stroke: var(--background); stroke-width: 2; stroke-linecap: round }
+.reel { fill: none; stroke: var(--background); stroke-width: 1.5; stroke-linecap: round }
 .pour_out .tank, .overdue .tank { rotate: 115deg }
 
 @media (prefers-reduced-motion: no-preference) {

@@ -45,9 +45,12 @@ fn percent_done(run: Run, time: Elapsed) -> F64 {
 // The style sheet turns it over, or tips it, to act out the call.
 view Tank() {
   <svg class="tank" viewBox="0 0 40 40" aria-hidden="true">
-    <rect x="15" y="2" width="10" height="3.5" rx="1"/>
-    <rect x="8" y="6.5" width="24" height="6" rx="1.5"/>
-    <path d="M10 13.5h20l-1 22a2.5 2.5 0 0 1-2.5 2.5h-13a2.5 2.5 0 0 1-2.5-2.5z"/>
-    <path class="reel" d="M14 20h12M14 32h12M20 20v12"/>
+    <path d="M13 2h14v4l5 3H8l5-3z"/>
+    <rect x="6" y="9" width="28" height="4" rx="1.5"/>
+    <rect x="7" y="14" width="26" height="23" rx="2.5"/>
+    <path
+      class="reel"
+      d="M19 25a1.5 1.5 0 0 1 3 0a3 3 0 0 1-6 0a4.5 4.5 0 0 1 9 0a6 6 0 0 1-12 0a7.5 7.5 0 0 1 15 0"
+    />
   </svg>
 }

@@ -2,35 +2,48 @@
   display: flex;
   flex: 1;
   flex-direction: column;
-  gap: 0.9rem;
+  gap: 0.6rem;
 }
 
+/* The bench hangs from the top, so that a flag below it never moves a button under her finger. */
 .bench {
   display: grid;
-  flex: 1;
-  grid-template-columns: minmax(0, 1fr) 25rem;
-  gap: 1rem 2.5rem;
+  grid-template-columns: minmax(0, 1fr) 23rem;
+  gap: 0.6rem 2rem;
   align-items: center;
+  padding-top: max(0rem, (100dvh - 46rem) / 4);
 }
 
-.stage {
-  display: flex;
-  flex-wrap: wrap;
-  gap: 0.75rem 2rem;
-  align-items: center;
-  justify-content: center;
-}
+.stage { display: flex; gap: 2rem; align-items: center }
 
-.call { display: grid; flex: 1 1 17rem; gap: 0.5rem; min-width: 0; overflow-wrap: anywhere }
+.call { display: grid; flex: 1; gap: 0.6rem; min-width: 0; overflow-wrap: anywhere }
 .call > * { margin: 0 }
 .call > small { color: var(--muted-foreground) }
-.call > h2 { color: var(--amber); font-size: clamp(1.8rem, 4.2vw, 3.4rem); line-height: 1.05 }
-.call > p { font-size: clamp(1.05rem, 2vw, 1.5rem) }
+.call > h2 { color: var(--amber); font-size: 2rem; line-height: 1.05 }
+.begun .call > h2 { font-size: clamp(1.6rem, 4.4vw, 3.6rem) }
+.call > p { font-size: clamp(1rem, 2vw, 1.5rem) }
 
-@media (width < 34rem) {
-  .call > :is(small, h2, p) { text-align: center }
+/* The key and the flags stay in sight however the page is scrolled. */
+.dock {
+  position: sticky;
+  bottom: 0;
+  display: grid;
+  gap: 0.4rem;
+  margin-top: auto;
+  padding-block: 0.4rem;
+  background: var(--background);
 }
 
-@media (width < 52rem) {
-  .bench { grid-template-columns: minmax(0, 1fr); align-content: start }
+@media (width < 62rem) {
+  .bench { grid-template-columns: minmax(0, 1fr); padding-top: 0 }
+}
+
+@media (width < 36rem) {
+  .stage { gap: 0.8rem }
+  .begun { min-height: 12.5rem }
+  .stage:not(.begun) :global(.dial) { display: none }
+  .call { gap: 0.3rem; font-size: 0.85rem }
+  .call .row { --gap: 0.3rem }
+  .call button { padding-inline: 0.45rem; font-size: 0.8rem }
+  .dock { font-size: 0.85rem; line-height: 1.25 }
 }

@@ -8,28 +8,39 @@ import ./dial { Dial }
 import ./drift_graph { DriftGraph }
 import ./film_strip { FilmStrip }
 import ./load_form { BottleWarnings, LoadForm }
+import ./negatives { Negatives }
 import ./note_field { NoteField }
 import ./thermometer { TableFlag, Thermometer }
 
 pub view TimerScreen() {
+  live shown = if timer.current is none { saved.room.next_run(timer.now) } else { timer.current }
+
   <div class="timer-screen">
-    if (timer.current else saved.room.next_run(timer.now)) is some(run) {
+    if @shown is some(run) {
       <Bench run={run} has_begun={timer.current is not none}/>
     } else {
       <p class="empty">"The timer needs a table of times. Add one under Tables & tank."</p>
     }
-    <BigKey/>
+    <div class="dock">
+      if @shown is some(run) {
+        <TableFlag development={run.development}/>
+        if timer.current is none { <BottleWarnings plan={run.plan}/> }
+      }
+      <BigKey/>
+    </div>
   </div>
 }
 
 // Until a run has begun, this previews the one that would.
 view Bench(run: Run, has_begun: Bool) {
   <FilmStrip run={run} is_live={has_begun}/>
-  <TableFlag development={run.development}/>
-  if not has_begun { <BottleWarnings plan={run.plan}/> }
   <div class="bench">
     <div class="stage" class.begun={has_begun}>
-      if run.phase != :ended { <Dial run={run} now={timer.now}/> }
+      if run.phase != :ended {
+        <Dial run={run} now={timer.now}/>
+      } else if not run.is_abandoned {
+        <Negatives/>
+      }
       <div class="call">
         if has_begun { <Calling run={run}/> } else { <Loading/> }
       </div>

@@ -1,0 +1,28 @@
+// These tests use the real speaker and wake lock, in Chromium.
+import test_tabs { css, open_tab, wait }
+import ./hands { enter_reading, go_to, pour_developer }
+
+with test_tabs
+
+test "on a phone, the dial, the thermometer, a flag and the key are all in sight" {
+  tab = open_tab("/")
+  tab.resize(390, 740)
+  pour_developer(tab)
+  wait(5s)
+  nudges = tab.bounding_box(css(".nudges"))
+  enter_reading(tab, "25")
+  dock = tab.bounding_box(css(".dock"))
+  expect tab.count(css(".dock .flag")) == 1 and tab.bounding_box(css(".nudges")) == nudges
+  expect tab.bounding_box(css(".dial")).y > 0.0
+  expect nudges.y + nudges.height <= dock.y and dock.y + dock.height <= 740.0
+}
+
+test "every screen fits a phone's width" {
+  tab = open_tab("/")
+  tab.resize(360, 740)
+  pour_developer(tab)
+  for choice in Screen.all {
+    go_to(tab, choice.title)
+    expect not tab.overflows_horizontally(css("html"))
+  }
+}
