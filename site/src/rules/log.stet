@@ -73,7 +73,7 @@ fn remarks(run: Run) -> Text {
 
   for index, time in run.spent {
     bath = Bath.all[index]
-    if time < run.drains_at(bath) and not run.is_abandoned { text.add(", {bath.liquid} cut short") }
+    if time < run.drains_at(bath) and not run.is_abandoned { text.add(", {bath.name} cut short") }
   }
 
   if run.development.has_left_table() { text.add(", outside the table") }

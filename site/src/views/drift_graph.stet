@@ -1,5 +1,5 @@
 // The developer's temperature over time, against the band that the table covers.
-import ../rules/development { Development }
+import ../rules/development { Development, complete }
 import ../rules/run { Run }
 import ../rules/times
 import ../state/saved
@@ -32,7 +32,7 @@ pub view DriftGraph(run: Run, now: Moment) {
       <polyline points="{steps(@development, @across, @up)} {x},{y}"/>
       <circle cx={x} cy={y} r="5"/>
     </Plot>
-    <figcaption>{caption(@development)}</figcaption>
+    <figcaption>{caption(run)}</figcaption>
   </figure>
 }
 
@@ -58,7 +58,13 @@ fn steps(development: Development, across: Axis, up: Axis) -> Text {
   points + "{across.x(development.latest.at)},{up.y(development.latest.temperature)}"
 }
 
-fn caption(development: Development) -> Text {
+fn caption(run: Run) -> Text {
+  development = run.development
+  if run.spent.first() is some(time) {
+    percent = F64(development.progress_at(time)) * 100.0 / F64(complete)
+    return "By your table, it was {percent.to_fixed(0)}% developed."
+  }
+
   planned = development.readings()[0].full_time.ceil_div(1000)
   change = development.ends_at().ceil_div(1000) - planned
   if change > 0 {

@@ -26,3 +26,13 @@ test "a reading below the table is drawn below the band" {
   expect tab.attribute(css(".drift circle"), "cy") == "110"
   expect tab.is_visible("Drift adds 0:45 to the planned 7:30.")
 }
+
+test "once the developer is drained, the page says what the film got" {
+  tab = open_tab("/")
+  enter_reading(tab, "25")
+  pour_developer(tab)
+  wait(330s)
+  tab.click("Tank is empty")
+  expect tab.is_visible("By your table, it was 110% developed.")
+  expect tab.texts(css(".flag")) == ["An earlier reading was outside your table."]
+}

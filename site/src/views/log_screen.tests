@@ -41,7 +41,7 @@ test "the log says what happened to each roll, newest first" {
   expect tab.is_visible("3 rolls so far")
   expect tab.texts(css("tbody tr")) == [
     "2 Example: HP5 Plus in D-76 Lisbon trams Mar 1, 2027 2 24.0 °C 5:25 "
-      + "D-76 stock, Citric stop, Rapid fixer Finished, wash water cut short",
+      + "D-76 stock, Citric stop, Rapid fixer Finished, wash cut short",
     "1 Example: HP5 Plus in D-76 Mar 1, 2027 1 20.0–25.0 °C 2:00 "
       + "D-76 stock Abandoned, outside the table",
   ]

@@ -68,7 +68,7 @@ pub view Thermometer() {
 pub view TableFlag(development: Development) {
   live latest = development.latest
 
-  if @latest.fit != :inside {
+  if @latest.fit != :inside and timer.takes_readings {
     rows = development.time_table
     nearest = if @latest.fit == :too_cold { rows.coldest() } else { rows.warmest() }
     <p class="flag" role="alert">

@@ -28,7 +28,7 @@
   position: sticky;
   bottom: 0;
   display: grid;
-  gap: 0.4rem;
+  gap: 0.6rem;
   margin-top: auto;
   padding-block: 0.4rem;
   background: var(--background);
