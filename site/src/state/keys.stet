@@ -22,3 +22,7 @@ pub fn hear(event: KeyEvent) {
     :colder => timer.nudge(-1)
   }
 }
+
+// For a field that has no use for the timer's keys, so that they go on working while it has the
+// focus.
+pub fn hear_from_field(event: KeyEvent) { hear(KeyEvent { ..event, in_text_field: false }) }

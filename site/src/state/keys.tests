@@ -1,5 +1,5 @@
 import test_tabs { open_tab, wait }
-import ../hands { QuietDevice, call, countdown }
+import ../hands { QuietDevice, call, countdown, pour_developer }
 import ./device { Device }
 
 with test_tabs, Device = QuietDevice {}
@@ -35,4 +35,30 @@ test "in the thermometer's field, the space bar takes the reading and then press
   tab.type("Developer temperature", "22")
   tab.press("space")
   expect call(tab).starts_with("Pour in the developer") and countdown(tab) == "6:10"
+}
+
+test "a mistyped reading doesn't jam the key once the film is wet" {
+  tab = open_tab("/")
+  pour_developer(tab)
+  tab.type("Developer temperature", "2o")
+  wait(445s)
+  tab.press("space")
+  expect call(tab).starts_with("Pour in the stop bath")
+}
+
+test "the space bar begins straight after she has chosen from a list" {
+  tab = open_tab("/")
+  tab.type("Rolls in tank", "2")
+  tab.press_in("Rolls in tank", "space")
+  expect call(tab).starts_with("Pour in the developer")
+}
+
+test "a space in a note is only a space" {
+  tab = open_tab("/")
+  pour_developer(tab)
+  tab.click("Abandon")
+  tab.click("Abandon it")
+  wait(2s)
+  tab.press_in("Note", "space")
+  expect tab.value("Note") == " "
 }

@@ -3,6 +3,7 @@ import icons { Icon }
 import ../rules/bath { Bath, chemicals }
 import ../rules/run { Plan }
 import ../rules/shelf { BottleId }
+import ../state/keys
 import ../state/saved
 
 pub view LoadForm() {
@@ -12,6 +13,7 @@ pub view LoadForm() {
     <label class="film">
       "Film and developer"
       <select
+        on.keydown={pass_on_space(event)}
         value={@setup.recipe_id}
         on.change={saved.change(room => room.setup.recipe_id = copy value)}
       >
@@ -21,6 +23,7 @@ pub view LoadForm() {
     <label>
       "Rolls in tank"
       <select
+        on.keydown={pass_on_space(event)}
         value={@setup.rolls_in_tank()}
         on.change={saved.change(room => room.setup.rolls = value)}
       >
@@ -37,11 +40,20 @@ view BottlePicker(bath: Bath) {
 
   <label>
     "{bath.title} in"
-    <select value={@chosen} on.change={saved.change(room => room.choose_bottle(bath, value))}>
+    <select
+      on.keydown={pass_on_space(event)}
+      value={@chosen}
+      on.change={saved.change(room => room.choose_bottle(bath, value))}
+    >
       for id in @shelf.bottles_of(bath) { <option value={id}>{@shelf.bottles[id].label()}</option> }
       <option value="">"One use"</option>
     </select>
   </label>
+}
+
+// A list keeps the focus after she has chosen from it, and by the next press her hands are wet.
+fn pass_on_space(event: KeyEvent) {
+  if event.key == " " and event.target_is_self { keys.hear_from_field(event) }
 }
 
 // These warn her and don't stop her, since she knows her chemicals best.

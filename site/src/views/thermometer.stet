@@ -21,11 +21,12 @@ pub view Thermometer() {
     @typed = none
   }
 
-  // A number has no use for the timer's keys, so they go on working while it has the focus.
+  // A mistyped reading holds up the big key only while the film is still dry.
   fn hear(event: KeyEvent) {
     if event.key is not "Enter" | " " | "ArrowUp" | "ArrowDown" { return }
     enter()
-    if not @is_refused { keys.hear(KeyEvent { ..event, in_text_field: false }) }
+    is_wet = timer.current is some(run) and run.pours() > 0
+    if is_wet or not @is_refused { keys.hear_from_field(event) }
   }
 
   task show_newer_reading {
