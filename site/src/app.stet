@@ -1,4 +1,5 @@
 import icons { Icon }
+import site
 import widgets/dialog
 import widgets/tabs
 import ./rules/calls
@@ -11,6 +12,9 @@ import ./views/bottles_screen { BottlesScreen }
 import ./views/log_screen { LogScreen }
 import ./views/tables_screen { TablesScreen }
 import ./views/timer_screen { TimerScreen }
+
+// Darkrooms are often in basements, so the page opens without a network.
+const config = site.Config { base: "./", offline: site.Offline {} }
 
 with Device = BrowserDevice {}
 
@@ -56,6 +60,11 @@ view Page() {
       </button>
     </header>
     <main>
+      if saved.is_unreadable {
+        <p class="flag" role="alert">
+          "Your saved darkroom couldn't be read, so these are the examples."
+        </p>
+      }
       if voice.needs_touch {
         <p class="flag" role="alert">"Tap the page or press a key to hear the calls."</p>
       }

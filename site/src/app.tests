@@ -26,3 +26,8 @@ test "every screen fits a phone's width" {
     expect not tab.overflows_horizontally(css("html"))
   }
 }
+
+test "random use never breaks the page" {
+  set_time_limit(180s)
+  open_tab("/").run_random_steps(150)
+}

@@ -12,6 +12,7 @@ var scratch: Darkroom? = none
 
 pub live is_rehearsing = @scratch is not none
 pub live room: Darkroom = @scratch else @slot.value
+pub live is_unreadable: Bool = @slot.is_unreadable
 pub live scale = @room.setup.scale
 
 pub fn change(make_change: pure fn(edit Darkroom)) {

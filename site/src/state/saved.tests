@@ -32,3 +32,31 @@ test "after a rehearsal is broken off, the clock and the bottles are real again"
   wait(10.5s)
   expect countdown(tab) == "7:20"
 }
+
+test "a reading from a tab that has missed the pour still reaches the run" {
+  tab = open_tab("/")
+  answer(tab, "Begin")
+  elsewhere = open_tab("/", browser: "elsewhere")
+  pour_developer(elsewhere)
+  tab.store(:unsent, "darkroom", elsewhere.stored(:unsent, "darkroom"), is_heard: false)
+  tab.click("+0.5")
+  expect bath_times(tab)[0] == "7:10"
+}
+
+test "a full disk doesn't stop the timer" {
+  tab = open_tab("/")
+  tab.set_storage_full(true)
+  pour_developer(tab)
+  tab.click("+0.5")
+  wait(10.5s)
+  expect countdown(tab) == "7:00"
+}
+
+test "saved data that can't be read is reported, and kept" {
+  tab = open_tab("/")
+  tab.store(:unsent, "darkroom", "fogged")
+  tab.reload()
+  expect tab.has_text(role(:alert), "couldn't be read")
+  answer(tab, "Begin")
+  expect tab.stored(:unsent, "darkroom.unread") == "fogged"
+}

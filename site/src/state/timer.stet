@@ -72,10 +72,15 @@ fn send(command: Command, seen: Stage) {
   saved.change(room => room.apply(command, seen, moment))
 }
 
-// The reading is also where the next run starts from.
+// A reading answers no call, so it counts even from a tab that's out of date. It's also where the
+// next run starts from.
 pub fn take_reading(temperature: Temperature) {
-  saved.change(room => room.setup.temperature = temperature)
-  send(:read(temperature), saved.room.stage())
+  read_clock()
+  moment = @now
+  saved.change(room => {
+    room.setup.temperature = temperature
+    room.apply(:read(temperature), room.stage(), moment)
+  })
 }
 
 pub fn nudge(tenths: i8) {
