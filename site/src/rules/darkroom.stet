@@ -57,6 +57,8 @@ pub fn Darkroom.next_run(self, now: Moment) -> Run? {
 }
 
 fn Darkroom.source_for(self, bath: Bath) -> Source? {
+  claim result?.bottle == @shelf.chosen.get(bath)
+
   id = try @shelf.chosen.get(bath)
   Source { bath, bottle: id, label: @shelf.bottles[id].label(), wear: @wear_of(id) }
 }

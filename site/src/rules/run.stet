@@ -105,6 +105,11 @@ pub fn Run.apply(edit self, command: Command, now: Moment) {
   claim @plan == old @plan
   claim if command == :press and (old self).is_locked(now) { identical(self, old self) }
 
+  // A reading is taken whenever there's development still to come.
+  claim if command is :read(temperature) and (old self).takes_readings(now) {
+    @development.latest.temperature == temperature
+  }
+
   // No command changes the development that has already happened.
   claim every time: Elapsed {
     if time <= (old self).elapsed(now) {

@@ -51,6 +51,14 @@ pub fn TimeTable.look_up(self, temperature: Temperature) -> Lookup {
     if row.temperature == temperature { result.time == row.time }
   }
 
+  // Between two neighboring rows, it gets a time between theirs.
+  claim every index in 1..@rows.size {
+    (colder, warmer) = (@rows[index - 1], @rows[index])
+    if colder.temperature < temperature < warmer.temperature {
+      min(colder.time, warmer.time) <= result.time <= max(colder.time, warmer.time)
+    }
+  }
+
   // Whatever the temperature, no time is made up that's longer or shorter than all of hers.
   claim any row in @rows { row.time <= result.time }
   claim any row in @rows { row.time >= result.time }
