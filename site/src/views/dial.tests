@@ -1,9 +1,10 @@
-import test_tabs { css, open_tab, wait }
-import ../hands { QuietDevice, answer }
+import test_tabs { BrowserTab, css, open_tab, wait }
+import ../hands { QuietDevice, answer, enter_reading, pour_developer }
 import ../state/device { Device }
 
-test "the dial counts down, fills up, and then counts the overrun"
-    with test_tabs, Device = QuietDevice {} {
+with test_tabs, Device = QuietDevice {}
+
+test "the dial counts down, fills up, and then counts the overrun" {
   tab = open_tab("/")
   expect tab.count(css(".spell")) == 8
   answer(tab, "Begin")
@@ -15,4 +16,22 @@ test "the dial counts down, fills up, and then counts the overrun"
   expect tab.attribute(css(".done"), "stroke-dasharray")?.starts_with("20") == true
   wait(372s)
   expect tab.texts(css(".face")) == ["+0:12 100% done"]
+}
+
+// Where an agitation's mark starts and how long it is, as percentages of the ring.
+fn mark(tab: BrowserTab, number: Int) -> List<Text> {
+  target = css(".rings circle:nth-child({number + 2})")
+  ["stroke-dashoffset", "stroke-dasharray"].map(name => {
+    text = tab.attribute(target, name) else ""
+    text.cut(' ').0.to_float()?.to_fixed(1) else ""
+  })
+}
+
+test "a reading moves only the marks that are still ahead" {
+  tab = open_tab("/")
+  pour_developer(tab)
+  wait(90s)
+  expect mark(tab, 2) == ["-13.3", "2.2"] and mark(tab, 3) == ["-26.7", "2.2"]
+  enter_reading(tab, "24")
+  expect mark(tab, 2) == ["-13.3", "2.2"] and mark(tab, 3) == ["-30.0", "3.3"]
 }

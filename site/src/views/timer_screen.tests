@@ -1,5 +1,5 @@
 import test_tabs { css, open_tab, wait }
-import ../hands { QuietDevice, answer, bath_times, call, pour_developer }
+import ../hands { QuietDevice, abandon, answer, bath_times, call, pour_developer }
 import ../state/device { Device }
 
 with test_tabs, Device = QuietDevice {}
@@ -31,9 +31,13 @@ test "one key takes a roll from the developer to the drying line" {
 test "a bounce pours nothing, and a stray press ends nothing" {
   tab = open_tab("/")
   tab.double_click("Begin")
+  wait(500ms)
+  tab.click("Pouring now")
   wait(1s)
+  expect tab.attribute(css("#big-key"), "aria-disabled") == "false"
   answer(tab, "Pouring now")
   wait(40s)
+  expect tab.attribute(css("#big-key"), "aria-disabled") == "true"
   tab.press_in(css("#big-key"), "enter")
   expect call(tab).starts_with("Let it rest")
 }
@@ -89,4 +93,14 @@ test "two tabs share one run, and a question that's out of date ends nothing" {
   first.click("End it now")
   expect call(first).starts_with("Agitate")
   expect first.texts(css("[aria-current=true] span")) == ["Stop"]
+}
+
+test "a question left open in one tab can't abandon the next roll" {
+  (first, second) = (open_tab("/"), open_tab("/"))
+  pour_developer(first)
+  first.click("Abandon")
+  abandon(second)
+  pour_developer(second)
+  first.click("Abandon it")
+  expect call(first).starts_with("Agitate") and bath_times(first)[0] == "8:15"
 }
