@@ -2,17 +2,17 @@
 
 @palette { color: #f59a3e; gray: warm }
 
-/* The page is always dark, in the reds and ambers of a safelight. */
+/* The screen is always dark, in the reds and ambers of a safelight. Only a printout is light. */
 :root {
   color-scheme: dark;
-  --background: #120a08;
-  --foreground: #f8e7d6;
-  --muted-foreground: #c0a08a;
-  --card: #1e120e;
-  --popover: #1e120e;
-  --muted: #2a1a15;
-  --secondary: #35211a;
-  --accent: #432a20;
+  --background: light-dark(#fff, #120a08);
+  --foreground: light-dark(#000, #f8e7d6);
+  --muted-foreground: light-dark(#000, #c0a08a);
+  --card: light-dark(#fff, #1e120e);
+  --popover: light-dark(#fff, #1e120e);
+  --muted: light-dark(#fff, #2a1a15);
+  --secondary: light-dark(#fff, #35211a);
+  --accent: light-dark(#fff, #432a20);
   --border: #3d271e;
   --safelight: #b9311a;
   --amber: #ffa94d;

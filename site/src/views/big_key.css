@@ -39,3 +39,8 @@ button[aria-disabled="true"] {
   color: var(--muted-foreground);
   opacity: 1;
 }
+
+@media (height < 44rem) {
+  button { height: 5.5rem }
+  .legend span { display: none }
+}

@@ -47,3 +47,7 @@
   .call button { padding-inline: 0.45rem; font-size: 0.8rem }
   .dock { font-size: 0.85rem; line-height: 1.25 }
 }
+
+@media (height < 44rem) {
+  .bench { align-items: start }
+}
