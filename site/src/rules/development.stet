@@ -74,8 +74,29 @@ pub proof fn ends_when_complete(development: Development, time: Elapsed) {
   claim (time >= development.ends_at()) == (development.progress_at(time) >= complete)
 }
 
-// Takes a thermometer reading. If the device's clock has been set back, the reading counts from the
-// one before it.
+// The new temperature holds from now, and the one that it replaces is kept with the time that it
+// held. One that held for no time is dropped. If the device's clock has been set back, the reading
+// counts from the one before it.
+pub spec fn has_taken_reading(
+  before: Development,
+  after: Development,
+  temperature: Temperature,
+  now: Elapsed,
+) -> Bool {
+  has_kept_history = if now > before.latest.at {
+    after.latest.at == now
+      and after.past == before.past + [Leg { reading: before.latest, until: now }]
+  } else {
+    after.latest.at == before.latest.at and after.past == before.past
+  }
+
+  has_kept_history
+    and after.latest.temperature == temperature
+    and after.time_table == before.time_table
+    and after.wear == before.wear
+}
+
+// Takes a thermometer reading.
 pub fn Development.read(edit self, temperature: Temperature, now: Elapsed) {
   // What had been done at each moment up to now stays as it was.
   claim every time: Elapsed {
@@ -92,6 +113,7 @@ pub fn Development.read(edit self, temperature: Temperature, now: Elapsed) {
   }
 
   claim @time_table == old @time_table and @wear == old @wear
+  claim has_taken_reading(old self, self, temperature, now)
 
   at = max(now, @latest.at)
   if at > @latest.at { @past.push(Leg { reading: @latest, until: at }) }

@@ -1,7 +1,7 @@
 // One tankful of film, on its way from the developer to the wash.
 import json { Json }
 import ./bath { Bath }
-import ./development { Development }
+import ./development { Development, has_taken_reading }
 import ./recipe { Recipe }
 import ./shelf { BottleId, Milliliters }
 import ./temperature { Temperature }
@@ -67,9 +67,24 @@ pub fn Run.rolls_through(self, bottle: BottleId) -> Size {
 }
 
 // The bath that's in the tank, or is next to go in.
-pub fn Run.bath(self) -> Bath { Bath.all[min(@spent.size, 3)] }
+pub fn Run.bath(self) -> Bath {
+  claim result == match @spent.size {
+    0 => Bath.develop
+    1 => Bath.stop
+    2 => Bath.fix
+    else => Bath.wash
+  }
+
+  Bath.all[min(@spent.size, 3)]
+}
 
 pub fn Run.elapsed(self, now: Moment) -> Elapsed {
+  claim if @phase is :soaking(since) {
+    result == (now - since).ms().clamp(0, 30 * 24 * 60 * 60 * 1000)
+  } else {
+    result == 0
+  }
+
   if @phase is :soaking(since) { times.between(since, now) } else { 0 }
 }
 
@@ -91,24 +106,72 @@ pub fn Run.drains_at(self, bath: Bath) -> Int {
 
 // The key is locked while a bath works, so that a stray elbow can't end it.
 pub fn Run.is_locked(self, now: Moment) -> Bool {
+  // It never keeps the film in a bath past its time, or her from pouring the next.
+  spec left = @time_for(@bath()) - @elapsed(now)
+  claim if @phase is not :soaking(_) or left <= 0 { not result }
+
+  // No press can cost a bath more than ten seconds or half of its time, or the wash any at all.
+  claim if @phase is :soaking(_) and left > 0 {
+    result == (left > 10_000 or left > @elapsed(now) or @bath() == :wash)
+  }
+
   @phase is :soaking(_) and @elapsed(now) < @drains_at(@bath())
 }
 
 // Whether there's any development still to come for a reading to change.
 pub fn Run.takes_readings(self, now: Moment) -> Bool {
+  claim result == (@phase != :ended and @spent.is_empty() and @elapsed(now) < @time_for(:develop))
+
   @phase != :ended and @bath() == :develop and @elapsed(now) < @development.ends_at()
+}
+
+// The bath that was in the tank has been logged, with the time from its pour until now.
+spec fn has_drained(before: Run, after: Run, now: Moment) -> Bool {
+  after.spent == before.spent + [before.elapsed(now)]
 }
 
 pub fn Run.apply(edit self, command: Command, now: Moment) {
   // Only a press that answers the call for a bath pours one, and nothing takes a pour back.
   claim @pours() == old @pours() + if command == :press and old @phase == :waiting { 1 } else { 0 }
-  claim @plan == old @plan
+  claim @plan == old @plan and @began == old @began
   claim if command == :press and (old self).is_locked(now) { identical(self, old self) }
 
-  // A reading is taken whenever there's development still to come.
-  claim if command is :read(temperature) and (old self).takes_readings(now) {
-    @development.latest.temperature == temperature
+  // A bath's clock starts at the press that pours it.
+  claim if command == :press and old @phase == :waiting {
+    @phase == :soaking(now) and @spent == old @spent
   }
+
+  // The unlocked key drains the bath, as cutting it short does, and then the next one is called.
+  spec was_soaking = old @phase is :soaking(_)
+  spec ends_bath = command == :cut_short or (command == :press and not (old self).is_locked(now))
+  claim if was_soaking and ends_bath {
+    has_drained(old self, self, now)
+      and @phase == if (old self).bath() == :wash { Phase.ended } else { Phase.waiting }
+  }
+
+  claim if command == :cut_short and not was_soaking { identical(self, old self) }
+
+  // Abandoning ends a run, nothing else marks it as abandoned, and a run that has ended is final.
+  claim if command == :abandon { @phase == :ended }
+  claim if command == :abandon {
+    if was_soaking { has_drained(old self, self, now) } else { @spent == old @spent }
+  }
+
+  claim @is_abandoned == (old @is_abandoned or (command == :abandon and old @phase != :ended))
+  claim if old @phase == :ended { identical(self, old self) }
+
+  // A reading is taken whenever there's development still to come, and counts from that moment.
+  // Nothing else touches the development, and a reading touches nothing else.
+  claim if command is :read(temperature) and (old self).takes_readings(now) {
+    has_taken_reading(old @development, @development, temperature, (old self).elapsed(now))
+  } else {
+    @development == old @development
+  }
+
+  claim if command is :read(_) { @phase == old @phase and @spent == old @spent }
+
+  // However warm it is, a reading never says that the film should already have come out.
+  claim if command is :read(_) { @takes_readings(now) == (old self).takes_readings(now) }
 
   // No command changes the development that has already happened.
   claim every time: Elapsed {

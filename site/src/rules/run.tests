@@ -36,3 +36,19 @@ test "a reading can't reopen a development that's over" {
   run.apply(:read(celsius(10)), second(460))
   expect run.time_for(:develop) == 360_000 and not run.development.has_left_table()
 }
+
+test "a reading in the last millisecond is taken, and leaves that millisecond to come" {
+  var run = pressed_at([100])
+  run.apply(:read(celsius(24)), second(580) - 1ms)
+  expect run.development.latest.at == 479_999 and run.time_for(:develop) == 480_000
+}
+
+test "the wash stays locked until its time is up" {
+  before_the_wash: List<Int> = [0, 480, 480, 540, 540, 900, 900]
+  expect pressed_at(before_the_wash + [1499]).phase == :soaking(second(900))
+  expect pressed_at(before_the_wash + [1500]).phase == :ended
+}
+
+test "a bath that was forgotten for a year can still be drained" {
+  expect pressed_at([0, 365 * 86_400]).spent == [30 * 86_400_000]
+}
