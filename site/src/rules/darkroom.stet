@@ -4,9 +4,11 @@
 // from the log, which a run is in from its first call.
 import json { Json }
 import ./bath { Bath, chemicals }
+import ./development { has_taken_reading }
 import ./run { Command, Plan, Run, Source }
 import ./setup { Setup }
 import ./shelf { Bottle, BottleId, Shelf }
+import ./temperature { Temperature }
 import ./wear { Wear }
 
 // `is_busy` says that the last run is still on the timer. `notes` goes by a run's place in `runs`.
@@ -25,10 +27,24 @@ pub type Darkroom {
   claim every method except [apply] {
     every id: BottleId { rolls_through(@runs, id) == rolls_through(old @runs, id) }
   }
+  // A run that has left the timer stays in the log, in its place and as it was.
+  claim every method {
+    kept = count_put_away(old @runs, old @is_busy)
+    count_put_away(@runs, @is_busy) >= kept
+      and every index in 0..kept { @runs[index] == (old @runs)[index] }
+  }
+  // Work on the shelf leaves the run on the timer alone too.
+  claim every method except [begin, apply, take_reading, put_away] {
+    @runs == old @runs and @is_busy == old @is_busy
+  }
 
 pub Darkroom is Json
 
 pub fn Darkroom.new(setup: Setup) -> Darkroom { Darkroom { setup } }
+
+spec fn count_put_away(runs: [Run], is_busy: Bool) -> Int {
+  runs.size - if is_busy { 1 } else { 0 }
+}
 
 fn rolls_through(runs: [Run], id: BottleId) -> Int { runs.sum(run => run.rolls_through(id)) }
 
@@ -95,11 +111,41 @@ pub fn Darkroom.apply(edit self, command: Command, seen: Stage, now: Moment) {
     rolls_through(@runs, id) == rolls_through(old @runs, id) + added
   }
 
+  // A command that answers the call on the timer reaches its run, and any other changes nothing.
+  claim if (old self).current() is some(run) and seen == (old self).stage() {
+    @current() == run.after(command, now)
+  } else {
+    identical(self, old self)
+  }
+
+  claim @runs.size == old @runs.size and identical(self, Darkroom { ..old self, runs: @runs })
+
   if @is_busy and seen == @stage() { @runs[@runs.size - 1].apply(command, now) }
+}
+
+// A reading answers no call, so it counts even from a tab that's out of date. It's also where the
+// next run starts from.
+pub fn Darkroom.take_reading(edit self, temperature: Temperature, now: Moment) {
+  claim @setup == Setup { ..old @setup, temperature }
+  claim @current() == (old self).current()?.after(:read(temperature), now)
+  claim if (old self).current() is some(before) and before.takes_readings(now) {
+    @current() is some(after)
+      and has_taken_reading(before.development, after.development, temperature, before.elapsed(now))
+  }
+
+  @setup.temperature = temperature
+  @apply(:read(temperature), @stage(), now)
 }
 
 // Clears the timer of a run that has ended. One that never got wet is left out of the log.
 pub fn Darkroom.put_away(edit self) {
+  claim if (old self).current() is some(run) and run.phase == :ended {
+    kept = old @runs.size - if run.pours() == 0 { 1 } else { 0 }
+    @current() is none and @runs == (old @runs)[..kept]
+  } else {
+    identical(self, old self)
+  }
+
   run = @current() else return
   if run.phase != :ended { return }
   @is_busy = false

@@ -1,4 +1,4 @@
-import ./samples { bottle_of, round_recipe, second }
+import ./samples { bottle_of, celsius, round_recipe, second }
 import ./setup { Tank }
 
 // Two rolls are in the tank, and bottles 0, 1 and 2 are the developer, the stop and the fixer.
@@ -43,6 +43,20 @@ test "a run that never got wet isn't logged" {
   send(edit room, [:abandon])
   room.put_away()
   expect room == stocked()
+}
+
+test "a reading reaches the run on the timer, and not the one before it" {
+  var room = stocked()
+  room.begin(second(0))
+  send(edit room, [:press, :abandon])
+  room.put_away()
+  earlier = room.runs[0]
+  room.begin(second(0))
+  send(edit room, [:press])
+
+  // With a fifth added for wear, it takes 576 seconds at 20 °C and 288 at 24 °C.
+  room.take_reading(celsius(24), second(288))
+  expect room.current()?.time_for(:develop) == 432_000 and room.runs[0] == earlier
 }
 
 type Move = begin | next | next_twice | abandon | put_away | mix_fresh(Bath) | reload

@@ -125,6 +125,13 @@ pub fn Run.takes_readings(self, now: Moment) -> Bool {
   @phase != :ended and @bath() == :develop and @elapsed(now) < @development.ends_at()
 }
 
+// For other modules' claims, which then get all that `apply` promises.
+pub spec fn Run.after(self, command: Command, now: Moment) -> Run {
+  var run = self
+  run.apply(command, now)
+  run
+}
+
 // The bath that was in the tank has been logged, with the time from its pour until now.
 spec fn has_drained(before: Run, after: Run, now: Moment) -> Bool {
   after.spent == before.spent + [before.elapsed(now)]

@@ -72,15 +72,10 @@ fn send(command: Command, seen: Stage) {
   saved.change(room => room.apply(command, seen, moment))
 }
 
-// A reading answers no call, so it counts even from a tab that's out of date. It's also where the
-// next run starts from.
 pub fn take_reading(temperature: Temperature) {
   read_clock()
   moment = @now
-  saved.change(room => {
-    room.setup.temperature = temperature
-    room.apply(:read(temperature), room.stage(), moment)
-  })
+  saved.change(room => room.take_reading(temperature, moment))
 }
 
 pub fn nudge(tenths: i8) {
