@@ -86,12 +86,24 @@ pub fn Darkroom.begin(edit self, now: Moment) {
 }
 
 // Which call the timer is showing. A command names the one that it answers, so that a tab or a
-// question that's out of date can't answer the next.
-pub type Stage { runs: Size, pours: Int = 0, drains: Size = 0 }
+// question that's out of date can't answer the next. A run that never got wet gives up its place
+// in the log, so it takes the plan to tell it from the one that follows.
+pub type Stage { runs: Size, plan: Plan? = none, pours: Int = 0, drains: Size = 0 }
 
 pub fn Darkroom.stage(self) -> Stage {
   run = @runs.last() else return Stage { runs: 0 }
-  Stage { runs: @runs.size, pours: run.pours(), drains: run.spent.size }
+  Stage { runs: @runs.size, plan: run.plan, pours: run.pours(), drains: run.spent.size }
+}
+
+// However old the darkroom that a tab has drawn, its command counts just when it showed the same
+// run, with the same rolls and bottles, at the same step.
+pub proof fn answers_only_what_was_shown(drawn: Darkroom, saved: Darkroom) {
+  claim if drawn.current() is some(shown) and saved.current() is some(run) {
+    is_same_run = drawn.runs.size == saved.runs.size and shown.plan == run.plan
+    is_same_step = shown.spent.size == run.spent.size
+      and (shown.phase is :soaking(_)) == (run.phase is :soaking(_))
+    (drawn.stage() == saved.stage()) == (is_same_run and is_same_step)
+  }
 }
 
 // The rolls that pouring the next bath would put through a bottle for the first time.

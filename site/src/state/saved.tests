@@ -43,6 +43,21 @@ test "a reading from a tab that has missed the pour still reaches the run" {
   expect bath_times(tab)[0] == "7:10"
 }
 
+test "a tab that has missed a change of bottles is shown the new call, and pours nothing" {
+  tab = open_tab("/")
+  tab.type("Develop in", "One use")
+  answer(tab, "Begin")
+  elsewhere = open_tab("/", browser: "elsewhere")
+  elsewhere.store(:unsent, "darkroom", tab.stored(:unsent, "darkroom"))
+  elsewhere.click("Go back")
+  elsewhere.type("Develop in", "D-76 stock")
+  answer(elsewhere, "Begin")
+  tab.store(:unsent, "darkroom", elsewhere.stored(:unsent, "darkroom"), is_heard: false)
+  expect call(tab) == "Pour in the developer: 600 ml, mixed for one use."
+  answer(tab, "Pouring now")
+  expect call(tab) == "Pour in the developer: 600 ml from D-76 stock."
+}
+
 test "a full disk doesn't stop the timer" {
   tab = open_tab("/")
   tab.set_storage_full(true)
