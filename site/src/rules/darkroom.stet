@@ -7,7 +7,7 @@ import ./bath { Bath, chemicals }
 import ./development { has_taken_reading }
 import ./run { Command, Plan, Run, Source }
 import ./setup { Setup }
-import ./shelf { Bottle, BottleId, Shelf }
+import ./shelf { Bottle, BottleId, Shelf, keeps_ids }
 import ./temperature { Temperature }
 import ./wear { Wear }
 
@@ -20,6 +20,11 @@ pub type Darkroom {
   is_busy: Bool = false,
 }
   claim if @is_busy { @runs.size > 0 }
+  // An id goes on meaning the same bottle, and a run changes nothing on the shelf.
+  claim every method { keeps_ids(old @shelf.bottles, @shelf.bottles) }
+  claim every method except [add_bottle, relabel_bottle, choose_bottle, retire_bottle] {
+    identical(@shelf, old @shelf)
+  }
   // Nothing takes a roll off a bottle, and only a command to the run on the timer can add one.
   claim every method {
     every id: BottleId { rolls_through(@runs, id) >= rolls_through(old @runs, id) }
@@ -181,5 +186,11 @@ pub fn Darkroom.choose_bottle(edit self, bath: Bath, choice: BottleId?) {
 
 // A bottle stays until its run is over, or the run would count against one that it never met.
 pub fn Darkroom.retire_bottle(edit self, id: BottleId, mixes_fresh: Bool) {
+  spec is_needed = (old self).current() is some(run)
+    and run.phase != :ended
+    and any source in run.plan.sources { source.bottle == id }
+  claim if is_needed { identical(self, old self) }
+  claim if not is_needed and id < old @shelf.bottles.size { @shelf.bottles[id].is_retired }
+
   if not @is_in_use(id) { @shelf.retire(id, mixes_fresh) }
 }

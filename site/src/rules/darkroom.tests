@@ -59,6 +59,16 @@ test "a reading reaches the run on the timer, and not the one before it" {
   expect room.current()?.time_for(:develop) == 432_000 and room.runs[0] == earlier
 }
 
+test "retiring a bottle moves no rolls to its twin, or to the next one that's added" {
+  var room = stocked()
+  room.add_bottle(bottle_of(:develop))
+  room.begin(second(0))
+  send(edit room, [:press, :cut_short, :press, :abandon])
+  room.retire_bottle(0, mixes_fresh: false)
+  room.add_bottle(bottle_of(:develop))
+  expect counts(room) == [2, 2, 0, 0, 0]
+}
+
 type Move = begin | next | next_twice | abandon | put_away | mix_fresh(Bath) | reload
 
 test "the counts match a tally that's kept on each bottle" (moves: List<Move>) {

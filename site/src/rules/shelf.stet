@@ -25,8 +25,7 @@ pub fn Bottle.label(self) -> Text {
   if @batch == 1 { @name } else { "{@name} (batch {@batch})" }
 }
 
-// A bottle's place on the shelf. Bottles are retired and never removed, so an id in the log always
-// means the same one.
+// A bottle's place on the shelf.
 pub type BottleId = Size
 
 // A bath that has no bottle chosen is mixed for one use.
@@ -36,8 +35,24 @@ pub type Shelf {
 }
   // Fixer is never chosen as the developer, and nor is a bottle that's been poured away.
   claim every bath, id in @chosen { offers(@bottles, bath, id) }
+  claim every method { keeps_ids(old @bottles, @bottles) }
+  // Two bottles may differ only in their labels, and nothing but a correction changes one.
+  claim every method except [relabel] {
+    every id, was in old @bottles {
+      @bottles.get(id) is some(bottle) and bottle == Bottle { ..was, is_retired: bottle.is_retired }
+    }
+  }
 
 pub Shelf is Json
+
+// An id in the log always means the same bottle. None is removed, moved, refilled or brought back.
+pub spec fn keeps_ids(before: [Bottle], after: [Bottle]) -> Bool {
+  after.size >= before.size and every id, was in before {
+    after[id].bath == was.bath
+      and after[id].batch == was.batch
+      and (after[id].is_retired or not was.is_retired)
+  }
+}
 
 fn offers(bottles: [Bottle], bath: Bath, id: BottleId) -> Bool {
   id < bottles.size and bottles[id].bath == bath and not bottles[id].is_retired
@@ -55,6 +70,18 @@ pub fn Shelf.bottles_of(self, bath: Bath) -> List<BottleId> {
 }
 
 pub fn Shelf.choose(edit self, bath: Bath, choice: BottleId?) {
+  claim if choice is some(id) and not offers(@bottles, bath, id) {
+    identical(self, old self)
+  } else {
+    @chosen.get(bath) == choice
+  }
+
+  claim every other: Bath {
+    other == bath or @chosen.get(other) == (old @chosen).get(other)
+  }
+
+  claim @bottles == old @bottles
+
   match choice {
     some(id) => if offers(@bottles, bath, id) { @chosen[bath] = id }
     none => _ = @chosen.swap_remove(bath)
@@ -63,6 +90,9 @@ pub fn Shelf.choose(edit self, bath: Bath, choice: BottleId?) {
 
 // The new bottle is chosen if its bath had none.
 pub fn Shelf.add(edit self, bottle: Bottle) {
+  claim @bottles == old @bottles + [bottle]
+  claim every bath, id in old @chosen { @chosen.get(bath) == id }
+
   id = @bottles.size
   @bottles.push(bottle)
   if not @chosen.has(bottle.bath) { @choose(bottle.bath, id) }
@@ -70,12 +100,30 @@ pub fn Shelf.add(edit self, bottle: Bottle) {
 
 // Corrects what's written on a bottle. It can't become another chemical, or another batch.
 pub fn Shelf.relabel(edit self, id: BottleId, bottle: Bottle) {
+  claim @bottles.size == old @bottles.size and identical(@chosen, old @chosen)
+  claim every other, kept in old @bottles { other == id or @bottles.get(other) == kept }
+
   was = @bottles.get(id) else return
   @bottles[id] = Bottle { ..bottle, bath: was.bath, batch: was.batch, is_retired: was.is_retired }
 }
 
 // Takes a bottle out of use. With `mixes_fresh`, a new batch of the same chemical takes its place.
 pub fn Shelf.retire(edit self, id: BottleId, mixes_fresh: Bool) {
+  claim every other, kept in old @bottles {
+    @bottles.get(other)?.is_retired == (kept.is_retired or other == id)
+  }
+
+  // A fresh batch gets an id of its own, and none of the old one's rolls.
+  claim if mixes_fresh and (old @bottles).get(id) is some(spent) and not spent.is_retired {
+    @bottles.size == old @bottles.size + 1
+      and @bottles.last() is some(fresh)
+      and fresh.bath == spent.bath
+      and fresh.earlier_rolls == 0
+      and fresh.percent_per_roll == spent.percent_per_roll
+  } else {
+    @bottles.size == old @bottles.size
+  }
+
   was = @bottles.get(id) else return
   if was.is_retired { return }
   if @chosen.get(was.bath) == id { @choose(was.bath, none) }
