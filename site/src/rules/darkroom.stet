@@ -20,6 +20,17 @@ pub type Darkroom {
   is_busy: Bool = false,
 }
   claim if @is_busy { @runs.size > 0 }
+  // Every other run got wet, and is over.
+  claim every index, run in @runs {
+    (@is_busy and index == @runs.size - 1) or (run.phase == :ended and run.pours() > 0)
+  }
+  // The log names only bottles of the right chemical, so a new bottle inherits no rolls.
+  claim every run in @runs {
+    every source in run.plan.sources { @shelf.bottles.get(source.bottle)?.bath == source.bath }
+  }
+  claim every method {
+    every id in (old @shelf.bottles.size)..@shelf.bottles.size { rolls_through(@runs, id) == 0 }
+  }
   // An id goes on meaning the same bottle, and a run changes nothing on the shelf.
   claim every method { keeps_ids(old @shelf.bottles, @shelf.bottles) }
   claim every method except [add_bottle, relabel_bottle, choose_bottle, retire_bottle] {

@@ -69,6 +69,30 @@ test "retiring a bottle moves no rolls to its twin, or to the next one that's ad
   expect counts(room) == [2, 2, 0, 0, 0]
 }
 
+// The first build saved this, with a run that was abandoned, one that finished and one under way.
+const first_layout: Str = embed "first_layout.json"
+
+test "a darkroom that the first build saved is still read, with its counts and its clock" {
+  room = json.decode<Darkroom>(first_layout)
+  expect counts(room) == [2, 2, 2, 4]
+
+  // A fifth was done in 108 seconds, and the rest takes four fifths of 360.
+  expect room.current()?.time_for(:develop) == 396_000
+}
+
+test "a saved darkroom that contradicts itself is refused" {
+  (right, wrong) = each(
+    (`"bottle":3`, `"bottle":4`),
+    (`"bottle":3`, `"bottle":2`),
+    (`"is_busy":true`, `"is_busy":false`),
+    (`"is_abandoned":true`, `"is_abandoned":false`),
+    (`"until":108000`, `"until":100000`),
+    (`"wear":20}`, `"wear":0}`),
+  )
+
+  expect json.try_decode<Darkroom>(first_layout.replace(right, wrong)) is none
+}
+
 type Move = begin | next | next_twice | abandon | put_away | mix_fresh(Bath) | reload
 
 test "the counts match a tally that's kept on each bottle" (moves: List<Move>) {

@@ -32,6 +32,12 @@ pub type Development {
   pub readonly latest: Reading,
 }
   claim every leg in @past { leg.until <= @latest.at }
+  // The legs run end to end from the pour, so no moment is left out or counted twice.
+  claim every index, leg in @past {
+    start = if index == 0 { 0 } else { @past[index - 1].until }
+    leg.reading.at == start and start < leg.until
+  }
+  claim @latest.at == (@past.last()?.until else 0)
   // Every reading that the film has felt has the table's time and the table's flag.
   claim follows_table(@latest, @time_table, @wear)
   claim every leg in @past { follows_table(leg.reading, @time_table, @wear) }

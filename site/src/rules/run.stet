@@ -45,6 +45,11 @@ pub type Run {
   pub readonly is_abandoned: Bool = false,
 }
   claim @spent.size < 4 or (@spent.size == 4 and @phase == :ended)
+  // Unless it's abandoned, a run ends only after the wash.
+  claim if @is_abandoned { @phase == :ended } else { (@phase == :ended) == (@spent.size == 4) }
+  // The film is developed by the plan's table, with the wear of the plan's developer.
+  claim @development.time_table == @plan.recipe.time_table
+  claim @development.wear == @plan.wear(:develop)
 
 pub Run is Json
 
