@@ -64,20 +64,79 @@ spec fn count_put_away(runs: [Run], is_busy: Bool) -> Int {
 
 fn rolls_through(runs: [Run], id: BottleId) -> Int { runs.sum(run => run.rolls_through(id)) }
 
+// Whether a bath from this bottle has been drained from the tank, or is in it now.
+spec fn has_met(run: Run, id: BottleId) -> Bool {
+  any source in run.plan.sources {
+    is_in_tank = run.phase is :soaking(_) and source.bath == run.bath()
+    source.bottle == id and (is_in_tank or Int(source.bath) < run.spent.size)
+  }
+}
+
+// The rolls on a bottle's label, and those of each run that met it, however that run ended.
+spec fn Darkroom.tally(self, id: BottleId) -> Int {
+  earlier = @shelf.bottles.get(id)?.earlier_rolls else 0
+  earlier + @runs.sum(run => if has_met(run, id) { Int(run.plan.rolls) } else { 0 })
+}
+
+// The percentage that a bottle adds to a time. A bath that's mixed for one use gets none.
+spec fn Darkroom.percent_added(self, choice: BottleId?) -> Int {
+  id = choice else return 0
+  bottle = @shelf.bottles.get(id) else return 0
+  min(@tally(id) * bottle.percent_per_roll, 900)
+}
+
 pub fn Darkroom.rolls_used(self, id: BottleId) -> Int {
+  claim result == @tally(id)
+
   @shelf.bottles[id].earlier_rolls + rolls_through(@runs, id)
 }
 
 pub fn Darkroom.wear_of(self, id: BottleId) -> Wear {
+  claim result == @percent_added(id)
+
   wear.after(@rolls_used(id), @shelf.bottles[id].percent_per_roll)
 }
 
 pub fn Darkroom.current(self) -> Run? {
+  // A run that hasn't ended is never lost from the timer.
+  claim every run in @runs { run.phase == :ended or result == run }
+
   if @is_busy { @runs.last() } else { none }
 }
 
 // The run that would begin now, or none if there's no recipe.
 pub fn Darkroom.next_run(self, now: Moment) -> Run? {
+  // It has the table, the tank, the rolls and the temperature that she set out.
+  claim result?.plan.recipe == @setup.recipes.get(@setup.recipe_id)
+  claim if result is some(run) {
+    run.plan.rolls == min(@setup.rolls, @setup.tank.reels)
+      and run.plan.volume == @setup.tank.volume
+      and run.development.latest.temperature == @setup.temperature
+      and run.development.past.is_empty()
+  }
+
+  claim if result is some(run) {
+    run.began == now and run.phase == :waiting and run.pours() == 0
+  }
+
+  // It has each bottle that she chose, and no other.
+  claim if result is some(run) {
+    every bath in chemicals { run.plan.source(bath)?.bottle == @shelf.chosen.get(bath) }
+  }
+
+  claim if result is some(run) {
+    every source in run.plan.sources { @shelf.chosen.get(source.bath) == source.bottle }
+  }
+
+  // Each bath gets her time for it, lengthened by the rolls that its own bottle has done.
+  claim if result is some(run) {
+    every bath: Bath {
+      fresh = run.plan.recipe.fresh_time(bath, @setup.temperature) * 1000
+      added = if bath == :wash { 0 } else { @percent_added(@shelf.chosen.get(bath)) }
+      run.time_for(bath) * 100 == fresh * (100 + added)
+    }
+  }
+
   plan = Plan {
     recipe: try @setup.recipe(),
     rolls: @setup.rolls_in_tank(),
@@ -90,12 +149,22 @@ pub fn Darkroom.next_run(self, now: Moment) -> Run? {
 
 fn Darkroom.source_for(self, bath: Bath) -> Source? {
   claim result?.bottle == @shelf.chosen.get(bath)
+  claim if result is some(source) {
+    source.bath == bath and source.wear == @percent_added(source.bottle)
+  }
 
   id = try @shelf.chosen.get(bath)
   Source { bath, bottle: id, label: @shelf.bottles[id].label(), wear: @wear_of(id) }
 }
 
 pub fn Darkroom.begin(edit self, now: Moment) {
+  // It begins just the run that was previewed, and never on top of another.
+  claim if (old self).current() is none and (old self).next_run(now) is some(run) {
+    @current() == run and @runs == old @runs + [run]
+  } else {
+    identical(self, old self)
+  }
+
   if @is_busy { return }
   @runs.push(@next_run(now) else return)
   @is_busy = true

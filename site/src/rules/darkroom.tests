@@ -69,6 +69,17 @@ test "retiring a bottle moves no rolls to its twin, or to the next one that's ad
   expect counts(room) == [2, 2, 0, 0, 0]
 }
 
+test "each bath's time follows its own bottle, up to ten times the fresh one" {
+  var room = stocked()
+  room.relabel_bottle(1, Bottle { ..bottle_of(:stop), earlier_rolls: 9999, percent_per_roll: 100 })
+  room.relabel_bottle(2, Bottle { ..bottle_of(:fix), earlier_rolls: 3, percent_per_roll: 7 })
+  room.add_bottle(Bottle { ..bottle_of(:develop), earlier_rolls: 5 })
+  room.choose_bottle(:develop, 3)
+  room.take_reading(celsius(19), second(0))
+  room.begin(second(0))
+  expect Bath.all.map(bath => room.runs[0].time_for(bath) / 1000) == [810, 600, 363, 600]
+}
+
 // The first build saved this, with a run that was abandoned, one that finished and one under way.
 const first_layout: Str = embed "first_layout.json"
 

@@ -60,11 +60,25 @@ fn take_reading(
 }
 
 pub fn Development.new(time_table: TimeTable, wear: Wear, temperature: Temperature) -> Development {
+  claim result.time_table == time_table and result.wear == wear
+  claim result.past.is_empty() and result.latest.temperature == temperature
+
+  // If the temperature holds, it takes the table's time and the bottle's wear.
+  claim result.ends_at() == lengthen(time_table.look_up(temperature).time, wear)
+
   Development { time_table, wear, past: [], latest: take_reading(time_table, wear, temperature, 0) }
+}
+
+// The part of its full time for which a reading has held.
+spec fn share(reading: Reading, until: Int) -> Int {
+  if until <= reading.at { 0 } else { complete * (until - reading.at) / reading.full_time }
 }
 
 // How much is done at a time. Past the latest reading, that's a forecast.
 pub fn Development.progress_at(self, time: Elapsed) -> Int {
+  spec earlier = @past.sum(leg => share(leg.reading, min(time, leg.until)))
+  claim result == earlier + share(@latest, time)
+
   @past.sum(leg => leg.progress_by(time)) + @latest.progress_by(time)
 }
 

@@ -2,6 +2,7 @@
 import json { Json }
 import ./agitation { Agitation, no_agitation, usual_agitation }
 import ./bath { Bath }
+import ./temperature { Temperature }
 import ./time_table { TimeTable }
 import ./times { Seconds }
 
@@ -21,5 +22,15 @@ pub fn Recipe.agitation_in(self, bath: Bath) -> Agitation {
     :develop => @agitation
     :stop | :fix => usual_agitation
     :wash => no_agitation
+  }
+}
+
+// For claims: the time that she gave a bath, at a temperature that holds steady.
+pub spec fn Recipe.fresh_time(self, bath: Bath, temperature: Temperature) -> Seconds {
+  match bath {
+    :develop => @time_table.look_up(temperature).time
+    :stop => @stop
+    :fix => @fix
+    :wash => @wash
   }
 }

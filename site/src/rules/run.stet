@@ -54,7 +54,9 @@ pub type Run {
 pub Run is Json
 
 pub fn Run.new(plan: Plan, temperature: Temperature, began: Moment) -> Run {
-  claim result.pours() == 0
+  claim result.pours() == 0 and result.phase == :waiting
+  claim result.plan == plan and result.began == began
+  claim result.development.past.is_empty() and result.development.latest.temperature == temperature
 
   development = Development(plan.recipe.time_table, plan.wear(:develop), temperature)
   Run { plan, began, development }
@@ -95,6 +97,13 @@ pub fn Run.elapsed(self, now: Moment) -> Elapsed {
 
 // How long a bath should last, in milliseconds.
 pub fn Run.time_for(self, bath: Bath) -> Int {
+  // Each chemical is lengthened by its own bottle, and only the developer feels a drift.
+  claim if bath == :develop { result == @development.ends_at() }
+  claim if bath != :develop or @development.past.is_empty() {
+    fresh = @plan.recipe.fresh_time(bath, @development.latest.temperature)
+    result == lengthen(fresh, if bath == :wash { 0 } else { @plan.wear(bath) })
+  }
+
   match bath {
     :develop => @development.ends_at()
     :stop => lengthen(@plan.recipe.stop, @plan.wear(:stop))
