@@ -1,5 +1,6 @@
 // What the timer tells the photographer to do, and in which words.
 import ./agitation { Spell }
+import ./development { complete }
 import ./run { Run }
 import ./times
 
@@ -9,9 +10,17 @@ pub fn spells(run: Run) -> List<Spell> {
   run.plan.recipe.agitation_in(run.bath()).spells(run.drains_at(run.bath()))
 }
 
+spec fn time_left(run: Run, now: Moment) -> Int { run.time_for(run.bath()) - run.elapsed(now) }
+
 pub fn call_at(run: Run, now: Moment) -> Call {
   // She's never told to pour while the key is locked, or to wait while it isn't.
   claim (result is :agitate | :rest) == run.is_locked(now)
+  claim (result == :pour_in) == (run.phase == :waiting)
+  claim (result == :overdue) == (run.phase is :soaking(_) and time_left(run, now) <= 0)
+
+  // She's told to hang up only a film that has been through all four baths.
+  claim (result == :finished) == (run.spent.size == 4 and not run.is_abandoned)
+  claim (result == :abandoned) == run.is_abandoned
 
   if run.phase == :waiting { return :pour_in }
   if run.phase == :ended {
@@ -24,6 +33,15 @@ pub fn call_at(run: Run, now: Moment) -> Call {
   }
 
   if spells(run).any(spell => spell.from <= elapsed < spell.until) { :agitate } else { :rest }
+}
+
+// Unless the clock has been set back, time is up just when the film is fully developed.
+pub proof fn time_is_up_when_developed(run: Run, now: Moment) {
+  require run.bath() == :develop and run.phase is :soaking(_)
+  require run.elapsed(now) >= run.development.latest.at
+
+  spec is_developed = run.development.progress_at(run.elapsed(now)) >= complete
+  claim (call_at(run, now) == :overdue) == is_developed
 }
 
 // A few words, to be read across the room or spoken aloud.
@@ -70,8 +88,13 @@ pub table answer(call: Call) -> Str {
   :finished or :abandoned => "Next roll"
 }
 
+spec fn clock_face(seconds: Int) -> Str { "{seconds / 60}:{(seconds % 60).zero_pad(2)}" }
+
 // The time left in the bath, or after a plus sign, how far it has run over.
 pub fn countdown(run: Run, now: Moment) -> Text {
+  spec seconds = (time_left(run, now) + 999).floor_div(1000)
+  claim result == if seconds >= 0 { clock_face(seconds) } else { "+{clock_face(-seconds)}" }
+
   left = run.time_for(run.bath()) - run.elapsed(now)
   if left <= -1000 { "+{times.show_passed(-left)}" } else { times.show_left(max(left, 0)) }
 }

@@ -1,3 +1,4 @@
+import ./agitation { Agitation }
 import ./samples { celsius, sample_run, second }
 
 fn words(run: Run, at: Int) -> Text { "{headline(run, second(at))}: {detail(run, second(at))}" }
@@ -35,4 +36,30 @@ test "the clock wakes for the countdown's seconds and for the agitation's" {
   run.apply(:read(celsius(24)), second(1))
   expect until_next_second(run, second(1) + 200ms) == 301ms
   expect until_next_second(run, second(1) + 600ms) == 400ms
+}
+
+test "her agitation is for the developer alone, and the wash gets none" {
+  var plan = sample_run().plan
+  plan.recipe.agitation = Agitation { first: 45, burst: 5, interval: 200 }
+  plan.recipe.fix = 125
+  var run = Run(plan, celsius(20), second(0)), heard = List<Text>()
+  for start in 0..4000 by 1000 {
+    run.apply(:press, second(start))
+    var changes = List<Text>(), last = Call.pour_in
+    for passed in 0..1000 {
+      call = call_at(run, second(start + passed))
+      if call != last { changes.push("{passed} {call.name}") }
+      last = call
+    }
+
+    heard.push(changes.join(", "))
+    run.apply(:press, second(start + 1000))
+  }
+
+  expect heard == [
+    "0 agitate, 45 rest, 200 agitate, 205 rest, 400 agitate, 405 rest, 470 pour_out, 480 overdue",
+    "0 agitate, 30 rest, 50 pour_out, 60 overdue",
+    "0 agitate, 30 rest, 60 agitate, 70 rest, 120 agitate, 130 rest, 140 pour_out, 150 overdue",
+    "0 rest, 600 overdue",
+  ]
 }
