@@ -135,14 +135,30 @@ pub fn Development.read(edit self, temperature: Temperature, now: Elapsed) {
   claim @time_table == old @time_table and @wear == old @wear
   claim has_taken_reading(old self, self, temperature, now)
 
+  // A reading outside the table raises the flag. Once it has held for any time, none can lower it.
+  claim if not @time_table.covers(temperature) { @has_left_table() }
+  claim if (old self).has_left_table() and now > old @latest.at { @has_left_table() }
+  claim every leg in old @past {
+    @time_table.covers(leg.reading.temperature) or @has_left_table()
+  }
+
   at = max(now, @latest.at)
   if at > @latest.at { @past.push(Leg { reading: @latest, until: at }) }
   @latest = take_reading(@time_table, @wear, temperature, at)
 }
 
 // Oldest first.
-pub fn Development.readings(self) -> List<Reading> { @past.map(leg => leg.reading) + [@latest] }
+pub fn Development.readings(self) -> List<Reading> {
+  claim result.size == @past.size + 1 and result.last() == @latest
+  claim every index, leg in @past { result.get(index) == leg.reading }
+
+  @past.map(leg => leg.reading) + [@latest]
+}
 
 pub fn Development.has_left_table(self) -> Bool {
+  // It's flagged just when some part of the time came from a temperature that she has no time for.
+  spec was_outside = any leg in @past { not @time_table.covers(leg.reading.temperature) }
+  claim result == (was_outside or not @time_table.covers(@latest.temperature))
+
   @readings().any(reading => reading.fit != :inside)
 }

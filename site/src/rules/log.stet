@@ -23,8 +23,21 @@ pub data Entry {
 pub Entry is fields.Fields
 Entry is csv.Csv
 
+spec fn is_true_to(entry: Entry, run: Run) -> Bool {
+  entry.began == run.began
+    and entry.film == run.plan.recipe.name
+    and entry.rolls == run.plan.rolls
+    and entry.remarks.starts_with("Abandoned") == run.is_abandoned
+    and entry.remarks.ends_with("outside the table") == run.development.has_left_table()
+}
+
 // Every run that has had a pour, oldest first.
 pub fn entries(room: Darkroom) -> List<Entry> {
+  claim result.size == room.runs.count(run => run.pours() > 0)
+  claim every index, entry in result {
+    entry.number == index + 1 and room.runs.get(index) is some(run) and is_true_to(entry, run)
+  }
+
   var found = List<Entry>()
   for index, run in room.runs {
     if run.pours() == 0 { continue }
@@ -63,6 +76,9 @@ fn bottles_used(run: Run) -> Text {
 }
 
 fn remarks(run: Run) -> Text {
+  claim result.starts_with("Abandoned") == run.is_abandoned
+  claim result.ends_with("outside the table") == run.development.has_left_table()
+
   var text = if run.is_abandoned {
     "Abandoned"
   } else if run.phase == :ended {

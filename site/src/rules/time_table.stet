@@ -37,6 +37,12 @@ pub fn TimeTable.coldest(self) -> Row { @rows[0] }
 
 pub fn TimeTable.warmest(self) -> Row { @rows[@rows.size - 1] }
 
+// She has a row that's at least this cold, and one that's at least this warm.
+pub spec fn TimeTable.covers(self, temperature: Temperature) -> Bool {
+  has_colder = any row in @rows { row.temperature <= temperature }
+  has_colder and any row in @rows { row.temperature >= temperature }
+}
+
 pub fn TimeTable.look_up(self, temperature: Temperature) -> Lookup {
   // A temperature is flagged exactly when it's outside the table.
   claim (result.fit == :too_cold) == every row in @rows { temperature < row.temperature }

@@ -51,6 +51,24 @@ test "the log says what happened to each roll, newest first" {
   expect tab.texts(css(".readings li")) == ["20.0 °C at 0:00", "25.0 °C at 1:40, above the table"]
 }
 
+test "one second below the table marks that roll for good, and not the next" {
+  tab = open_tab("/")
+  pour_developer(tab)
+  for degrees in ["18", "17.9", "24"] {
+    wait(1s)
+    enter_reading(tab, degrees)
+  }
+
+  tab.reload()
+  tab.click("−0.1")
+  expect tab.texts(css(".flag")) == ["An earlier reading was outside your table."]
+  abandon(tab)
+  pour_developer(tab)
+  expect tab.count(css(".flag")) == 0
+  go_to(tab, "Log")
+  expect tab.texts(css("tbody td:last-child")) == ["In progress", "Abandoned, outside the table"]
+}
+
 test "the log can be downloaded, with its notes" {
   tab = open_tab("/")
   pour_developer(tab)
