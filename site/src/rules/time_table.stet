@@ -27,6 +27,11 @@ fn is_ascending(rows: [Row]) -> Bool {
 // Takes rows in any order. It's none if there are no rows, or if two have the same temperature.
 pub fn TimeTable.from_rows(rows: [Row]) -> TimeTable? {
   claim if result is some(made) { is_permutation(made.rows, rows) }
+  spec has_tie = any row in rows {
+    rows.count(other => other.temperature == row.temperature) > 1
+  }
+
+  claim (result is none) == (rows.is_empty() or has_tie)
 
   sorted = rows.sorted_by(row => row.temperature)
   if sorted.is_empty() or not is_ascending(sorted) { return none }
@@ -41,6 +46,14 @@ pub fn TimeTable.warmest(self) -> Row { @rows[@rows.size - 1] }
 pub spec fn TimeTable.covers(self, temperature: Temperature) -> Bool {
   has_colder = any row in @rows { row.temperature <= temperature }
   has_colder and any row in @rows { row.temperature >= temperature }
+}
+
+// The time is within half a second of the two rows' average, weighted by how near each one is.
+spec fn is_on_line(colder: Row, warmer: Row, temperature: Temperature, time: Seconds) -> Bool {
+  (above, below) = (temperature - colder.temperature, warmer.temperature - temperature)
+  gap = above + below
+  miss = time * gap - (colder.time * below + warmer.time * above)
+  2 * miss.abs() <= gap
 }
 
 pub fn TimeTable.look_up(self, temperature: Temperature) -> Lookup {
@@ -65,6 +78,13 @@ pub fn TimeTable.look_up(self, temperature: Temperature) -> Lookup {
     }
   }
 
+  claim every index in 1..@rows.size {
+    (colder, warmer) = (@rows[index - 1], @rows[index])
+    if colder.temperature < temperature < warmer.temperature {
+      is_on_line(colder, warmer, temperature, result.time)
+    }
+  }
+
   // Whatever the temperature, no time is made up that's longer or shorter than all of hers.
   claim any row in @rows { row.time <= result.time }
   claim any row in @rows { row.time >= result.time }
@@ -84,6 +104,7 @@ pub fn TimeTable.look_up(self, temperature: Temperature) -> Lookup {
 fn interpolate(colder: Row, warmer: Row, temperature: Temperature) -> Seconds {
   require colder.temperature < temperature < warmer.temperature
   claim min(colder.time, warmer.time) <= result <= max(colder.time, warmer.time)
+  claim is_on_line(colder, warmer, temperature, result)
 
   gap = warmer.temperature - colder.temperature
   change = (warmer.time - colder.time) * (temperature - colder.temperature)
