@@ -13,6 +13,8 @@ pub fn spells(run: Run) -> List<Spell> {
 spec fn time_left(run: Run, now: Moment) -> Int { run.time_for(run.bath()) - run.elapsed(now) }
 
 pub fn call_at(run: Run, now: Moment) -> Call {
+  claim never panics
+
   // She's never told to pour while the key is locked, or to wait while it isn't.
   claim (result is :agitate | :rest) == run.is_locked(now)
   claim (result == :pour_in) == (run.phase == :waiting)
@@ -92,6 +94,7 @@ spec fn clock_face(seconds: Int) -> Str { "{seconds / 60}:{(seconds % 60).zero_p
 
 // The time left in the bath, or after a plus sign, how far it has run over.
 pub fn countdown(run: Run, now: Moment) -> Text {
+  claim never panics
   spec seconds = (time_left(run, now) + 999).floor_div(1000)
   claim result == if seconds >= 0 { clock_face(seconds) } else { "+{clock_face(-seconds)}" }
 

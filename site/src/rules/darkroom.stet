@@ -158,6 +158,8 @@ fn Darkroom.source_for(self, bath: Bath) -> Source? {
 }
 
 pub fn Darkroom.begin(edit self, now: Moment) {
+  claim never panics
+
   // It begins just the run that was previewed, and never on top of another.
   claim if (old self).current() is none and (old self).next_run(now) is some(run) {
     @current() == run and @runs == old @runs + [run]
@@ -201,6 +203,9 @@ spec fn Darkroom.rolls_awaiting(self, id: BottleId) -> Int {
 }
 
 pub fn Darkroom.apply(edit self, command: Command, seen: Stage, now: Moment) {
+  // A panic would undo the press, and so leave a pour uncounted.
+  claim never panics
+
   // A pour counts each roll once against the bottle that's poured, and nothing else is counted.
   claim every id: BottleId {
     is_answer = command == :press and seen == (old self).stage()
@@ -223,6 +228,7 @@ pub fn Darkroom.apply(edit self, command: Command, seen: Stage, now: Moment) {
 // A reading answers no call, so it counts even from a tab that's out of date. It's also where the
 // next run starts from.
 pub fn Darkroom.take_reading(edit self, temperature: Temperature, now: Moment) {
+  claim never panics
   claim @setup == Setup { ..old @setup, temperature }
   claim @current() == (old self).current()?.after(:read(temperature), now)
   claim if (old self).current() is some(before) and before.takes_readings(now) {
@@ -236,6 +242,7 @@ pub fn Darkroom.take_reading(edit self, temperature: Temperature, now: Moment) {
 
 // Clears the timer of a run that has ended. One that never got wet is left out of the log.
 pub fn Darkroom.put_away(edit self) {
+  claim never panics
   claim if (old self).current() is some(run) and run.phase == :ended {
     kept = old @runs.size - if run.pours() == 0 { 1 } else { 0 }
     @current() is none and @runs == (old @runs)[..kept]

@@ -74,11 +74,22 @@ spec fn share(reading: Reading, until: Int) -> Int {
   if until <= reading.at { 0 } else { complete * (until - reading.at) / reading.full_time }
 }
 
+// No development takes under a second, so however many legs there are, their sum fits an Int.
+proof fn progress_is_bounded(development: Development, time: Elapsed, count: Size) {
+  require count <= development.past.size
+
+  spec legs = development.past[..count]
+  claim 0 <= legs.sum(leg => leg.progress_by(time)) <= (legs.last()?.until else 0) * complete / 1000
+
+  if count > 0 { progress_is_bounded(development, time, count - 1) }
+}
+
 // How much is done at a time. Past the latest reading, that's a forecast.
 pub fn Development.progress_at(self, time: Elapsed) -> Int {
   spec earlier = @past.sum(leg => share(leg.reading, min(time, leg.until)))
   claim result == earlier + share(@latest, time)
 
+  proof progress_is_bounded(self, time, @past.size)
   @past.sum(leg => leg.progress_by(time)) + @latest.progress_by(time)
 }
 
@@ -134,6 +145,9 @@ pub fn Development.read(edit self, temperature: Temperature, now: Elapsed) {
 
   claim @time_table == old @time_table and @wear == old @wear
   claim has_taken_reading(old self, self, temperature, now)
+
+  // A film that wasn't done yet still isn't.
+  claim if now < (old self).ends_at() { now < @ends_at() }
 
   // A reading outside the table raises the flag. Once it has held for any time, none can lower it.
   claim if not @time_table.covers(temperature) { @has_left_table() }

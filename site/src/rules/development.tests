@@ -58,3 +58,9 @@ test "it ends when a second-by-second tally does" (first: Degrees, drift: List<(
   // The tally ends somewhere in its last second, and rounding may add a millisecond.
   expect (second - 1) * 1000 <= development.ends_at() <= second * 1000 + 1
 }
+
+test "entering the same temperature every second moves the end by at most a millisecond" {
+  var development = Development(round_table(), 0, celsius(20))
+  for second in 1..480 { development.read(celsius(20), second * 1000) }
+  expect development.ends_at() - 8 * minute is 0 | 1
+}
