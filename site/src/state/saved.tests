@@ -75,3 +75,12 @@ test "saved data that can't be read is reported, and kept" {
   answer(tab, "Begin")
   expect tab.stored(:unsent, "darkroom.unread") == "fogged"
 }
+
+test "with no network, a reload in mid-roll keeps the clock" {
+  tab = open_tab("/")
+  pour_developer(tab)
+  tab.set_network(:offline)
+  wait(10.5s)
+  tab.reload()
+  expect countdown(tab) == "7:20"
+}
