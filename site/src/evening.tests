@@ -1,0 +1,178 @@
+// A generated evening's work in two tabs, checked against a notebook that's kept by hand. It shares
+// no code with the rules, so it covers what the page passes to them and what it draws from them.
+import random
+import test_tabs { BrowserTab, css, open_tab, wait }
+import ./hands { QuietDevice, abandon, answer, countdown, enter_reading, go_to }
+import ./state/device { Device }
+
+with test_tabs, Device = QuietDevice {}
+
+// These are the examples that a first visit finds. The table goes from 18 °C to 24 °C.
+const seconds_from_17 = [540, 540, 495, 450, 410, 370, 335, 300, 300]
+const percent_per_roll = [10, 0, 4]
+
+type Degrees = Int where 17 <= it <= 25
+
+type Move =
+  | go_on(presses: Int)
+  | wait_and_read(seconds: Int, degrees: Degrees)
+  | abandon
+  | change_rolls
+  | mix_fresh
+  | rehearse
+  | reload
+
+// Most moves carry on with the run, or few runs would get as far as the fixer.
+fn random_move(edit dice: random.Rng) -> Move {
+  match dice.below(24) {
+    0 => :abandon
+    1 => :change_rolls
+    2 => :mix_fresh
+    3 => :rehearse
+    4 | 5 => :reload
+    6..=13 => :go_on(1 + dice.below(3))
+    else => :wait_and_read(dice.below(200), 17 + dice.below(9))
+  }
+}
+
+// One tankful. After an odd number of presses it has a bath in it, and after eight it's finished.
+data Tankful {
+  percent_added: List<Int>,
+  presses: Int = 0,
+  done: F64 = 0.0,
+  has_been_outside: Bool = false,
+}
+
+data Notebook {
+  tankful: Tankful? = none,
+  degrees: Degrees = 20,
+  rolls: Int = 1,
+  used: List<Int> = [0, 0, 0],
+  logged: Int = 0,
+}
+
+fn Notebook.next_tankful(self) -> Tankful {
+  Tankful { percent_added: List.filled_by(3, bath => @used[bath] * percent_per_roll[bath]) + [0] }
+}
+
+fn Notebook.full_time(self, tankful: Tankful) -> F64 {
+  bath = tankful.presses / 2
+  fresh = [seconds_from_17[@degrees - 17], 60, 300, 600][bath]
+  F64(fresh * (100 + tankful.percent_added[bath])) / 100.0
+}
+
+fn Notebook.is_outside(self) -> Bool { not 18 <= @degrees <= 24 }
+
+fn pass_time(edit book: Notebook, seconds: Int) {
+  wait(seconds * 1s)
+  var tankful = book.tankful else return
+  if tankful.presses % 2 == 0 or seconds == 0 { return }
+  tankful.done += F64(seconds) / book.full_time(tankful)
+  if tankful.presses == 1 and book.is_outside() { tankful.has_been_outside = true }
+  book.tankful = tankful
+}
+
+fn go_on(edit book: Notebook, tab: BrowserTab) {
+  if tab.is_visible("End bath early") {
+    tab.click("End bath early")
+    tab.click("End it now")
+  } else {
+    tab.click(css("#big-key"))
+  }
+
+  match book.tankful {
+    none => book.tankful = book.next_tankful()
+    some(tankful) if tankful.presses == 8 => book.tankful = none
+    some(tankful) => {
+      if tankful.presses == 0 { book.logged += book.rolls }
+      if tankful.presses is 0 | 2 | 4 { book.used[tankful.presses / 2] += book.rolls }
+      book.tankful = Tankful { ..tankful, presses: tankful.presses + 1, done: 0.0 }
+    }
+  }
+
+  pass_time(edit book, 1)
+}
+
+fn clear_timer(edit book: Notebook, tab: BrowserTab) {
+  tankful = book.tankful.take() else return
+  match tankful.presses {
+    0 => tab.click("Go back")
+    8 => answer(tab, "Next roll")
+    else => abandon(tab)
+  }
+}
+
+fn make_move(edit book: Notebook, tab: BrowserTab, move: Move) {
+  if move is :abandon | :change_rolls | :mix_fresh | :rehearse { clear_timer(edit book, tab) }
+  match move {
+    :go_on(presses) => for _ in 0..presses { go_on(edit book, tab) }
+    :wait_and_read(seconds, degrees) => {
+      pass_time(edit book, seconds)
+      if tab.is_visible("Developer temperature") {
+        enter_reading(tab, "{degrees}")
+        book.degrees = degrees
+      }
+    }
+    :abandon => {}
+    :change_rolls => {
+      book.rolls = 3 - book.rolls
+      tab.type("Rolls in tank", "{book.rolls}")
+    }
+    :mix_fresh => {
+      go_to(tab, "Bottles")
+      tab.click(css(".develop button", text: "Mix fresh"))
+      tab.click("Replace it")
+      go_to(tab, "Timer")
+      book.used[0] = 0
+    }
+    :rehearse => {
+      tab.click("Rehearse at 10× speed")
+      answer(tab, "Pouring now")
+      tab.click("+0.5")
+      tab.click("End rehearsal")
+    }
+    :reload => tab.reload()
+  }
+}
+
+// It's negative once the bath has run over.
+fn seconds_on_dial(tab: BrowserTab) -> Int {
+  text = countdown(tab)
+  parts = text.split(':').list().map(part => part.to_int() else panic("the dial shows {text}"))
+  (parts[0] * 60 + parts[1]) * if text.starts_with("+") { -1 } else { 1 }
+}
+
+fn check_timer(book: Notebook, tab: BrowserTab) {
+  tankful = book.tankful else book.next_tankful()
+  is_flagged = tab.count(css(".flag"), showing: "your table") == 1
+  expect is_flagged == (tankful.has_been_outside or book.is_outside())
+  expect tab.is_visible("Hang it up to dry") == (tankful.presses == 8)
+  if tankful.presses == 8 { return }
+
+  // The dial rounds up to a second, and rounding the progress may first add a millisecond.
+  left = (1.0 - tankful.done) * book.full_time(tankful)
+  expect left - 0.000_001 <= F64(seconds_on_dial(tab)) <= left + 1.001
+  takes_readings = tankful.presses <= 1 and seconds_on_dial(tab) > 0
+  expect tab.is_visible("Developer temperature") == takes_readings
+}
+
+fn check_counts(book: Notebook, tab: BrowserTab) {
+  go_to(tab, "Bottles")
+  expect tab.texts(css(".used")).filter_map(text => text.cut(' ').0.to_int()) == book.used
+  go_to(tab, "Log")
+  expect tab.is_visible("{book.logged.with_noun("roll", "rolls")} so far")
+  go_to(tab, "Timer")
+}
+
+// An evening takes seconds, so this tries a few long ones. Widen the range to try more.
+test "the dial, the flag, the bottles and the log agree with her notebook" {
+  set_time_limit(180s)
+  (left, right) = (open_tab("/"), open_tab("/"))
+  var book = Notebook {}, dice = random.new(each(0..8))
+  for _ in 0..30 {
+    (working, watching) = if dice.below(2) == 0 { (left, right) } else { (right, left) }
+    make_move(edit book, working, random_move(edit dice))
+    check_timer(book, working)
+    check_counts(book, watching)
+  }
+}
