@@ -268,6 +268,9 @@ pub fn Darkroom.relabel_bottle(edit self, id: BottleId, bottle: Bottle) {
 }
 
 pub fn Darkroom.choose_bottle(edit self, bath: Bath, choice: BottleId?) {
+  spec is_offered = choice is not some(id) or (old @shelf).bottles_of(bath).has(id)
+  claim if is_offered { @shelf.chosen.get(bath) == choice }
+
   @shelf.choose(bath, choice)
 }
 

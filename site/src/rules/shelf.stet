@@ -61,6 +61,8 @@ fn offers(bottles: [Bottle], bath: Bath, id: BottleId) -> Bool {
 pub fn Shelf.new() -> Shelf { Shelf {} }
 
 pub fn Shelf.bottles_of(self, bath: Bath) -> List<BottleId> {
+  claim every id: BottleId { result.has(id) == offers(@bottles, bath, id) }
+
   var ids = List<BottleId>()
   for id in 0..@bottles.size {
     if offers(@bottles, bath, id) { ids.push(id) }
@@ -102,6 +104,9 @@ pub fn Shelf.add(edit self, bottle: Bottle) {
 pub fn Shelf.relabel(edit self, id: BottleId, bottle: Bottle) {
   claim @bottles.size == old @bottles.size and identical(@chosen, old @chosen)
   claim every other, kept in old @bottles { other == id or @bottles.get(other) == kept }
+  claim if @bottles.get(id) is some(now) {
+    now == Bottle { ..bottle, bath: now.bath, batch: now.batch, is_retired: now.is_retired }
+  }
 
   was = @bottles.get(id) else return
   @bottles[id] = Bottle { ..bottle, bath: was.bath, batch: was.batch, is_retired: was.is_retired }
