@@ -1,5 +1,5 @@
 import test_tabs { open_tab, wait }
-import ../hands { QuietDevice, call, countdown, pour_developer }
+import ../hands { QuietDevice, abandon, answer, call, countdown, go_to, pour_developer }
 import ./device { Device }
 
 with test_tabs, Device = QuietDevice {}
@@ -61,4 +61,32 @@ test "a space in a note is only a space" {
   wait(2s)
   tab.press_in("Note", "space")
   expect tab.value("Note") == " "
+}
+
+test "a space on another screen pours nothing" {
+  tab = open_tab("/")
+  answer(tab, "Begin")
+  go_to(tab, "Bottles")
+  tab.press_in("Mute", "space")
+  go_to(tab, "Timer")
+  expect call(tab).starts_with("Pour in the developer")
+}
+
+test "a space that answers a question pours nothing" {
+  tab = open_tab("/")
+  pour_developer(tab)
+  wait(450s)
+  answer(tab, "Tank is empty")
+  tab.click("Abandon")
+  tab.press("space")
+  expect call(tab).starts_with("Pour in the stop bath")
+}
+
+test "once the thermometer has gone, an arrow doesn't change the next roll's temperature" {
+  tab = open_tab("/")
+  pour_developer(tab)
+  wait(451s)
+  tab.press("up")
+  abandon(tab)
+  expect tab.value("Developer temperature") == "20.0"
 }

@@ -1,5 +1,5 @@
 import test_tabs { open_tab, role, wait }
-import ../hands { QuietDevice, answer, bath_times, call, countdown, pour_developer }
+import ../hands { QuietDevice, abandon, answer, bath_times, call, countdown, pour_developer }
 import ./device { Device }
 
 with test_tabs, Device = QuietDevice {}
@@ -31,6 +31,23 @@ test "after a rehearsal is broken off, the clock and the bottles are real again"
   pour_developer(tab)
   wait(10.5s)
   expect countdown(tab) == "7:20"
+}
+
+test "a rehearsal starts from her own darkroom" {
+  tab = open_tab("/")
+  tab.click("+0.5")
+  tab.click("Rehearse at 10× speed")
+  expect countdown(tab) == "7:10"
+}
+
+test "a tab that has missed a roll doesn't save over it" {
+  (tab, elsewhere) = (open_tab("/"), open_tab("/", browser: "elsewhere"))
+  pour_developer(elsewhere)
+  abandon(elsewhere)
+  tab.store(:unsent, "darkroom", elsewhere.stored(:unsent, "darkroom"), is_heard: false)
+  tab.type("Rolls in tank", "2")
+  tab.reload()
+  expect bath_times(tab)[0] == "8:15" and tab.value("Rolls in tank") == "2"
 }
 
 test "a reading from a tab that has missed the pour still reaches the run" {

@@ -64,3 +64,18 @@ test "a bottle is added to an empty shelf once its form is complete" {
   expect bath_times(tab) == ["7:30", "1:00", "6:00", "10:00"]
   expect tab.texts(css(".film-strip small")) == ["One use", "One use", "Hypam +20%", "Water"]
 }
+
+test "a bottle keeps its count when it's renamed, or when she thinks better of replacing it" {
+  tab = open_tab("/")
+  go_to(tab, "Bottles")
+  for (field, text) in [("Rolls that aren't in the log", "3"), ("Name", "ID-11")] {
+    tab.click(in_row("D-76 stock", "Edit"))
+    tab.type(field, text)
+    tab.click("Save")
+  }
+
+  tab.click(in_row("ID-11", "Mix fresh"))
+  tab.click("Cancel")
+  expect tab.texts(css(".develop h3, .develop p"))
+    == ["ID-11", "3 of 4 rolls used", "Next time +30%"]
+}

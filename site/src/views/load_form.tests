@@ -37,3 +37,18 @@ test "she's warned of a bottle that won't fill the tank" {
   go_to(tab, "Timer")
   expect tab.texts(css(".flag")) == ["Rapid fixer holds 599 ml, and your tank needs 600 ml."]
 }
+
+test "fixer that's mixed for one use spares just the fixer's bottle" {
+  tab = open_tab("/")
+  tab.type("Fix in", "One use")
+  answer(tab, "Begin")
+  for _ in 0..3 {
+    answer(tab, "Pouring now")
+    tab.click("End bath early")
+    tab.click("End it now")
+  }
+
+  go_to(tab, "Bottles")
+  expect tab.texts(css(".used"))
+    == ["1 of 4 rolls used", "1 of 15 rolls used", "0 of 24 rolls used"]
+}

@@ -84,3 +84,29 @@ test "the log can be downloaded, with its notes" {
   // The apostrophe stops a spreadsheet from reading a time of day.
   expect text.contains(`"1","20.0 °C","'0:00","D-76 stock","Abandoned","Lid fell off, alas"`)
 }
+
+test "a roll under way is logged with the day it began, its range and the bottle in the tank" {
+  tab = open_tab("/")
+  wait(48h)
+  pour_developer(tab)
+  for degrees in ["22", "19", "21"] {
+    wait(1s)
+    enter_reading(tab, degrees)
+  }
+
+  go_to(tab, "Log")
+  expect tab.texts(css("tbody tr"))
+    == ["1 Example: HP5 Plus in D-76 Mar 3, 2027 1 19.0–22.0 °C D-76 stock In progress"]
+}
+
+test "a note on an earlier roll stays with that roll" {
+  tab = open_tab("/")
+  pour_developer(tab)
+  abandon(tab)
+  pour_developer(tab)
+  go_to(tab, "Log")
+  tab.click(css("tbody tr:last-child button"))
+  tab.type("Note", "Thin")
+  tab.click("Close")
+  expect tab.texts(css("tbody tr")).map(row => row.contains("Thin")) == [false, true]
+}

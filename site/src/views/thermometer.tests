@@ -67,3 +67,11 @@ test "the thermometer goes once there's no development left to change" {
   wait(2s)
   expect not tab.is_visible("+0.5")
 }
+
+test "a reading that's typed just before the key is tapped is used" {
+  tab = open_tab("/")
+  answer(tab, "Begin")
+  tab.type("Developer temperature", "22")
+  tab.click("Pouring now")
+  expect countdown(tab) == "6:10" and tab.is_visible("Wait for the call")
+}
