@@ -7,7 +7,7 @@ import ./bath { Bath, chemicals }
 import ./development { has_taken_reading }
 import ./run { Command, Plan, Run, Source }
 import ./setup { Setup }
-import ./shelf { Bottle, BottleId, Shelf, keeps_ids }
+import ./shelf { Bottle, BottleId, Shelf, keeps_ids, keeps_labels }
 import ./temperature { Temperature }
 import ./wear { Wear }
 
@@ -33,6 +33,7 @@ pub type Darkroom {
   }
   // An id goes on meaning the same bottle, and a run changes nothing on the shelf.
   claim every method { keeps_ids(old @shelf.bottles, @shelf.bottles) }
+  claim every method except [relabel_bottle] { keeps_labels(old @shelf.bottles, @shelf.bottles) }
   claim every method except [add_bottle, relabel_bottle, choose_bottle, retire_bottle] {
     identical(@shelf, old @shelf)
   }
@@ -264,6 +265,8 @@ pub fn Darkroom.is_in_use(self, id: BottleId) -> Bool {
 pub fn Darkroom.add_bottle(edit self, bottle: Bottle) { @shelf.add(bottle) }
 
 pub fn Darkroom.relabel_bottle(edit self, id: BottleId, bottle: Bottle) {
+  claim every other, kept in old @shelf.bottles { other == id or @shelf.bottles.get(other) == kept }
+
   @shelf.relabel(id, bottle)
 }
 

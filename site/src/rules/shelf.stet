@@ -36,12 +36,7 @@ pub type Shelf {
   // Fixer is never chosen as the developer, and nor is a bottle that's been poured away.
   claim every bath, id in @chosen { offers(@bottles, bath, id) }
   claim every method { keeps_ids(old @bottles, @bottles) }
-  // Two bottles may differ only in their labels, and nothing but a correction changes one.
-  claim every method except [relabel] {
-    every id, was in old @bottles {
-      @bottles.get(id) is some(bottle) and bottle == Bottle { ..was, is_retired: bottle.is_retired }
-    }
-  }
+  claim every method except [relabel] { keeps_labels(old @bottles, @bottles) }
 
 pub Shelf is Json
 
@@ -51,6 +46,13 @@ pub spec fn keeps_ids(before: [Bottle], after: [Bottle]) -> Bool {
     after[id].bath == was.bath
       and after[id].batch == was.batch
       and (after[id].is_retired or not was.is_retired)
+  }
+}
+
+// Two bottles may differ only in their labels, so this is what stops them from trading places.
+pub spec fn keeps_labels(before: [Bottle], after: [Bottle]) -> Bool {
+  every id, was in before {
+    after.get(id) is some(bottle) and bottle == Bottle { ..was, is_retired: bottle.is_retired }
   }
 }
 
