@@ -3,7 +3,7 @@
 A film developing timer for wet hands. It calls each pour and agitation, reworks the time that's left as the developer warms or cools, logs the roll, and lengthens later times as your bottles tire. It's a web page with no server, written in Stet. Stet's pages are experimental, and this one has been tried only in Chromium.
 
     stet run --watch    # serves it at http://127.0.0.1:8080, and needs Node 22.15 or later
-    stet test           # runs the tests
+    stet test           # runs the tests, and with --scripts, tries the built site offline
     stet prove          # proves the claims
     stet release        # writes the site to site/dist
 
@@ -20,15 +20,43 @@ Keep the page in front, since a browser may delay a hidden tab's calls. The cloc
 
 ## The rules that it keeps
 
-**A new temperature changes only the time still to come.** If your table gives eight minutes at some temperature, a minute there does an eighth of the work. It's proved that a reading leaves the progress at every earlier moment as it was, that it sets the pace from then on, and that the developing time ends just when the progress adds up to the whole.
+**A new temperature changes only the time still to come.** If your table gives eight minutes at some temperature, a minute there does an eighth of the work. It's proved that:
 
-**A temperature outside your table is flagged, and never extrapolated.** It's proved that a reading is marked exactly when it's outside the table, and then gets the nearest row's time. A temperature that you listed gets your time, and one between two rows gets a time between theirs. That it's on the straight line between them is only tested, as is showing the flag.
+- While there's development to come, a reading reaches the run on the timer, and sets the pace from that very moment. If the device's clock has been set back past the last reading, it counts from that one.
+- It leaves the progress at every earlier moment as it was, and never says that the film should already have come out.
+- Each moment since the pour counts at just one temperature, and the developing time ends just when the progress adds up to the whole.
 
-**Each roll counts exactly once against every bottle that it used, even if it's abandoned.** Bottles have no counters, and their rolls are added up from the log. It's proved that the press that pours from a bottle adds the run's rolls to that bottle once, that nothing else adds a logged roll, and that nothing takes one away. That a run is set up with the bottles and the number of rolls that you chose is only tested.
+**A temperature outside your table is flagged, and never extrapolated.** It's proved that:
 
-It's also proved that more rolls never shorten a time, and that the big key does nothing while a bath is being called to agitate or rest. Giving each bath its own bottle's wear is only tested.
+- A temperature that you listed gets your time, and one between two rows gets the time on the straight line between them, to the nearest second.
+- A reading is marked exactly when it's outside the table, and then gets the nearest row's time.
+- A run is flagged, and its log entry says "outside the table", exactly when one of its readings is. No later reading clears that, unless it replaces one that by the device's clock had held for no time, as before the pour.
 
-The proofs cover site/src/rules, and calls that return without a panic. The rest is only tested: the agitation schedule, reading what you type, the keys, saving, two tabs at once, and all that's drawn. Tests check which words are sent to be spoken and when the screen is asked to stay awake, but nobody has listened to it or tried a real phone. Opening offline is switched on, and untested. A browser has no lock on its storage, so if two tabs save within a few milliseconds, one change may be lost.
+**Each roll counts exactly once against every bottle that it used, even if it's abandoned.** Bottles have no counters, and their rolls are added up from the log. It's proved that:
+
+- A run begins with the table, temperature and bottles that you chose, and your number of rolls, up to what the tank holds.
+- The press that pours from a bottle adds the run's rolls to that bottle once. Nothing else adds a logged roll, and nothing takes one away.
+- Every run that got wet has one entry in the log. Once it has left the timer, the run never changes, though its note can.
+- Rolls stay with their bottle. None is removed, swapped or brought back, a new one inherits no rolls, and one can't be retired while its run is under way.
+- A press from a tab that's out of date reaches the run only if that tab showed the same rolls and bottles, at the same step.
+
+**Times lengthen as the bottles tire.** It's proved that a run begins with your time for each bath, lengthened by the rolls that its own bottle has logged and those on its label, and that more rolls never shorten a time. The dial's figures are proved to be what's left of the bath's time.
+
+**One key gets you through.** It's proved that a press pours the bath that's called and starts its clock, and that once the key unlocks, a press drains it and calls the next. The key does nothing while a bath is being called to agitate or rest, unlocks at most ten seconds early, and is never locked once time is up. Abandoning ends a run, and otherwise only draining the wash does. The rules can't panic on a press or a reading, or in working out the countdown or which call is due.
+
+### Where the proofs stop
+
+They cover site/src/rules, and calls that return. They take on trust the moment, the temperature and the choices that the page passes in, and that it changes the darkroom only through those rules. They end at the values and words that it gets back.
+
+The rest is only tested:
+
+- That wiring, and all that's drawn, including the flag. site/src/evening.tests works through random evenings in two tabs, and checks the dial, the flag, the bottles and the log against a separate tally.
+- When to agitate and when to rest, reading what you type, the keys, saving and rehearsing.
+- That a new or corrected bottle reaches the shelf, the log's temperatures, times, bottles and notes, and its CSV.
+- Opening offline. test/offline.mjs begins a roll on the built site, quits Chromium, stops the server, and then carries on with the roll. It takes one visit with a network first.
+- Which words are sent to be spoken, and when the screen is asked to stay awake. Nobody has listened to it or tried a real phone.
+
+Saved data is checked each time that it's read. If it contradicts itself, say by naming a bottle that isn't there, the page tells you, shows the examples and keeps the old text aside. A browser has no lock on its storage, so if two tabs save within a few milliseconds, one change may be lost.
 
 ## Where the brief was silent
 
@@ -43,6 +71,6 @@ The proofs cover site/src/rules, and calls that return without a panic. The rest
 
 ## The code
 
-site/src/rules has the rules and their claims, site/src/state has storage, the clock, keys and sound, and site/src/views has the screens. Tests sit beside what they test, and saved/ records the layout of the saved data.
+site/src/rules has the rules and their claims, site/src/state has storage, the clock, keys and sound, and site/src/views has the screens. Tests sit beside what they test, test/ has the script that runs the built site, and saved/ records the layout of the saved data.
 
 It uses Stet's look, icons, tabs, dialog, shortcuts and data_table. It leaves data_table's grid for typing in a table of times, since a grid checks each cell as it's entered, and these few rows are a draft that's checked as a whole. A saved table's rows are the key to its graph, with nothing to sort or search. It leaves toasts, since a warning has to stay for someone who's looking at the tank.
