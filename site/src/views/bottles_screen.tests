@@ -79,3 +79,15 @@ test "a bottle keeps its count when it's renamed, or when she thinks better of r
   expect tab.texts(css(".develop h3, .develop p"))
     == ["ID-11", "3 of 4 rolls used", "Next time +30%"]
 }
+
+test "mixing a fresh batch doesn't put a one-use roll on that bottle" {
+  tab = open_tab("/")
+  tab.type("Develop in", "One use")
+  go_to(tab, "Bottles")
+  tab.click(in_row("D-76 stock", "Mix fresh"))
+  tab.click("Replace it")
+  go_to(tab, "Timer")
+  pour_developer(tab)
+  go_to(tab, "Bottles")
+  expect tab.texts(css(".develop .used")) == ["0 of 4 rolls used"]
+}
