@@ -37,6 +37,7 @@ pub type Shelf {
   claim every bath, id in @chosen { offers(@bottles, bath, id) }
   claim every method { keeps_ids(old @bottles, @bottles) }
   claim every method except [relabel] { keeps_labels(old @bottles, @bottles) }
+  claim every method except [choose] { keeps_choices(old self, self) }
 
 pub Shelf is Json
 
@@ -53,6 +54,17 @@ pub spec fn keeps_ids(before: [Bottle], after: [Bottle]) -> Bool {
 pub spec fn keeps_labels(before: [Bottle], after: [Bottle]) -> Bool {
   every id, was in before {
     after.get(id) is some(bottle) and bottle == Bottle { ..was, is_retired: bottle.is_retired }
+  }
+}
+
+// Her choice for a bath stands until its bottle is retired. Passing over the bottles that are
+// there, to mix for one use, is a choice too.
+pub spec fn keeps_choices(before: Shelf, after: Shelf) -> Bool {
+  every bath: Bath {
+    match before.chosen.get(bath) {
+      some(id) => after.chosen.get(bath) == id or not offers(after.bottles, bath, id)
+      none => not after.chosen.has(bath) or before.bottles_of(bath).is_empty()
+    }
   }
 }
 
@@ -129,6 +141,13 @@ pub fn Shelf.retire(edit self, id: BottleId, mixes_fresh: Bool) {
       and fresh.percent_per_roll == spent.percent_per_roll
   } else {
     @bottles.size == old @bottles.size
+  }
+
+  // If she had chosen the old bottle, she gets the fresh batch, and never some other bottle.
+  claim every bath, choice in old @chosen {
+    if choice == id {
+      if mixes_fresh { @chosen.get(bath) == old @bottles.size } else { not @chosen.has(bath) }
+    }
   }
 
   was = @bottles.get(id) else return
