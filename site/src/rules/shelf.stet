@@ -104,14 +104,15 @@ pub fn Shelf.choose(edit self, bath: Bath, choice: BottleId?) {
   }
 }
 
-// The new bottle is chosen if its bath had none.
+// The new bottle is chosen if it's the only one of its chemical.
 pub fn Shelf.add(edit self, bottle: Bottle) {
   claim @bottles == old @bottles + [bottle]
   claim every bath, id in old @chosen { @chosen.get(bath) == id }
 
   id = @bottles.size
+  is_only_one = @bottles_of(bottle.bath).is_empty()
   @bottles.push(bottle)
-  if not @chosen.has(bottle.bath) { @choose(bottle.bath, id) }
+  if is_only_one { @choose(bottle.bath, id) }
 }
 
 // Corrects what's written on a bottle. It can't become another chemical, or another batch.
@@ -152,9 +153,11 @@ pub fn Shelf.retire(edit self, id: BottleId, mixes_fresh: Bool) {
 
   was = @bottles.get(id) else return
   if was.is_retired { return }
-  if @chosen.get(was.bath) == id { @choose(was.bath, none) }
+  was_chosen = @chosen.get(was.bath) == id
+  if was_chosen { @choose(was.bath, none) }
   @bottles[id].is_retired = true
   if mixes_fresh {
-    @add(Bottle { ..was, earlier_rolls: 0, batch: was.batch + 1 })
+    @bottles.push(Bottle { ..was, earlier_rolls: 0, batch: was.batch + 1 })
+    if was_chosen { @choose(was.bath, @bottles.size - 1) }
   }
 }
