@@ -43,6 +43,15 @@ test "a reading in the last millisecond is taken, and leaves that millisecond to
   expect run.development.latest.at == 479_999 and run.time_for(:develop) == 480_000
 }
 
+test "a spell outside the table isn't forgotten when the clock is set back" {
+  var run = pressed_at([4000])
+  run.apply(:read(celsius(30)), second(4060))
+  run.apply(:read(celsius(20)), second(each(4030, 400)))
+  expect run.development.has_left_table()
+  expect run.development.readings().map(reading => reading.temperature) == [20, 30, 20].map(celsius)
+  expect (run.time_for(:develop) - 480_000).abs() <= 1
+}
+
 test "the wash stays locked until its time is up" {
   before_the_wash: List<Int> = [0, 480, 480, 540, 540, 900, 900]
   expect pressed_at(before_the_wash + [1499]).phase == :soaking(second(900))
