@@ -127,6 +127,12 @@ pub spec fn has_taken_reading(
     and after.wear == before.wear
 }
 
+// No reading has been dropped or changed, and the flag hasn't been lowered.
+pub spec fn keeps_readings(before: Development, after: Development) -> Bool {
+  is_kept = every index, reading in before.readings() { after.readings().get(index) == reading }
+  is_kept and (after.has_left_table() or not before.has_left_table())
+}
+
 // Takes a thermometer reading.
 pub fn Development.read(edit self, temperature: Temperature, now: Elapsed) {
   // What had been done at each moment up to now stays as it was.

@@ -1,11 +1,11 @@
 // One tankful of film, on its way from the developer to the wash.
 import json { Json }
 import ./bath { Bath }
-import ./development { Development, has_taken_reading }
+import ./development { Development, has_taken_reading, keeps_readings }
 import ./recipe { Recipe }
 import ./shelf { BottleId, Milliliters }
 import ./temperature { Temperature }
-import ./times { Elapsed }
+import ./times { Elapsed, thirty_days }
 import ./wear { Wear, lengthen }
 
 // Pouring out is called this many milliseconds early, so that the tank is empty on time.
@@ -50,6 +50,8 @@ pub type Run {
   // The film is developed by the plan's table, with the wear of the plan's developer.
   claim @development.time_table == @plan.recipe.time_table
   claim @development.wear == @plan.wear(:develop)
+  // Every change to it goes through `apply`, and so is held to its claims.
+  claim every method except [apply] { @development == old @development }
 
 pub Run is Json
 
@@ -190,6 +192,14 @@ pub fn Run.apply(edit self, command: Command, now: Moment) {
   }
 
   claim if command is :read(_) { @phase == old @phase and @spent == old @spent }
+
+  // Wherever the clock has got to, the log keeps every temperature that the wet film has had, and
+  // so keeps its flag. Only a second reading in the same millisecond is a correction.
+  spec latest_at = old @development.latest.at
+  spec is_correction = old @phase is :soaking(since) and (now - since).ms() == latest_at
+  claim if old @pours() > 0 and not is_correction and latest_at < thirty_days {
+    keeps_readings(old @development, @development)
+  }
 
   // However warm it is, a reading never says that the film should already have come out.
   claim if command is :read(_) { @takes_readings(now) == (old self).takes_readings(now) }

@@ -6,7 +6,7 @@ pub type Seconds = Int where 1 <= it < 60_000
 // How long a bath should last in milliseconds, once its bottle's wear is allowed for.
 pub type BathTime = Int where 1000 <= it <= 600_000_000
 
-const thirty_days = 2_592_000_000
+pub const thirty_days = 2_592_000_000
 
 // Milliseconds since a bath was poured. The clock of a forgotten bath stops after thirty days.
 pub type Elapsed = Int where 0 <= it <= thirty_days
