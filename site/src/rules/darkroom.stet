@@ -235,8 +235,9 @@ pub fn Darkroom.take_reading(edit self, temperature: Temperature, now: Moment) {
   claim @setup == Setup { ..old @setup, temperature }
   claim @current() == (old self).current()?.after(:read(temperature), now)
   claim if (old self).current() is some(before) and before.takes_readings(now) {
+    time = before.reading_time(now)
     @current() is some(after)
-      and has_taken_reading(before.development, after.development, temperature, before.elapsed(now))
+      and has_taken_reading(before.development, after.development, temperature, time)
   }
 
   @setup.temperature = temperature

@@ -127,10 +127,11 @@ pub spec fn has_taken_reading(
     and after.wear == before.wear
 }
 
-// No reading has been dropped or changed, and the flag hasn't been lowered.
+// No reading has been dropped or changed. The flag is read from them, so it can't have been
+// lowered.
 pub spec fn keeps_readings(before: Development, after: Development) -> Bool {
-  is_kept = every index, reading in before.readings() { after.readings().get(index) == reading }
-  is_kept and (after.has_left_table() or not before.has_left_table())
+  keeps_latest = (after.past.get(before.past.size)?.reading else after.latest) == before.latest
+  keeps_latest and every index, leg in before.past { after.past.get(index) == leg }
 }
 
 // Takes a thermometer reading.

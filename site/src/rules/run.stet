@@ -141,6 +141,17 @@ pub fn Run.takes_readings(self, now: Moment) -> Bool {
   @phase != :ended and @bath() == :develop and @elapsed(now) < @development.ends_at()
 }
 
+// The time from which a reading counts. If the device's clock has been set back past the latest
+// one, there's no telling how long that held, so it gets a millisecond, which keeps it in the log.
+pub fn Run.reading_time(self, now: Moment) -> Elapsed {
+  claim @elapsed(now) <= result <= max(@elapsed(now), @development.latest.at + 1)
+  claim if @phase == :waiting { result == 0 }
+
+  latest_at = @development.latest.at
+  is_set_back = @phase is :soaking(since) and (now - since).ms() < latest_at
+  if is_set_back { min(latest_at + 1, thirty_days) } else { @elapsed(now) }
+}
+
 // For other modules' claims, which then get all that `apply` promises.
 pub spec fn Run.after(self, command: Command, now: Moment) -> Run {
   var run = self
@@ -186,7 +197,7 @@ pub fn Run.apply(edit self, command: Command, now: Moment) {
   // A reading is taken whenever there's development still to come, and counts from that moment.
   // Nothing else touches the development, and a reading touches nothing else.
   claim if command is :read(temperature) and (old self).takes_readings(now) {
-    has_taken_reading(old @development, @development, temperature, (old self).elapsed(now))
+    has_taken_reading(old @development, @development, temperature, (old self).reading_time(now))
   } else {
     @development == old @development
   }
@@ -218,7 +229,7 @@ pub fn Run.apply(edit self, command: Command, now: Moment) {
     (:cut_short, :soaking(_)) => @drain(now)
     (:abandon, _) => @abandon(now)
     (:read(temperature), _) => if @takes_readings(now) {
-      @development.read(temperature, @elapsed(now))
+      @development.read(temperature, @reading_time(now))
     }
   }
 }
