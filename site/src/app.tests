@@ -27,6 +27,16 @@ test "every screen fits a phone's width" {
   }
 }
 
+test "Escape doesn't allow sound, so the page goes on asking for a touch" {
+  request = "Tap the page or press a key to hear the calls."
+  pour_developer(open_tab("/"))
+  tab = open_tab("/")
+  tab.press("escape")
+  expect tab.is_visible(request)
+  tab.press("space")
+  expect not tab.is_visible(request)
+}
+
 test "random use never breaks the page" {
   set_time_limit(180s)
   open_tab("/").run_random_steps(150)
