@@ -40,9 +40,14 @@ function connect(browser) {
   })
 }
 
-async function openTab(send, url) {
-  const { targetId } = await send("Target.createTarget", { url })
+// `prelude` is JavaScript that runs before the page's own.
+async function openTab(send, url, prelude) {
+  const { targetId } = await send("Target.createTarget", { url: "about:blank" })
   const { sessionId } = await send("Target.attachToTarget", { targetId, flatten: true })
+  await send("Page.enable", {}, sessionId)
+  await send("Page.addScriptToEvaluateOnNewDocument", { source: prelude }, sessionId)
+  await send("Page.navigate", { url }, sessionId)
+
   async function evaluate(expression) {
     const reply = await send("Runtime.evaluate", { expression, awaitPromise: true }, sessionId)
     return reply?.result.value
@@ -66,15 +71,23 @@ async function openTab(send, url) {
     await evaluate(`${button}.click()`)
   }
 
-  return { waitFor, click, shows: text => waitFor(`document.body.innerText.includes("${text}")`) }
+  // Unlike `click`, this is a person's input as far as the browser can tell.
+  async function press(key, windowsVirtualKeyCode) {
+    for (const type of ["keyDown", "keyUp"]) {
+      await send("Input.dispatchKeyEvent", { type, key, windowsVirtualKeyCode }, sessionId)
+    }
+  }
+
+  const shows = text => waitFor(`document.body.innerText.includes("${text}")`)
+  return { waitFor, click, press, shows }
 }
 
 // Starts the browser, takes the steps in a tab, and quits.
-async function visit(profile, url, steps) {
+async function visit(profile, url, steps, prelude = "") {
   const { CHROME, CHROME_PATH, STET_NO_BROWSER_SANDBOX } = process.env
   const flags = ["--headless", "--remote-debugging-pipe", "--disable-background-networking"]
   if (STET_NO_BROWSER_SANDBOX === "1") flags.push("--no-sandbox")
-  flags.push(`--user-data-dir=${profile}`)
+  flags.push(`--user-data-dir=${profile}`, "--autoplay-policy=document-user-activation-required")
   const browser = spawn(CHROME || CHROME_PATH || "chromium", flags, {
     stdio: ["ignore", "ignore", "ignore", "pipe", "pipe"],
     timeout: 3 * patience,
@@ -84,7 +97,7 @@ async function visit(profile, url, steps) {
   const send = connect(browser)
   try {
     const crash = exit.then(() => Promise.reject(new Error("Chromium quit too soon.")))
-    await Promise.race([openTab(send, url).then(steps), crash])
+    await Promise.race([openTab(send, url, prelude).then(steps), crash])
   } finally {
     if (browser.exitCode === null && browser.signalCode === null) send("Browser.close")
     await exit
@@ -99,7 +112,7 @@ export async function withSite(steps) {
   try {
     await once(server, "listening")
     const url = `http://127.0.0.1:${server.address().port}${folder}`
-    await steps({ visit: tabSteps => visit(profile, url, tabSteps), stopServer })
+    await steps({ visit: (...rest) => visit(profile, url, ...rest), stopServer })
   } finally {
     stopServer()
     await rm(profile, { recursive: true, force: true, maxRetries: 10 })
