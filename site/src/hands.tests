@@ -39,7 +39,7 @@ pub fn go_to(tab: BrowserTab, screen: Str) { tab.click(role(:tab, screen)) }
 pub data QuietDevice {}
 
 pub QuietDevice is Device {
-  fn allow_sound(self) {}
+  fn allow_sound(self) -> Bool { true }
   fn announce(self, _notes: [F64], _words: Str) {}
   fn keep_awake(self, _is_wanted: Bool) {}
 }

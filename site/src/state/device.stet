@@ -2,8 +2,9 @@
 import browser
 
 pub port Device {
-  // Some browsers allow sound only if this is called during a click or a key press.
-  allow_sound()
+  // Some browsers allow sound only if this is called during a click or a key press. It returns
+  // false while sound is still forbidden, since keys such as Escape and Alt don't count.
+  allow_sound() -> Bool
 
   // Plays notes, which are in hertz, and says the words.
   announce(notes: [F64], words: Str)
@@ -19,7 +20,10 @@ var audio: AudioContext? = none
 var wake_lock: WakeLockSentinel? = none
 
 pub BrowserDevice is Device {
-  fn allow_sound(self) { start_audio() }
+  fn allow_sound(self) -> Bool {
+    start_audio()
+    not navigator.supports("userActivation") or navigator.user_activation.has_been_active
+  }
 
   fn keep_awake(self, is_wanted: Bool) { hold_screen(is_wanted) }
 

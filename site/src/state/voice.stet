@@ -21,10 +21,7 @@ live cue = timer.current.map(run => (saved.room.stage(), calls.call_at(run, time
 
 pub fn toggle() { @muting.set(not @is_muted) }
 
-pub fn notice_touch() {
-  Device.allow_sound()
-  @has_been_touched = true
-}
+pub fn notice_touch() { @has_been_touched = Device.allow_sound() }
 
 task announce {
   run while @has_been_touched and not @is_muted
