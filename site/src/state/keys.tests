@@ -90,3 +90,14 @@ test "once the thermometer has gone, an arrow doesn't change the next roll's tem
   abandon(tab)
   expect tab.value("Developer temperature") == "20.0"
 }
+
+test "a bounce on the space that ends a bath early doesn't pour the next" {
+  tab = open_tab("/")
+  pour_developer(tab)
+  wait(90s)
+  tab.click("End bath early")
+  tab.press_in("End it now", "space")
+  wait(50ms)
+  tab.press("space")
+  expect call(tab).starts_with("Pour in the stop bath")
+}
