@@ -101,3 +101,27 @@ test "a bounce on the space that ends a bath early doesn't pour the next" {
   tab.press("space")
   expect call(tab).starts_with("Pour in the stop bath")
 }
+
+test "however a bath was ended, the key rests for a second, and then works" {
+  tab = open_tab("/")
+  pour_developer(tab)
+  (delay, question, button) = each(
+    (90s, "End bath early", "End it now"),
+    (90s, "Abandon", "Abandon it"),
+    (450s, "", "Tank is empty"),
+  )
+
+  wait(delay)
+  if not question.is_empty() { tab.click(question) }
+  tab.press_in(button, each("space", "enter"))
+  next_call = call(tab)
+  for _ in 0..3 {
+    wait(300ms)
+    tab.press("space")
+    expect call(tab) == next_call
+  }
+
+  wait(200ms)
+  tab.press("space")
+  expect call(tab) != next_call
+}
