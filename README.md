@@ -66,7 +66,7 @@ Saved data is checked each time that it's read. If it contradicts itself, say by
 - Only the developer's time depends on the temperature, and readings stop once that time is up.
 - Pouring out a chemical is called ten seconds early. Its clock runs until you say that the tank is empty.
 - Your agitation pattern is for the developer. Stop and fix get 30 seconds, and then 10 each minute.
-- The key ignores a second press within a second.
+- Wet fingers bounce, so the key rests for a second after a press, an early drain or abandoning.
 - Times come from the device's clock, so setting that during a bath moves the countdown.
 
 ## The code

@@ -96,7 +96,10 @@ fn go_on(edit book: Notebook, tab: BrowserTab) {
 fn clear_timer(edit book: Notebook, tab: BrowserTab) {
   tankful = book.tankful.take() else return
   match tankful.presses {
-    0 => tab.click("Go back")
+    0 => {
+      tab.click("Go back")
+      wait(1s)
+    }
     8 => answer(tab, "Next roll")
     else => abandon(tab)
   }

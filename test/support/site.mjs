@@ -119,9 +119,13 @@ export async function withSite(steps) {
   }
 }
 
-export async function pourDeveloper(tab) {
-  await tab.click("Begin")
-  await sleep(2000)  // The key ignores a second press within a second.
+export async function pour(tab) {
+  await sleep(2000)  // The key rests for a second after each step.
   await tab.click("Pouring now")
   await tab.shows("Wait for the call")
+}
+
+export async function pourDeveloper(tab) {
+  await tab.click("Begin")
+  await pour(tab)
 }

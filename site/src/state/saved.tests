@@ -67,6 +67,7 @@ test "a tab that has missed a change of bottles is shown the new call, and pours
   elsewhere = open_tab("/", browser: "elsewhere")
   elsewhere.store(:unsent, "darkroom", tab.stored(:unsent, "darkroom"))
   elsewhere.click("Go back")
+  wait(1s)
   elsewhere.type("Develop in", "D-76 stock")
   answer(elsewhere, "Begin")
   tab.store(:unsent, "darkroom", elsewhere.stored(:unsent, "darkroom"), is_heard: false)

@@ -7,7 +7,7 @@ import ../rules/temperature { Temperature }
 import ./device { Device }
 import ./saved
 
-// Wet fingers bounce, so the key takes no second press for this long.
+// Wet fingers bounce, so the key takes no press for this long after the run has moved on.
 const bounce_time = 1s
 
 pub const rehearsal_speed = 10
@@ -51,9 +51,14 @@ task stay_awake {
   }
 }
 
-pub action press_key() {
-  skip if running
+action rest_key() {
+  restart if running
 
+  await sleep(bounce_time)
+}
+
+pub fn press_key() {
+  if rest_key.running { return }
   read_clock()
   moment = @now
   match @current {
@@ -63,13 +68,14 @@ pub action press_key() {
     some(_) => send(:press, saved.room.stage())
   }
 
-  await sleep(bounce_time)
+  rest_key()
 }
 
 fn send(command: Command, seen: Stage) {
   read_clock()
   moment = @now
   saved.change(room => room.apply(command, seen, moment))
+  rest_key()
 }
 
 pub fn take_reading(temperature: Temperature) {

@@ -1,4 +1,4 @@
-import test_tabs { css, in_row, open_tab }
+import test_tabs { css, in_row, open_tab, wait }
 import ../hands { QuietDevice, abandon, answer, bath_times, call, go_to, pour_developer }
 import ../state/device { Device }
 
@@ -46,6 +46,7 @@ test "fixer that's mixed for one use spares just the fixer's bottle" {
     answer(tab, "Pouring now")
     tab.click("End bath early")
     tab.click("End it now")
+    wait(1s)
   }
 
   go_to(tab, "Bottles")

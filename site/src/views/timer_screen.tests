@@ -89,6 +89,7 @@ test "two tabs share one run, and a question that's out of date ends nothing" {
   first.click("End bath early")
   second.click("End bath early")
   second.click("End it now")
+  wait(1s)
   answer(second, "Pouring now")
   first.click("End it now")
   expect call(first).starts_with("Agitate")
