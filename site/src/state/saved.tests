@@ -1,4 +1,4 @@
-import test_tabs { open_tab, role, wait }
+import test_tabs { css, open_tab, role, wait }
 import ../hands { QuietDevice, abandon, answer, bath_times, call, countdown, pour_developer }
 import ./device { Device }
 
@@ -83,6 +83,15 @@ test "a full disk doesn't stop the timer" {
   tab.click("+0.5")
   wait(10.5s)
   expect countdown(tab) == "7:00"
+}
+
+test "on a phone, the news of a full disk leaves the key free" {
+  tab = open_tab("/")
+  tab.resize(390, 740)
+  tab.set_storage_full(true)
+  answer(tab, "Begin")
+  notice = tab.bounding_box(css("[role=alert]", showing: "couldn't be saved"))
+  expect not notice.overlaps(tab.bounding_box(css("#big-key")))
 }
 
 test "saved data that can't be read is reported, and kept" {
