@@ -17,6 +17,38 @@ test "on a phone, the dial, the thermometer, a flag and the key are all in sight
   expect nudges.y + nudges.height <= dock.y and dock.y + dock.height <= 740.0
 }
 
+type Mishap = full_disk | bad_tank_size | unfinished_reading
+
+test "whatever a notice is about, it leaves the key, the countdown and the call in sight" {
+  set_time_limit(120s)
+  tab = open_tab("/")
+  tab.resize(each(390, 1280), 740)
+  pour_developer(tab)
+  match each(Mishap.all) {
+    :full_disk => {
+      tab.set_storage_full(true)
+      tab.click("+0.1")
+    }
+    :bad_tank_size => {
+      go_to(tab, "Tables & tank")
+      tab.type("Tank size in ml", "a pint")
+      tab.press("tab")
+      go_to(tab, "Timer")
+    }
+    :unfinished_reading => {
+      wait(449.5s)
+      tab.type("Developer temperature", "21")
+      wait(1s)
+      tab.press("5")
+    }
+  }
+
+  notice = tab.bounding_box(css("#notices"))
+  for part in tab.bounding_boxes(css("#big-key, [role=timer], .call > h2")) {
+    expect not notice.overlaps(part)
+  }
+}
+
 test "every screen fits a phone's width" {
   tab = open_tab("/")
   tab.resize(360, 740)
