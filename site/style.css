@@ -79,6 +79,9 @@
 
 .flag svg { flex: none; color: var(--flag) }
 
+/* Stet's notices go just below the tabs, since at the foot they'd cover the big key. */
+#notices { inset-block: 3.5rem auto }
+
 .reminder {
   display: flex;
   flex-wrap: wrap;
