@@ -17,6 +17,13 @@ test "on a phone, the dial, the thermometer, a flag and the key are all in sight
   expect nudges.y + nudges.height <= dock.y and dock.y + dock.height <= 740.0
 }
 
+test "on a phone that's lying on its side, the key doesn't hide the countdown" {
+  tab = open_tab("/")
+  tab.resize(740, 340)
+  pour_developer(tab)
+  expect not tab.bounding_box(css("[role=timer]")).overlaps(tab.bounding_box(css(".dock")))
+}
+
 type Mishap = full_disk | bad_tank_size | unfinished_reading
 
 test "whatever a notice is about, it leaves the key, the countdown and the call in sight" {
