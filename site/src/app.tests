@@ -24,6 +24,26 @@ test "on a phone that's lying on its side, the key doesn't hide the countdown" {
   expect not tab.bounding_box(css("[role=timer]")).overlaps(tab.bounding_box(css(".dock")))
 }
 
+test "whatever the window's shape, the countdown, the call, a flag and the key need no scrolling" {
+  set_time_limit(120s)
+  tab = open_tab("/")
+  enter_reading(tab, "25")
+  pour_developer(tab)
+  wait(291s)
+  for (width, height) in [
+    (360, 600), (390, 740), (640, 320), (740, 340), (900, 380), (800, 500), (768, 1000),
+    (1024, 560), (1366, 620), (1920, 1000),
+  ] {
+    tab.resize(width, height)
+    dock = tab.bounding_box(css(".dock"))
+    parts = tab.bounding_boxes(css("[role=timer], .call > h2"))
+    expect not parts.any(part => part.overlaps(dock))
+    for part in parts + tab.bounding_boxes(css(".flag, #big-key")) {
+      expect part.y >= 0.0 and part.y + part.height <= F64(height)
+    }
+  }
+}
+
 type Mishap = full_disk | bad_tank_size | unfinished_reading
 
 test "whatever a notice is about, it leaves the key, the countdown and the call in sight" {
