@@ -22,6 +22,8 @@ button {
   color: #241003;
   font: 700 clamp(1.9rem, 5vw, 3.2rem) / 1 var(--font-sans);
   letter-spacing: -0.02em;
+  text-align: center;
+  text-wrap: balance;
   touch-action: manipulation;
   user-select: none;
   transition: translate 80ms, box-shadow 80ms;

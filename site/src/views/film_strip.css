@@ -36,7 +36,7 @@ small { width: 100%; color: var(--muted-foreground); line-height: 1.25; overflow
 [aria-current="true"] { background: var(--safelight); color: #fff4e8 }
 [aria-current="true"] small { color: inherit }
 
-@media (width < 44rem) {
+@media (width < 44rem) or (height < 34rem) {
   span { width: 100%; letter-spacing: 0.03em }
   small { font-size: 0.7rem }
 }

@@ -51,3 +51,16 @@
 @media (height < 44rem) {
   .bench { align-items: start }
 }
+
+/* A phone on its side has no room for the key below the dial, so it goes beside it. */
+@media (height < 34rem) and (width >= 36rem) {
+  .timer-screen {
+    --dial-size: 9.5rem;
+    display: grid;
+    grid-template: auto 1fr / minmax(0, 1fr) 13rem;
+  }
+
+  .stage { gap: 0.8rem; align-items: start }
+  .stage:not(.begun) :global(.dial) { display: none }
+  .dock { grid-area: 1 / 2 / 3; font-size: 0.85rem; line-height: 1.25 }
+}
