@@ -1,4 +1,4 @@
-import test_tabs { open_tab }
+import test_tabs { open_tab, wait }
 import ../hands { QuietDevice, abandon, pour_developer }
 
 with test_tabs, Device = QuietDevice {}
@@ -10,4 +10,14 @@ test "the screen is held for a run, held again after it's hidden, and let go at 
   tab.show()
   abandon(tab)
   expect Device.keep_awake.calls.map(call => call.args.is_wanted) == [false, true, true, false]
+}
+
+test "a bath that ends between two ticks is timed to her answer" {
+  (question, button) = each(("End bath early", "End it now"), ("Abandon", "Abandon it"))
+  tab = open_tab("/")
+  pour_developer(tab)
+  tab.click(question)
+  wait(20.6s)
+  tab.click(button)
+  expect tab.stored(:unsent, "darkroom")?.contains(`"spent":[20600]`) == true
 }
