@@ -3,16 +3,26 @@
 A film developing timer for wet hands. It calls each pour and agitation, reworks the time that's left as the developer warms or cools, logs the roll, and lengthens later times as your bottles tire. It's a web page with no server, written in Stet. Stet's pages are experimental, and this one has been tried only in Chromium.
 
     stet run --watch    # serves it at http://127.0.0.1:8080, and needs Node 22.15 or later
-    stet test           # runs the tests, and with --scripts, tries the built site offline
+    stet test           # runs the tests, and with --scripts, tries the built site's sound and offline use
     stet prove          # proves the claims
     stet release        # writes the site to site/dist
+
+## Questions for the owner
+
+The brief doesn't settle these. Each says what the page does today.
+
+- **Should the darkroom have a backup?** It lives in one browser, which may clear it. The CSV has only the log, and can't be read back. Saved data that can't be read is kept aside, but no screen offers it.
+- **Should the countdown resist a change to the device's clock?** It follows that clock, which is how it outlasts a reload or a sleeping phone. So setting it back during a bath lengthens the bath by as much, with no warning, and setting it forward shortens it. An open page could make up for a jump back, but can't tell a jump forward from sleep.
+- **What should follow a chosen bottle that's retired?** Its bath goes to "One use", even if you have another bottle, and no roll counts against that one until you choose it. Choosing it for you could count rolls that it never met, which can't be undone. Deleting the chosen table, though, chooses the first that's left.
+- **Should a half-typed table or bottle be kept?** Escape or a reload discards it.
+- **Should a run be dated by its first pour?** It's dated by the press of **Begin**, even if that was days earlier.
 
 ## Using it
 
 To see it work, press **Rehearse at 10× speed**, which saves nothing.
 
 1. Under **Tables & tank** and **Bottles**, replace the examples with your own. Their figures are only illustrations, so take yours from the data sheets.
-2. Load the tank away from the screen, whose light would fog film. Enter the developer's temperature.
+2. Load the tank away from the screen, whose light would fog film. Choose your table and bottles, and enter the developer's temperature.
 3. Press the big key, or the space bar, to begin. After that, press it as you pour each bath in, and again when the tank is empty.
 4. Whenever the thermometer moves, type the reading, tap ±, or use ↑ and ↓.
 
@@ -22,7 +32,7 @@ Keep the page in front, since a browser may delay a hidden tab's calls. The cloc
 
 **A new temperature changes only the time still to come.** If your table gives eight minutes at some temperature, a minute there does an eighth of the work. It's proved that:
 
-- While there's development to come, a reading reaches the run on the timer, and sets the pace from that very moment. If the device's clock has been set back past the last reading, it counts from that one.
+- While there's development to come, a reading reaches the run on the timer, and sets the pace from that very moment. If the device's clock has been set back past the last reading, it counts from a millisecond after that one.
 - It leaves the progress at every earlier moment as it was, and never says that the film should already have come out.
 - Each moment since the pour counts at just one temperature, and the developing time ends just when the progress adds up to the whole.
 
@@ -30,11 +40,12 @@ Keep the page in front, since a browser may delay a hidden tab's calls. The cloc
 
 - A temperature that you listed gets your time, and one between two rows gets the time on the straight line between them, to the nearest second.
 - A reading is marked exactly when it's outside the table, and then gets the nearest row's time.
-- A run is flagged, and its log entry says "outside the table", exactly when one of its readings is. No later reading clears that, unless it replaces one that by the device's clock had held for no time, as before the pour.
+- A run is flagged, and its log entry says "outside the table", exactly when one of its readings is. Once the film is wet, every reading is kept, and so is the flag, even if the device's clock is set back. The exceptions are a reading that's corrected in the same millisecond, and one thirty days into the bath.
 
 **Each roll counts exactly once against every bottle that it used, even if it's abandoned.** Bottles have no counters, and their rolls are added up from the log. It's proved that:
 
 - A run begins with the table, temperature and bottles that you chose, and your number of rolls, up to what the tank holds.
+- Your choice of a bottle stands until you change it or retire that bottle. So does "One use", unless you add a bottle of a chemical that you had none of.
 - The press that pours from a bottle adds the run's rolls to that bottle once. Nothing else adds a logged roll, and nothing takes one away.
 - Every run that got wet has one entry in the log. Once it has left the timer, the run never changes, though its note can.
 - Rolls stay with their bottle. None is removed, swapped or brought back, a new one inherits no rolls, and one can't be retired while its run is under way.
@@ -46,17 +57,18 @@ Keep the page in front, since a browser may delay a hidden tab's calls. The cloc
 
 ### Where the proofs stop
 
-They cover site/src/rules, and calls that return. They take on trust the moment, the temperature and the choices that the page passes in, and that it changes the darkroom only through those rules. They end at the values and words that it gets back.
+They cover site/src/rules, and calls that return. They take on trust the moment, the temperature and the choices that the page passes in, and that it changes the darkroom only through those rules. They end at the values that it gets back.
 
 The rest is only tested:
 
 - That wiring, and all that's drawn, including the flag. site/src/evening.tests works through random evenings in two tabs, and checks the dial, the flag, the bottles and the log against a separate tally.
-- When to agitate and when to rest, reading what you type, the keys, saving and rehearsing.
-- That a new or corrected bottle reaches the shelf, the log's temperatures, times, bottles and notes, and its CSV.
+- When to agitate and when to rest, the wording of each call, reading what you type, the keys and their bounce, saving and rehearsing.
+- That the countdown, the call and the key are in sight, in ten shapes of window and beside a notice.
+- That a new, fresh or corrected bottle reaches the shelf, the log's temperatures, times, bottles and notes, and its CSV.
 - Opening offline. test/offline.mjs begins a roll on the built site, quits Chromium, stops the server, and then carries on with the roll. It takes one visit with a network first.
-- Which words are sent to be spoken, and when the screen is asked to stay awake. Nobody has listened to it or tried a real phone.
+- Which words are sent to be spoken, and when the screen is asked to stay awake. test/sound.mjs measures that the built site either plays its tunes or asks for the touch that allows them. Nobody has listened to the speech or tried a real phone.
 
-Saved data is checked each time that it's read. If it contradicts itself, say by naming a bottle that isn't there, the page tells you, shows the examples and keeps the old text aside. A browser has no lock on its storage, so if two tabs save within a few milliseconds, one change may be lost.
+Saved data is checked each time that it's read. If it contradicts itself, say by naming a bottle that isn't there, the page tells you, shows the examples and keeps the old text aside. A browser has no lock on its storage, so if two tabs save within a few milliseconds, one change may be lost. If the storage is full, the page says so and the timer carries on, but a reload loses what wasn't saved.
 
 ## Where the brief was silent
 
@@ -67,10 +79,10 @@ Saved data is checked each time that it's read. If it contradicts itself, say by
 - Pouring out a chemical is called ten seconds early. Its clock runs until you say that the tank is empty.
 - Your agitation pattern is for the developer. Stop and fix get 30 seconds, and then 10 each minute.
 - Wet fingers bounce, so the key rests for a second after a press, an early drain or abandoning.
-- Times come from the device's clock, so setting that during a bath moves the countdown.
+- A table that was typed on one scale is shown rounded on the other, so a reading that looks equal to its end row may be flagged.
 
 ## The code
 
-site/src/rules has the rules and their claims, site/src/state has storage, the clock, keys and sound, and site/src/views has the screens. Tests sit beside what they test, test/ has the script that runs the built site, and saved/ records the layout of the saved data.
+site/src/rules has the rules and their claims, site/src/state has storage, the clock, keys and sound, and site/src/views has the screens. Tests sit beside what they test, test/ has the scripts that run the built site, and saved/ records the layout of the saved data.
 
 It uses Stet's look, icons, tabs, dialog, shortcuts and data_table. It leaves data_table's grid for typing in a table of times, since a grid checks each cell as it's entered, and these few rows are a draft that's checked as a whole. A saved table's rows are the key to its graph, with nothing to sort or search. It leaves toasts, since a warning has to stay for someone who's looking at the tank.

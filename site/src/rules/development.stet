@@ -106,8 +106,7 @@ pub proof fn ends_when_complete(development: Development, time: Elapsed) {
 }
 
 // The new temperature holds from now, and the one that it replaces is kept with the time that it
-// held. One that held for no time is dropped. If the device's clock has been set back, the reading
-// counts from the one before it.
+// held. One that held for no time is dropped. A reading never counts from before the last.
 pub spec fn has_taken_reading(
   before: Development,
   after: Development,

@@ -21,7 +21,7 @@ pub view Thermometer() {
     @typed = none
   }
 
-  // A mistyped reading holds up the big key only while the film is still dry.
+  // A mistyped reading holds up the space bar only while the film is still dry, and never a tap.
   fn hear(event: KeyEvent) {
     if event.key is not "Enter" | " " | "ArrowUp" | "ArrowDown" { return }
     enter()
