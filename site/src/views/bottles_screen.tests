@@ -1,5 +1,5 @@
-import test_tabs { css, in_row, open_tab }
-import ../hands { QuietDevice, abandon, bath_times, go_to, pour_developer }
+import test_tabs { BrowserTab, css, in_row, open_tab }
+import ../hands { QuietDevice, abandon, answer, bath_times, call, go_to, pour_developer }
 import ../state/device { Device }
 
 with test_tabs, Device = QuietDevice {}
@@ -90,4 +90,37 @@ test "mixing a fresh batch doesn't put a one-use roll on that bottle" {
   pour_developer(tab)
   go_to(tab, "Bottles")
   expect tab.texts(css(".develop .used")) == ["0 of 4 rolls used"]
+}
+
+// It holds a liter and lasts 10 rolls. It has done 2, which add 5% each.
+fn add_bottle(tab: BrowserTab, name: Str, chemical: Str = "developer") {
+  go_to(tab, "Bottles")
+  tab.click("Add a bottle")
+  tab.type("Name", name)
+  tab.type("Chemical", chemical)
+  tab.type("Rolls it lasts", "10")
+  tab.type("% longer per roll", "5")
+  tab.type("Rolls that aren't in the log", "2")
+  tab.click("Save")
+}
+
+// Pours the developer. Gives the call for it, and then each developer's count.
+fn develop_a_roll(tab: BrowserTab) -> List<Text> {
+  go_to(tab, "Timer")
+  answer(tab, "Begin")
+  first_call = call(tab)
+  tab.click("Pouring now")
+  go_to(tab, "Bottles")
+  [first_call] + tab.texts(css(".develop .used"))
+}
+
+test "retiring the example puts the next roll on the one developer that's left" {
+  tab = open_tab("/")
+  add_bottle(tab, "My Xtol")
+  tab.click(in_row("D-76 stock", "Retire"))
+  tab.click("Retire it")
+  go_to(tab, "Timer")
+  expect bath_times(tab)[0] == "8:15"
+  expect develop_a_roll(tab)
+    == ["Pour in the developer: 600 ml from My Xtol.", "3 of 10 rolls used"]
 }
