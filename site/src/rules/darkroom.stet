@@ -7,7 +7,9 @@ import ./bath { Bath, chemicals }
 import ./development { has_taken_reading }
 import ./run { Command, Plan, Run, Source }
 import ./setup { Setup }
-import ./shelf { Bottle, BottleId, Shelf, keeps_choices, keeps_ids, keeps_labels }
+import ./shelf {
+  Bottle, BottleId, Shelf, keeps_choices, keeps_ids, keeps_labels, strands_no_bottle,
+}
 import ./temperature { Temperature }
 import ./wear { Wear }
 
@@ -39,6 +41,7 @@ pub type Darkroom {
   }
   // Only she decides which bottle a roll will count against.
   claim every method except [choose_bottle] { keeps_choices(old @shelf, @shelf) }
+  claim every method except [choose_bottle] { strands_no_bottle(old @shelf, @shelf) }
   // Nothing takes a roll off a bottle, and only a command to the run on the timer can add one.
   claim every method {
     every id: BottleId { rolls_through(@runs, id) >= rolls_through(old @runs, id) }

@@ -38,6 +38,7 @@ pub type Shelf {
   claim every method { keeps_ids(old @bottles, @bottles) }
   claim every method except [relabel] { keeps_labels(old @bottles, @bottles) }
   claim every method except [choose] { keeps_choices(old self, self) }
+  claim every method except [choose] { strands_no_bottle(old self, self) }
 
 pub Shelf is Json
 
@@ -65,6 +66,15 @@ pub spec fn keeps_choices(before: Shelf, after: Shelf) -> Bool {
       some(id) => after.chosen.get(bath) == id or not offers(after.bottles, bath, id)
       none => not after.chosen.has(bath) or before.bottles_of(bath).is_empty()
     }
+  }
+}
+
+// Unless she chose it, a bath doesn't end up on "One use" beside the only bottle that could fill
+// it.
+pub spec fn strands_no_bottle(before: Shelf, after: Shelf) -> Bool {
+  every bath: Bath {
+    was_her_choice = not before.chosen.has(bath) and not before.bottles_of(bath).is_empty()
+    was_her_choice or after.chosen.has(bath) or after.bottles_of(bath).size != 1
   }
 }
 
