@@ -13,7 +13,6 @@ The brief doesn't settle these. Each says what the page does today.
 
 - **Should the darkroom have a backup?** It lives in one browser, which may clear it. The CSV has only the log, and can't be read back. Saved data that can't be read is kept aside, but no screen offers it.
 - **Should the countdown resist a change to the device's clock?** It follows that clock, which is how it outlasts a reload or a sleeping phone. So setting it back during a bath lengthens the bath by as much, with no warning, and setting it forward shortens it. An open page could make up for a jump back, but can't tell a jump forward from sleep.
-- **What should follow a chosen bottle that's retired?** Its bath goes to "One use", even if you have another bottle, and no roll counts against that one until you choose it. Choosing it for you could count rolls that it never met, which can't be undone. Deleting the chosen table, though, chooses the first that's left.
 - **Should a half-typed table or bottle be kept?** Escape or a reload discards it.
 - **Should a run be dated by its first pour?** It's dated by the press of **Begin**, even if that was days earlier.
 
@@ -46,6 +45,8 @@ Keep the page in front, since a browser may delay a hidden tab's calls. The cloc
 
 - A run begins with the table, temperature and bottles that you chose, and your number of rolls, up to what the tank holds.
 - Your choice of a bottle stands until you change it or retire that bottle. So does "One use", unless you add a bottle of a chemical that you had none of.
+- If you retire a bath's chosen bottle, the bath gets the fresh batch that you mix. Without one, it gets the only bottle of that chemical that's left, or "One use" if there are none or several. No other choice changes.
+- A bottle is retired only if its bath gets what the question said it would.
 - The press that pours from a bottle adds the run's rolls to that bottle once. Nothing else adds a logged roll, and nothing takes one away.
 - Every run that got wet has one entry in the log. Once it has left the timer, the run never changes, though its note can.
 - Rolls stay with their bottle. None is removed, swapped or brought back, a new one inherits no rolls, and one can't be retired while its run is under way.
@@ -62,6 +63,7 @@ They cover site/src/rules, and calls that return. They take on trust the moment,
 The rest is only tested:
 
 - That wiring, and all that's drawn, including the flag. site/src/evening.tests works through random evenings in two tabs, and checks the dial, the flag, the bottles and the log against a separate tally.
+- The words of the question before retiring a bottle, and that it's asked again if another tab has made it untrue.
 - When to agitate and when to rest, the wording of each call, reading what you type, the keys and their bounce, saving and rehearsing.
 - That the countdown, the call and the key are in sight, in ten shapes of window and beside a notice.
 - That a new, fresh or corrected bottle reaches the shelf, the log's temperatures, times, bottles and notes, and its CSV.

@@ -8,7 +8,7 @@ import ./development { has_taken_reading }
 import ./run { Command, Plan, Run, Source }
 import ./setup { Setup }
 import ./shelf {
-  Bottle, BottleId, Shelf, keeps_choices, keeps_ids, keeps_labels, strands_no_bottle,
+  Bottle, BottleId, Handover, Shelf, keeps_choices, keeps_ids, keeps_labels, strands_no_bottle,
 }
 import ./temperature { Temperature }
 import ./wear { Wear }
@@ -39,7 +39,10 @@ pub type Darkroom {
   claim every method except [add_bottle, relabel_bottle, choose_bottle, retire_bottle] {
     identical(@shelf, old @shelf)
   }
-  // Only she decides which bottle a roll will count against.
+  // A roll counts against the bottle that she chose, until she chooses another or retires it.
+  claim every method except [choose_bottle, retire_bottle] {
+    every bath, id in old @shelf.chosen { @shelf.chosen.get(bath) == id }
+  }
   claim every method except [choose_bottle] { keeps_choices(old @shelf, @shelf) }
   claim every method except [choose_bottle] { strands_no_bottle(old @shelf, @shelf) }
   // Nothing takes a roll off a bottle, and only a command to the run on the timer can add one.
@@ -284,12 +287,28 @@ pub fn Darkroom.choose_bottle(edit self, bath: Bath, choice: BottleId?) {
 }
 
 // A bottle stays until its run is over, or the run would count against one that it never met.
-pub fn Darkroom.retire_bottle(edit self, id: BottleId, mixes_fresh: Bool) {
+// It also stays if what she was `told` of its bath is out of date, as another tab can make it.
+pub fn Darkroom.retire_bottle(edit self, id: BottleId, mixes_fresh: Bool, told: Handover? = none) {
   spec is_needed = (old self).current() is some(run)
     and run.phase != :ended
     and any source in run.plan.sources { source.bottle == id }
-  claim if is_needed { identical(self, old self) }
-  claim if not is_needed and id < old @shelf.bottles.size { @shelf.bottles[id].is_retired }
+  spec is_refused = is_needed or told != (old @shelf).handover(id, mixes_fresh)
+  claim if is_refused { identical(self, old self) }
+  claim if not is_refused and id < old @shelf.bottles.size { @shelf.bottles[id].is_retired }
 
-  if not @is_in_use(id) { @shelf.retire(id, mixes_fresh) }
+  // A bath gets what she was told that it would, or the fresh batch that she asked for, and no
+  // other bath changes.
+  claim every bath: Bath {
+    (before, after) = ((old @shelf).chosen.get(bath), @shelf.chosen.get(bath))
+    if not is_refused and told?.bath == bath {
+      after == told?.successor
+    } else if not is_refused and mixes_fresh and before == id {
+      after == old @shelf.bottles.size
+    } else {
+      after == before
+    }
+  }
+
+  if @is_in_use(id) or told != @shelf.handover(id, mixes_fresh) { return }
+  @shelf.retire(id, mixes_fresh)
 }

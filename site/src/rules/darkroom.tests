@@ -64,9 +64,9 @@ test "retiring a bottle moves no rolls to its twin, or to the next one that's ad
   room.add_bottle(bottle_of(:develop))
   room.begin(second(0))
   send(edit room, [:press, :cut_short, :press, :abandon])
-  room.retire_bottle(0, mixes_fresh: false)
+  room.retire_bottle(0, mixes_fresh: false, told: Handover { bath: :develop, successor: 3 })
   room.add_bottle(bottle_of(:develop))
-  expect counts(room) == [2, 2, 0, 0, 0]
+  expect room.shelf.bottles_of(:develop) == [3, 4] and counts(room) == [2, 2, 0, 0, 0]
 }
 
 test "each bath's time follows its own bottle, up to ten times the fresh one" {

@@ -86,6 +86,9 @@ pub fn Shelf.new() -> Shelf { Shelf {} }
 
 pub fn Shelf.bottles_of(self, bath: Bath) -> List<BottleId> {
   claim every id: BottleId { result.has(id) == offers(@bottles, bath, id) }
+  claim every later in 0..result.size {
+    every earlier in 0..later { result[earlier] < result[later] }
+  }
 
   var ids = List<BottleId>()
   for id in 0..@bottles.size {
@@ -137,6 +140,36 @@ pub fn Shelf.relabel(edit self, id: BottleId, bottle: Bottle) {
   @bottles[id] = Bottle { ..bottle, bath: was.bath, batch: was.batch, is_retired: was.is_retired }
 }
 
+// A bath that loses its chosen bottle, and what it gets instead. With no successor, it's mixed for
+// one use.
+pub data Handover { bath: Bath, successor: BottleId? }
+
+// What she has to be told before a bottle is retired. It's none unless that bottle is chosen, and
+// has no fresh batch to take its place.
+pub fn Shelf.handover(self, id: BottleId, mixes_fresh: Bool) -> Handover? {
+  claim every bath: Bath {
+    (result?.bath == bath) == (@chosen.get(bath) == id and not mixes_fresh)
+  }
+
+  // A bottle is the successor just when it's the only one of its chemical that will be left.
+  claim if result is some(found) {
+    every other: BottleId {
+      (found.successor == other) == is_only_other(@bottles, found.bath, id, other)
+    }
+  }
+
+  bath = try @bottles.get(id)?.bath
+  if mixes_fresh or @chosen.get(bath) != id { return none }
+  left = @bottles_of(bath).filter(other => other != id)
+  Handover { bath, successor: if left is [only] { only } else { none } }
+}
+
+spec fn is_only_other(bottles: [Bottle], bath: Bath, id: BottleId, other: BottleId) -> Bool {
+  other != id and offers(bottles, bath, other) and every third in 0..bottles.size {
+    third == id or third == other or not offers(bottles, bath, third)
+  }
+}
+
 // Takes a bottle out of use. With `mixes_fresh`, a new batch of the same chemical takes its place.
 pub fn Shelf.retire(edit self, id: BottleId, mixes_fresh: Bool) {
   claim every other, kept in old @bottles {
@@ -154,17 +187,22 @@ pub fn Shelf.retire(edit self, id: BottleId, mixes_fresh: Bool) {
     @bottles.size == old @bottles.size
   }
 
-  // If she had chosen the old bottle, she gets the fresh batch, and never some other bottle.
-  claim every bath, choice in old @chosen {
-    if choice == id {
-      if mixes_fresh { @chosen.get(bath) == old @bottles.size } else { not @chosen.has(bath) }
+  // If she had chosen the old bottle, she gets the fresh batch, or else its successor.
+  claim every bath: Bath {
+    before = (old @chosen).get(bath)
+    if before != id {
+      @chosen.get(bath) == before
+    } else if mixes_fresh {
+      @chosen.get(bath) == old @bottles.size
+    } else {
+      @chosen.get(bath) == (old self).handover(id, mixes_fresh)?.successor
     }
   }
 
   was = @bottles.get(id) else return
   if was.is_retired { return }
   was_chosen = @chosen.get(was.bath) == id
-  if was_chosen { @choose(was.bath, none) }
+  if was_chosen { @choose(was.bath, @handover(id, mixes_fresh)?.successor) }
   @bottles[id].is_retired = true
   if mixes_fresh {
     @bottles.push(Bottle { ..was, earlier_rolls: 0, batch: was.batch + 1 })

@@ -1,7 +1,7 @@
 // The shelf, and how worn each bottle is.
 import widgets/dialog
 import ../rules/bath { chemicals }
-import ../rules/shelf { BottleId }
+import ../rules/shelf { BottleId, Handover }
 import ../state/saved
 import ./bottle_form { BottleForm }
 
@@ -59,15 +59,27 @@ view BottleCard(id: BottleId) {
   </article>
 }
 
+// If another tab changes what would become of the bath while she's being asked, she's asked again.
 action ask_to_retire(id: BottleId, mixes_fresh: Bool) {
   skip if running
 
-  label = saved.room.shelf.bottles[id].label()
+  bottle = saved.room.shelf.bottles[id]
+  label = bottle.label()
   question = if mixes_fresh { "Replace {label} with a fresh batch?" } else { "Retire {label}?" }
-  detail = "This bottle leaves the shelf for good. Its rolls stay in the log."
+  warning = "This bottle leaves the shelf for good. Its rolls stay in the log."
   accept = if mixes_fresh { "Replace it" } else { "Retire it" }
-  if await dialog.confirm(question, detail: detail, accept: accept) {
-    saved.change(room => room.retire_bottle(id, mixes_fresh))
+  while saved.room.shelf.bottles_of(bottle.bath).has(id) and not saved.room.is_in_use(id) {
+    told = saved.room.shelf.handover(id, mixes_fresh)
+    detail = if told is some(handover) { "{warning} {describe(handover)}" } else { warning }
+    if not await dialog.confirm(question, detail: detail, accept: accept) { return }
+    saved.change(room => room.retire_bottle(id, mixes_fresh, told))
+  }
+}
+
+fn describe(handover: Handover) -> Text {
+  match handover.successor {
+    some(id) => "{handover.bath.title} will use {saved.room.shelf.bottles[id].label()}."
+    none => "{handover.bath.title} will be mixed for one use until you choose a bottle."
   }
 }
 

@@ -104,6 +104,13 @@ fn add_bottle(tab: BrowserTab, name: Str, chemical: Str = "developer") {
   tab.click("Save")
 }
 
+// What the open question says about the bath, after the words that it always has.
+fn news(tab: BrowserTab) -> Text {
+  usual = "This bottle leaves the shelf for good. Its rolls stay in the log."
+  added = tab.texts(css("dialog p")).join("").strip_prefix(usual) else panic("it isn't asking")
+  added.trim()
+}
+
 // Pours the developer. Gives the call for it, and then each developer's count.
 fn develop_a_roll(tab: BrowserTab) -> List<Text> {
   go_to(tab, "Timer")
@@ -118,9 +125,95 @@ test "retiring the example puts the next roll on the one developer that's left" 
   tab = open_tab("/")
   add_bottle(tab, "My Xtol")
   tab.click(in_row("D-76 stock", "Retire"))
+  expect news(tab) == "Develop will use My Xtol."
   tab.click("Retire it")
   go_to(tab, "Timer")
   expect bath_times(tab)[0] == "8:15"
   expect develop_a_roll(tab)
     == ["Pour in the developer: 600 ml from My Xtol.", "3 of 10 rolls used"]
+}
+
+test "the example stays chosen if she thinks better of retiring it" {
+  tab = open_tab("/")
+  add_bottle(tab, "My Xtol")
+  tab.click(in_row("D-76 stock", "Retire"))
+  tab.click("Cancel")
+  go_to(tab, "Timer")
+  expect bath_times(tab)[0] == "7:30" and tab.texts(css(".film-strip small"))[0] == "D-76 stock"
+}
+
+test "with several developers left, or none, she's told that the bath goes to one use" {
+  tab = open_tab("/")
+  count = each(0, 2)
+  for name in ["My Xtol", "Rodinal"][..count] { add_bottle(tab, name) }
+  go_to(tab, "Bottles")
+  tab.click(in_row("D-76 stock", "Retire"))
+  expect news(tab) == "Develop will be mixed for one use until you choose a bottle."
+  tab.click("Retire it")
+  expect develop_a_roll(tab)
+    == ["Pour in the developer: 600 ml, mixed for one use."]
+      + List.filled(count, Text("2 of 10 rolls used"))
+}
+
+test "retiring a bottle that isn't chosen changes no choice, and says nothing of one" {
+  (choice, retired) = each(("One use", "D-76 stock"), ("D-76 stock", "My Xtol"))
+  tab = open_tab("/")
+  add_bottle(tab, "My Xtol")
+  go_to(tab, "Timer")
+  tab.type("Develop in", choice)
+  go_to(tab, "Bottles")
+  tab.click(in_row(retired, "Retire"))
+  expect news(tab) == ""
+  tab.click("Retire it")
+  expect tab.count(css(".bottle.develop")) == 1
+  go_to(tab, "Timer")
+  expect tab.texts(css(".film-strip small"))[0] == choice
+}
+
+test "the question names the bottle's own bath, and its successor's batch" {
+  tab = open_tab("/")
+  add_bottle(tab, "Hypam", chemical: "fixer")
+  for name in ["Hypam", "Rapid fixer"] {
+    tab.click(in_row(name, "Mix fresh"))
+    expect news(tab) == ""
+    tab.click("Replace it")
+  }
+
+  tab.click(in_row("Rapid fixer (batch 2)", "Retire"))
+  expect news(tab) == "Fix will use Hypam (batch 2)."
+  tab.click("Retire it")
+  go_to(tab, "Timer")
+  expect tab.texts(css(".film-strip small"))
+    == ["D-76 stock", "Citric stop", "Hypam (batch 2)", "Water"]
+}
+
+test "if another tab makes the question untrue, nothing is retired until she has been told" {
+  (tab, other) = (open_tab("/"), open_tab("/", browser: "elsewhere"))
+  go_to(tab, "Bottles")
+  tab.click(in_row("D-76 stock", "Retire"))
+  expect news(tab) == "Develop will be mixed for one use until you choose a bottle."
+  add_bottle(other, "My Xtol")
+  tab.store(:unsent, "darkroom", other.stored(:unsent, "darkroom"), is_heard: each(true, false))
+  tab.click("Retire it")
+  expect news(tab) == "Develop will use My Xtol." and tab.count(css(".bottle.develop")) == 2
+  tab.click("Retire it")
+  expect develop_a_roll(tab)
+    == ["Pour in the developer: 600 ml from My Xtol.", "3 of 10 rolls used"]
+}
+
+test "she isn't asked again about a bottle that another tab has retired, or begun a run with" {
+  (tab, other) = (open_tab("/"), open_tab("/"))
+  go_to(tab, "Bottles")
+  tab.click(in_row("D-76 stock", "Retire"))
+  is_in_use = each(true, false)
+  if is_in_use {
+    answer(other, "Begin")
+  } else {
+    go_to(other, "Bottles")
+    other.click(in_row("D-76 stock", "Retire"))
+    other.click("Retire it")
+  }
+
+  tab.click("Retire it")
+  expect not tab.is_visible("Retire it") and tab.is_visible("D-76 stock") == is_in_use
 }
