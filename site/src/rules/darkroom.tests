@@ -142,3 +142,58 @@ test "the counts match a tally that's kept on each bottle" (moves: List<Move>) {
     expect counts(room) == tally
   }
 }
+
+type Chore = add(Bath) | choose(place: u8) | one_use(Bath) | retire(place: u8, mixes_fresh: Bool)
+
+// A bottle as she'd describe it, with a tick if it's chosen and a stroke for each roll.
+data Jar { bath: Bath, is_there: Bool = true, is_ticked: Bool, strokes: Int = 0 }
+
+fn jars_of(jars: [Jar], bath: Bath) -> List<Int> {
+  List.filled_by(jars.size, id => id).filter(id => jars[id].is_there and jars[id].bath == bath)
+}
+
+test "after any work on the shelf, a roll counts against just the bottles that she'd expect" (
+  chores: List<Chore>,
+) {
+  var room = stocked(), jars = chemicals.map(bath => Jar { bath, is_ticked: true })
+  for chore in chores {
+    match chore {
+      :add(bath) => if bath != :wash {
+        room.add_bottle(bottle_of(bath))
+        jars.push(Jar { bath, is_ticked: jars_of(jars, bath).is_empty() })
+      }
+      :choose(place) => {
+        id = Int(place) % jars.size
+        bath = jars[id].bath
+        room.choose_bottle(bath, id)
+        if jars[id].is_there {
+          for other in jars_of(jars, bath) { jars[other].is_ticked = other == id }
+        }
+      }
+      :one_use(bath) => {
+        room.choose_bottle(bath, none)
+        for id in jars_of(jars, bath) { jars[id].is_ticked = false }
+      }
+      :retire(place, mixes_fresh) => {
+        id = Int(place) % jars.size
+        room.retire_bottle(id, mixes_fresh, room.shelf.handover(id, mixes_fresh))
+        was = jars[id]
+        jars[id] = Jar { ..was, is_there: false, is_ticked: false }
+        if mixes_fresh {
+          if was.is_there { jars.push(Jar { ..was, strokes: 0 }) }
+        } else if was.is_ticked and jars_of(jars, was.bath) is [only] {
+          jars[only].is_ticked = true
+        }
+      }
+    }
+
+    room.begin(second(0))
+    send(edit room, [:press, :cut_short, :press, :cut_short, :press, :abandon])
+    room.put_away()
+    for edit jar in jars {
+      if jar.is_ticked { jar.strokes += 2 }
+    }
+
+    expect counts(room) == jars.map(jar => jar.strokes)
+  }
+}
