@@ -217,3 +217,22 @@ test "she isn't asked again about a bottle that another tab has retired, or begu
   tab.click("Retire it")
   expect not tab.is_visible("Retire it") and tab.is_visible("D-76 stock") == is_in_use
 }
+
+test "a fresh batch keeps the old bottle's label, and so its warning that it can't fill the tank" {
+  tab = open_tab("/")
+  go_to(tab, "Bottles")
+  tab.click(in_row("D-76 stock", "Edit"))
+  tab.type("Name", "ID-11")
+  tab.type("Volume in ml", "500")
+  tab.type("Rolls it lasts", "6")
+  tab.type("% longer per roll", "7")
+  tab.type("Rolls that aren't in the log", "3")
+  tab.click("Save")
+  tab.click(in_row("ID-11", "Mix fresh"))
+  tab.click("Replace it")
+  expect tab.texts(css(".develop h3, .develop small, .develop .used"))
+    == ["ID-11 (batch 2)", "500 ml of developer", "0 of 6 rolls used"]
+  go_to(tab, "Timer")
+  expect bath_times(tab)[0] == "7:30"
+  expect tab.texts(css(".flag")) == ["ID-11 (batch 2) holds 500 ml, and your tank needs 600 ml."]
+}
