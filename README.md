@@ -46,6 +46,7 @@ Keep the page in front, since a browser may delay a hidden tab's calls. The cloc
 - A run begins with the table, temperature and bottles that you chose, and your number of rolls, up to what the tank holds.
 - Your choice of a bottle stands until you change it or retire that bottle. So does "One use", unless you add a bottle of a chemical that you had none of.
 - If you retire a bath's chosen bottle, the bath gets the fresh batch that you mix. Without one, it gets the only bottle of that chemical that's left, or "One use" if there are none or several. No other choice changes.
+- A fresh batch has the old bottle's label, with the next batch number and no rolls.
 - A bottle is retired only if its bath gets what the question said it would.
 - The press that pours from a bottle adds the run's rolls to that bottle once. Nothing else adds a logged roll, and nothing takes one away.
 - Every run that got wet has one entry in the log. Once it has left the timer, the run never changes, though its note can.
@@ -66,7 +67,7 @@ The rest is only tested:
 - The words of the question before retiring a bottle, and that it's asked again if another tab has made it untrue.
 - When to agitate and when to rest, the wording of each call, reading what you type, the keys and their bounce, saving and rehearsing.
 - That the countdown, the call and the key are in sight, in ten shapes of window and beside a notice.
-- That a new, fresh or corrected bottle reaches the shelf, the log's temperatures, times, bottles and notes, and its CSV.
+- That a new or corrected bottle reaches the shelf, the log's temperatures, times, bottles and notes, and its CSV.
 - Opening offline. test/offline.mjs begins a roll on the built site, quits Chromium, stops the server, and then carries on with the roll. It takes one visit with a network first.
 - Which words are sent to be spoken, and when the screen is asked to stay awake. test/sound.mjs measures that the built site either plays its tunes or asks for the touch that allows them. Nobody has listened to the speech or tried a real phone.
 

@@ -8,7 +8,8 @@ import ./development { has_taken_reading }
 import ./run { Command, Plan, Run, Source }
 import ./setup { Setup }
 import ./shelf {
-  Bottle, BottleId, Handover, Shelf, keeps_choices, keeps_ids, keeps_labels, strands_no_bottle,
+  Bottle, BottleId, Handover, Shelf, gains_fresh_batch, keeps_choices, keeps_ids, keeps_labels,
+  strands_no_bottle,
 }
 import ./temperature { Temperature }
 import ./wear { Wear }
@@ -295,6 +296,9 @@ pub fn Darkroom.retire_bottle(edit self, id: BottleId, mixes_fresh: Bool, told: 
   spec is_refused = is_needed or told != (old @shelf).handover(id, mixes_fresh)
   claim if is_refused { identical(self, old self) }
   claim if not is_refused and id < old @shelf.bottles.size { @shelf.bottles[id].is_retired }
+  claim if not is_refused and mixes_fresh and (old @shelf.bottles).get(id) is some(spent) {
+    spent.is_retired or gains_fresh_batch(old @shelf.bottles, @shelf.bottles, spent)
+  }
 
   // A bath gets what she was told that it would, or the fresh batch that she asked for, and no
   // other bath changes.

@@ -170,19 +170,23 @@ spec fn is_only_other(bottles: [Bottle], bath: Bath, id: BottleId, other: Bottle
   }
 }
 
+// A fresh batch gets an id of its own, the next batch number, and none of the old one's rolls. All
+// else on its label is the same, including any field that's added later.
+pub spec fn gains_fresh_batch(before: [Bottle], after: [Bottle], spent: Bottle) -> Bool {
+  after.size == before.size + 1
+    and after.last() is some(fresh)
+    and fresh.batch == spent.batch + 1
+    and fresh == Bottle { ..spent, batch: fresh.batch, earlier_rolls: 0 }
+}
+
 // Takes a bottle out of use. With `mixes_fresh`, a new batch of the same chemical takes its place.
 pub fn Shelf.retire(edit self, id: BottleId, mixes_fresh: Bool) {
   claim every other, kept in old @bottles {
     @bottles.get(other)?.is_retired == (kept.is_retired or other == id)
   }
 
-  // A fresh batch gets an id of its own, and none of the old one's rolls.
   claim if mixes_fresh and (old @bottles).get(id) is some(spent) and not spent.is_retired {
-    @bottles.size == old @bottles.size + 1
-      and @bottles.last() is some(fresh)
-      and fresh.bath == spent.bath
-      and fresh.earlier_rolls == 0
-      and fresh.percent_per_roll == spent.percent_per_roll
+    gains_fresh_batch(old @bottles, @bottles, spent)
   } else {
     @bottles.size == old @bottles.size
   }
