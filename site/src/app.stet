@@ -8,6 +8,7 @@ import ./state/saved
 import ./state/device { BrowserDevice, Device }
 import ./state/timer
 import ./state/voice
+import ./state/wall_clock { ClockSetting, UntouchedClock }
 import ./views/bottles_screen { BottlesScreen }
 import ./views/log_screen { LogScreen }
 import ./views/tables_screen { TablesScreen }
@@ -16,7 +17,7 @@ import ./views/timer_screen { TimerScreen }
 // Darkrooms are often in basements, so the page opens without a network.
 const config = site.Config { base: "./", offline: site.Offline {} }
 
-with Device = BrowserDevice {}
+with Device = BrowserDevice {}, ClockSetting = UntouchedClock {}
 
 table Screen | title: Str {
   timer      | "Timer"

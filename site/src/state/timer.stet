@@ -6,6 +6,7 @@ import ../rules/run { Command, Run }
 import ../rules/temperature { Temperature }
 import ./device { Device }
 import ./saved
+import ./wall_clock
 
 // Wet fingers bounce, so the key takes no press for this long after the run has moved on.
 const bounce_time = 1s
@@ -13,8 +14,8 @@ const bounce_time = 1s
 pub const rehearsal_speed = 10
 
 // Times are worked out from the moment of the pour, so a late tick or a reload loses nothing.
-pub var now = Clock.now()
-var rehearsal_began = Clock.now()
+pub var now = wall_clock.read()
+var rehearsal_began = wall_clock.read()
 
 live speed = if saved.is_rehearsing { rehearsal_speed } else { 1 }
 pub live current: Run? = saved.room.current()
@@ -22,11 +23,11 @@ pub live is_running = @current is some(run) and run.phase != :ended
 pub live takes_readings = @current?.takes_readings(@now) else true
 
 fn read_clock() {
-  @now = @rehearsal_began + (Clock.now() - @rehearsal_began) * @speed
+  @now = @rehearsal_began + (wall_clock.read() - @rehearsal_began) * @speed
 }
 
 pub fn rehearse() {
-  @rehearsal_began = Clock.now()
+  @rehearsal_began = wall_clock.read()
   saved.start_rehearsal(@rehearsal_began)
 }
 

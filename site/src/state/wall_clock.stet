@@ -1,0 +1,14 @@
+// The device's date and time.
+
+// A page test can't set the page's Clock, so it sets the device's clock through this port.
+pub port ClockSetting {
+  offset() -> Duration
+}
+
+pub data UntouchedClock {}
+
+pub UntouchedClock is ClockSetting {
+  fn offset(self) -> Duration { 0s }
+}
+
+pub fn read() -> Moment { Clock.now() + ClockSetting.offset() }
