@@ -12,7 +12,6 @@ A film developing timer for wet hands. It calls each pour and agitation, reworks
 The brief doesn't settle these. Each says what the page does today.
 
 - **Should the darkroom have a backup?** It lives in one browser, which may clear it. The CSV has only the log, and can't be read back. Saved data that can't be read is kept aside, but no screen offers it.
-- **Should the countdown resist a change to the device's clock?** It follows that clock, which is how it outlasts a reload or a sleeping phone. So setting it back during a bath lengthens the bath by as much, with no warning, and setting it forward shortens it. An open page could make up for a jump back, but can't tell a jump forward from sleep.
 - **Should a half-typed table or bottle be kept?** Escape or a reload discards it.
 - **Should a run be dated by its first pour?** It's dated by the press of **Begin**, even if that was days earlier.
 
@@ -57,6 +56,12 @@ Keep the page in front, since a browser may delay a hidden tab's calls. The cloc
 
 **One key gets you through.** It's proved that a press pours the bath that's called and starts its clock, and that once the key unlocks, a press drains it and calls the next. The key does nothing while a bath is being called to agitate or rest, unlocks at most ten seconds early, and is never locked once time is up. Abandoning ends a run, and otherwise only draining the wash does. The rules can't panic on a press or a reading, or in working out the countdown or which call is due.
 
+**A clock that's set back is flagged.** The countdown follows the device's clock, which is how it outlasts a reload or a sleeping phone. So setting that clock back lengthens a bath, and the page then tells you to time the bath by another. It says so aloud once, as soon as it's unmuted and allowed to. It's proved that each time the page reads the clock during a bath:
+
+- The flag goes up if the clock has gone back five seconds or more since it was last read, or is that far before the bath's pour or its latest reading. A rehearsal gets only the first of those checks.
+- Nothing else raises it, bar a step within a twentieth of a second of five. A clock that keeps time or jumps forward never does.
+- It stays for as long as that bath is in the tank, and no longer. It isn't saved, so a page that's opened again checks afresh.
+
 ### Where the proofs stop
 
 They cover site/src/rules, and calls that return. They take on trust the moment, the temperature and the choices that the page passes in, and that it changes the darkroom only through those rules. They end at the values that it gets back.
@@ -64,14 +69,20 @@ They cover site/src/rules, and calls that return. They take on trust the moment,
 The rest is only tested:
 
 - That wiring, and all that's drawn, including the flag. site/src/evening.tests works through random evenings in two tabs, and checks the dial, the flag, the bottles and the log against a separate tally.
+- That the clock's flag shows within two seconds on any screen, and is spoken once without a call cutting it off.
 - The words of the question before retiring a bottle, and that it's asked again if another tab has made it untrue.
 - When to agitate and when to rest, the wording of each call, reading what you type, the keys and their bounce, saving and rehearsing.
-- That the countdown, the call and the key are in sight, in ten shapes of window and beside a notice.
+- That the countdown, the call and the key are in sight, in ten shapes of window, and beside a notice or the clock's flag.
 - That a new or corrected bottle reaches the shelf, the log's temperatures, times, bottles and notes, and its CSV.
 - Opening offline. test/offline.mjs begins a roll on the built site, quits Chromium, stops the server, and then carries on with the roll. It takes one visit with a network first.
 - Which words are sent to be spoken, and when the screen is asked to stay awake. test/sound.mjs measures that the built site either plays its tunes or asks for the touch that allows them. Nobody has listened to the speech or tried a real phone.
 
 Saved data is checked each time that it's read. If it contradicts itself, say by naming a bottle that isn't there, the page tells you, shows the examples and keeps the old text aside. A browser has no lock on its storage, so if two tabs save within a few milliseconds, one change may be lost. If the storage is full, the page says so and the timer carries on, but a reload loses what wasn't saved.
+
+## Limits
+
+- A clock that's set forward shortens the bath with no flag, since the page can't tell that from sleep.
+- A step back of under five seconds lengthens the bath with no flag. So do several such steps, and a larger one that's made while the page is closed or the device is asleep, unless they leave the clock five seconds before the pour or the latest reading. A hidden tab may be late to notice a step.
 
 ## Where the brief was silent
 

@@ -79,8 +79,15 @@
 
 .flag svg { flex: none; color: var(--flag) }
 
+/* The dock has no room for a second flag, so this one stays in sight at the top. */
+.clock-flag { position: sticky; top: 0; z-index: 1; margin-bottom: 0.4rem }
+.flag + .clock-flag { margin-top: 0.2rem }
+
 /* Stet's notices go just below the tabs, since at the foot they'd cover the big key. */
 #notices { inset-block: 3.5rem auto }
+
+/* The clock's flag needs that place, so they go above it, or on a phone, below it. */
+body:has(.clock-flag) #notices { top: 0.5rem }
 
 .reminder {
   display: flex;
@@ -100,8 +107,17 @@
 .fields { display: grid; grid-auto-columns: minmax(0, 1fr); grid-auto-flow: column; gap: 0.75rem; align-items: end }
 .fields :is(input, select) { width: 100%; min-width: 0 }
 
+/* In a short window, the clock's flag takes its room from the film strip and the other flags. */
+@media (height < 50rem) {
+  main:has(> .clock-flag) .flag { padding-block: 0.2rem; font-size: 0.85rem; line-height: 1.25 }
+  main:has(> .clock-flag) .film-strip { padding-block: 0.2rem; background: none }
+  main:has(> .clock-flag) .film-strip li { padding-block: 0.1rem }
+  main:has(> .clock-flag) .film-strip small { display: none }
+}
+
 @media (width < 36rem) {
   :root { --dial-size: 43vw }
+  body:has(.clock-flag) #notices { top: 7.75rem }
 
   /* Only the safelight is left of the title, which keeps the masthead to one row. */
   .masthead { flex-wrap: nowrap; gap: 0.5rem; padding-block: 0.4rem 0.6rem }

@@ -69,6 +69,11 @@ view Page() {
       if voice.needs_touch {
         <p class="flag" role="alert">"Tap the page or press a key to hear the calls."</p>
       }
+      if timer.is_clock_set_back {
+        <p class="flag clock-flag" role="alert">
+          <Icon name={icons.clock_alert}/>{calls.clock_warning}
+        </p>
+      }
       if @screen != :timer { <RunningReminder/> }
       <tabs.Panel id="screens">
         match @screen {

@@ -1,6 +1,6 @@
 // These tests use the real speaker and wake lock, in Chromium.
-import test_tabs { css, open_tab, wait }
-import ./hands { enter_reading, go_to, pour_developer }
+import test_tabs { BrowserTab, css, open_tab, wait }
+import ./hands { SettableClock, enter_reading, go_to, pour_developer }
 
 with test_tabs
 
@@ -24,12 +24,7 @@ test "on a phone that's lying on its side, the key doesn't hide the countdown" {
   expect not tab.bounding_box(css("[role=timer]")).overlaps(tab.bounding_box(css(".dock")))
 }
 
-test "whatever the window's shape, the countdown, the call, a flag and the key need no scrolling" {
-  set_time_limit(120s)
-  tab = open_tab("/")
-  enter_reading(tab, "25")
-  pour_developer(tab)
-  wait(291s)
+fn expect_no_scrolling(tab: BrowserTab) {
   for (width, height) in [
     (360, 600), (390, 740), (640, 320), (740, 340), (900, 380), (800, 500), (768, 1000),
     (1024, 560), (1366, 620), (1920, 1000),
@@ -42,6 +37,41 @@ test "whatever the window's shape, the countdown, the call, a flag and the key n
       expect part.y >= 0.0 and part.y + part.height <= F64(height)
     }
   }
+}
+
+test "whatever the window's shape, the countdown, the call, a flag and the key need no scrolling" {
+  set_time_limit(120s)
+  tab = open_tab("/")
+  enter_reading(tab, "25")
+  pour_developer(tab)
+  wait(291s)
+  expect_no_scrolling(tab)
+}
+
+test "the clock's flag hides nothing, even beside another two"
+    with ClockSetting = SettableClock {} {
+  set_time_limit(120s)
+  first = open_tab("/")
+  pour_developer(first)
+  enter_reading(first, "25")
+  first.close()
+  wait(297s)
+  tab = open_tab("/")
+  ClockSetting.ahead -= 7s
+  wait(2s)
+  expect tab.count(css(".flag")) == 3 and tab.is_visible("Pour out the developer")
+  expect_no_scrolling(tab)
+  tab.click(css("h1"))
+  expect tab.count(css(".flag")) == 2
+  expect_no_scrolling(tab)
+
+  // It's still there when she has scrolled down to the thermometer.
+  tab.resize(360, 600)
+  tab.scroll_by(css(".dial"), 0.0, 160.0)
+  wait(1s)
+  flag = tab.bounding_box(css(".clock-flag"))
+  expect tab.bounding_box(css(".masthead")).y < -100.0 and flag.y == 0.0
+  expect not flag.overlaps(tab.bounding_box(css("[role=timer]")))
 }
 
 type Mishap = full_disk | bad_tank_size | unfinished_reading
@@ -73,6 +103,25 @@ test "whatever a notice is about, it leaves the key, the countdown and the call 
   notice = tab.bounding_box(css("#notices"))
   for part in tab.bounding_boxes(css("#big-key, [role=timer], .call > h2")) {
     expect not notice.overlaps(part)
+  }
+}
+
+test "a notice doesn't cover the clock's flag" with ClockSetting = SettableClock {} {
+  set_time_limit(120s)
+  tab = open_tab("/")
+  pour_developer(tab)
+  tab.set_storage_full(true)
+  enter_reading(tab, "25")
+  wait(297s)
+  ClockSetting.ahead -= 7s
+  wait(2s)
+  expect tab.is_visible(css(".clock-flag"))
+  for (width, height) in [(360, 600), (390, 844), (640, 320), (1024, 560), (1920, 1000)] {
+    tab.resize(width, height)
+    notice = tab.bounding_box(css("#notices"))
+    for part in tab.bounding_boxes(css(".flag, #big-key, [role=timer], .call > h2")) {
+      expect not notice.overlaps(part)
+    }
   }
 }
 

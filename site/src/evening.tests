@@ -149,6 +149,7 @@ fn check_timer(book: Notebook, tab: BrowserTab) {
   tankful = book.tankful else book.next_tankful()
   is_flagged = tab.count(css(".flag"), showing: "your table") == 1
   expect is_flagged == (tankful.has_been_outside or book.is_outside())
+  expect tab.count(css(".flag"), showing: "set back") == 0
   expect tab.is_visible("Hang it up to dry") == (tankful.presses == 8)
   if tankful.presses == 8 { return }
 

@@ -1,6 +1,7 @@
 // Steps and questions that the page tests share.
 import test_tabs { BrowserTab, css, role, wait }
 import ./state/device { Device }
+import ./state/wall_clock { ClockSetting }
 
 // Presses the big key, which has to have this label, and lets a second pass.
 pub fn answer(tab: BrowserTab, label: Str) {
@@ -40,6 +41,12 @@ pub data QuietDevice {}
 
 pub QuietDevice is Device {
   fn allow_sound(self) -> Bool { true }
-  fn announce(self, _notes: [F64], _words: Str) {}
+  fn announce(self, _notes: [F64], _words: Str, _interrupt: Bool) {}
   fn keep_awake(self, _is_wanted: Bool) {}
+}
+
+pub shared type SettableClock { pub ahead: Duration = 0s }
+
+pub SettableClock is ClockSetting {
+  fn offset(self) -> Duration { @ahead }
 }

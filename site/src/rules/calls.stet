@@ -6,6 +6,8 @@ import ./times
 
 pub type Call = pour_in | agitate | rest | pour_out | overdue | finished | abandoned
 
+pub const clock_warning = "The device's clock was set back. Time this bath by another clock."
+
 pub fn spells(run: Run) -> List<Spell> {
   run.plan.recipe.agitation_in(run.bath()).spells(run.drains_at(run.bath()))
 }

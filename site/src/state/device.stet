@@ -6,8 +6,9 @@ pub port Device {
   // false while sound is still forbidden, since keys such as Escape and Alt don't count.
   allow_sound() -> Bool
 
-  // Plays notes, which are in hertz, and says the words.
-  announce(notes: [F64], words: Str)
+  // Plays notes, which are in hertz, and says the words. Unless they `interrupt` what's being said,
+  // they wait for it.
+  announce(notes: [F64], words: Str, interrupt: Bool)
 
   keep_awake(is_wanted: Bool)
 }
@@ -27,12 +28,12 @@ pub BrowserDevice is Device {
 
   fn keep_awake(self, is_wanted: Bool) { hold_screen(is_wanted) }
 
-  fn announce(self, notes: [F64], words: Str) {
+  fn announce(self, notes: [F64], words: Str, interrupt: Bool) {
     for index, frequency in notes { beep(frequency, F64(index) * note_seconds) }
     if not window.supports("speechSynthesis") { return }
     utterance = SpeechSynthesisUtterance(words)
     utterance.lang = "en"
-    window.speech_synthesis.cancel()
+    if interrupt { window.speech_synthesis.cancel() }
     window.speech_synthesis.speak(utterance)
   }
 }

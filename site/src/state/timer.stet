@@ -1,6 +1,7 @@
 // The clock, and the big key.
 import widgets/dialog
 import ../rules/calls
+import ../rules/clock_watch { Watch }
 import ../rules/darkroom { Stage }
 import ../rules/run { Command, Run }
 import ../rules/temperature { Temperature }
@@ -16,14 +17,18 @@ pub const rehearsal_speed = 10
 // Times are worked out from the moment of the pour, so a late tick or a reload loses nothing.
 pub var now = wall_clock.read()
 var rehearsal_began = wall_clock.read()
+var watch = Watch(wall_clock.glance())
 
 live speed = if saved.is_rehearsing { rehearsal_speed } else { 1 }
 pub live current: Run? = saved.room.current()
 pub live is_running = @current is some(run) and run.phase != :ended
 pub live takes_readings = @current?.takes_readings(@now) else true
+pub live is_clock_set_back: Bool = @watch.is_flagged
 
 fn read_clock() {
-  @now = @rehearsal_began + (wall_clock.read() - @rehearsal_began) * @speed
+  glance = wall_clock.glance()
+  @now = @rehearsal_began + (glance.wall - @rehearsal_began) * @speed
+  @watch.look(@current, saved.is_rehearsing, glance)
 }
 
 pub fn rehearse() {

@@ -1,4 +1,5 @@
 // The device's date and time.
+import ../rules/clock_watch { Glance }
 
 // A page test can't set the page's Clock, so it sets the device's clock through this port.
 pub port ClockSetting {
@@ -12,3 +13,5 @@ pub UntouchedClock is ClockSetting {
 }
 
 pub fn read() -> Moment { Clock.now() + ClockSetting.offset() }
+
+pub fn glance() -> Glance { Glance { wall: read(), steady: Clock.monotonic() } }

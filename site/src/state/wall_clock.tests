@@ -1,17 +1,11 @@
 import random
 import test_tabs { BrowserTab, css, open_tab, wait }
-import ../hands { QuietDevice, abandon, answer, countdown, go_to, pour_developer }
+import ../hands { QuietDevice, SettableClock, abandon, answer, countdown, go_to, pour_developer }
 import ./device { Device }
 
 with test_tabs, Device = QuietDevice {}, ClockSetting = SettableClock {}
 
 const warning = "The device's clock was set back. Time this bath by another clock."
-
-shared type SettableClock { ahead: Duration = 0s }
-
-SettableClock is ClockSetting {
-  fn offset(self) -> Duration { @ahead }
-}
 
 fn set_clock_back(time: Duration) { ClockSetting.ahead -= time }
 
@@ -58,6 +52,102 @@ test "a page that's opened an hour before the pour is flagged" {
   first.close()
   set_clock_back(1h)
   expect open_tab("/").is_visible(warning)
+}
+
+test "a page that's opened five seconds before the latest reading is flagged, and four is let be" {
+  (step, is_flagged) = each((5s, true), (4s, false))
+  tab = open_tab("/")
+  pour_developer(tab)
+  wait(120s)
+  tab.click("+0.1")
+  set_clock_back(step)
+  tab.reload()
+  expect tab.is_visible(warning) == is_flagged
+}
+
+test "a page that's opened three minutes later has lost nothing, and isn't flagged" {
+  first = open_tab("/")
+  pour_developer(first)
+  first.close()
+  wait(180s)
+  tab = open_tab("/")
+  expect countdown(tab) == "4:30" and not tab.is_visible(warning)
+}
+
+test "a rehearsal isn't flagged, and nor is the real run after one that's broken off" {
+  tab = open_tab("/")
+  tab.click("Rehearse at 10× speed")
+  for time in [45s, 6s, 30s, 61s] {
+    tab.click("Pouring now")
+    wait(time)
+    expect not tab.is_visible(warning)
+    answer(tab, "Tank is empty")
+  }
+
+  answer(tab, "Next roll")
+  tab.click("Rehearse at 10× speed")
+  answer(tab, "Pouring now")
+  wait(20s)
+  tab.click("+0.5")
+  tab.click("End rehearsal")
+  pour_developer(tab)
+  wait(10.5s)
+  expect countdown(tab) == "7:20" and not tab.is_visible(warning) and times_warned() == 0
+}
+
+test "in a rehearsal, it takes five of the device's seconds, and the flag ends with it" {
+  tab = open_tab("/")
+  tab.click("Rehearse at 10× speed")
+  answer(tab, "Pouring now")
+  set_clock_back(4s)
+  wait(2s)
+  expect not tab.is_visible(warning)
+  set_clock_back(5s)
+  wait(2s)
+  expect tab.is_visible(warning)
+  tab.click("End rehearsal")
+  pour_developer(tab)
+  wait(2s)
+  expect not tab.is_visible(warning)
+}
+
+test "each open tab is flagged, even once the clock is put right, until either abandons the run" {
+  (first, second) = (open_tab("/"), open_tab("/"))
+  pour_developer(first)
+  wait(60s)
+  for step in [30s, 0s - 30s] {
+    set_clock_back(step)
+    wait(2s)
+    expect first.is_visible(warning) and second.is_visible(warning)
+  }
+
+  second.click("Abandon")
+  second.click("Abandon it")
+  expect not first.is_visible(warning) and not second.is_visible(warning)
+}
+
+test "a muted page keeps the warning until it can be heard, and then says it once" {
+  tab = open_tab("/")
+  tab.click("Mute")
+  pour_developer(tab)
+  set_clock_back(1h)
+  wait(20s)
+  expect tab.is_visible(warning) and times_warned() == 0
+  for _ in 0..3 { tab.click("Mute") }
+  expect times_warned() == 1
+}
+
+test "the warning and the calls around it don't cut each other off" {
+  tab = open_tab("/")
+  pour_developer(tab)
+  wait(75.5s)
+  heard_before = Device.announce.calls.size
+
+  // This lands two seconds before the end of an agitation.
+  set_clock_back(8s)
+  wait(55s)
+  heard = Device.announce.calls[heard_before..].map(call => (call.args.words, call.args.interrupt))
+  expect heard == [("Agitate", true), (warning, false), ("Let it rest", false), ("Agitate", true)]
 }
 
 // A negative step sets the clock forward.
