@@ -150,6 +150,16 @@ test "the warning and the calls around it don't cut each other off" {
   expect heard == [("Agitate", true), (warning, false), ("Let it rest", false), ("Agitate", true)]
 }
 
+test "while the countdown is frozen, the page still wakes only about twice a second" {
+  tab = open_tab("/")
+  pour_developer(tab)
+  set_clock_back(1h)
+  tab.click("+0.5")
+  reads_before = ClockSetting.offset.calls.size
+  wait(2s)
+  expect 2 <= ClockSetting.offset.calls.size - reads_before <= 4
+}
+
 // A negative step sets the clock forward.
 const steps_back: List<Duration> = [0s, 1s, 4.9s, 5s, 6s, 20s, 3m, 1h, 0s - 7s, 0s - 1h]
 
