@@ -107,6 +107,13 @@ pub fn countdown(run: Run, now: Moment) -> Text {
 // How long the figures stay as they are. Agitations count seconds from the pour, and the countdown
 // counts them from the end, so the two may tick at different moments.
 pub fn until_next_second(run: Run, now: Moment) -> Duration {
+  // Wherever the clock has got to, it's read at least once a second, and only at those two ticks.
+  claim 1ms <= result <= 1s
+  claim if run.phase is :soaking(since) {
+    wakes_at = (now - since).ms() + result.ms()
+    wakes_at % 1000 == 0 or (wakes_at - run.time_for(run.bath())) % 1000 == 0
+  }
+
   since_pour = run.elapsed(now)
   since_end = since_pour - run.time_for(run.bath())
   1s - max(since_pour % 1000, since_end.floor_mod(1000)) * 1ms
