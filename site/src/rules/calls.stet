@@ -114,7 +114,8 @@ pub fn until_next_second(run: Run, now: Moment) -> Duration {
     wakes_at % 1000 == 0 or (wakes_at - run.time_for(run.bath())) % 1000 == 0
   }
 
-  since_pour = run.elapsed(now)
+  // The elapsed time won't do, since it stands still while the clock is before the pour.
+  since_pour = if run.phase is :soaking(since) { (now - since).ms() } else { 0 }
   since_end = since_pour - run.time_for(run.bath())
-  1s - max(since_pour % 1000, since_end.floor_mod(1000)) * 1ms
+  1s - max(since_pour.floor_mod(1000), since_end.floor_mod(1000)) * 1ms
 }
