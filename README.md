@@ -3,7 +3,7 @@
 A film developing timer for wet hands. It calls each pour and agitation, reworks the time that's left as the developer warms or cools, logs the roll, and lengthens later times as your bottles tire. It's a web page with no server, written in Stet. Stet's pages are experimental, and this one has been tried only in Chromium.
 
     stet run --watch    # serves it at http://127.0.0.1:8080, and needs Node 22.15 or later
-    stet test           # runs the tests, and with --scripts, tries the built site's sound and offline use
+    stet test           # runs the tests, and with --scripts, tries the built site's sound, clock and offline use
     stet prove          # proves the claims
     stet release        # writes the site to site/dist
 
@@ -69,7 +69,7 @@ They cover site/src/rules, and calls that return. They take on trust the moment,
 The rest is only tested:
 
 - That wiring, and all that's drawn, including the flag. site/src/evening.tests works through random evenings in two tabs, and checks the dial, the flag, the bottles and the log against a separate tally.
-- That the clock's flag shows within two seconds on any screen, and is spoken once without a call cutting it off.
+- That the clock's flag shows within two seconds on any screen, and is spoken once without a call cutting it off. test/clock.mjs tries that on the built site, with a date that's moved inside Chromium.
 - The words of the question before retiring a bottle, and that it's asked again if another tab has made it untrue.
 - When to agitate and when to rest, the wording of each call, reading what you type, the keys and their bounce, saving and rehearsing.
 - That the countdown, the call and the key are in sight, in ten shapes of window, and beside a notice or the clock's flag.

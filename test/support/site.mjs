@@ -79,7 +79,7 @@ async function openTab(send, url, prelude) {
   }
 
   const shows = text => waitFor(`document.body.innerText.includes("${text}")`)
-  return { waitFor, click, press, shows }
+  return { evaluate, waitFor, click, press, shows }
 }
 
 // Starts the browser, takes the steps in a tab, and quits.
