@@ -48,7 +48,9 @@ pub fn Watch.look(edit self, current: Run?, is_rehearsal: Bool, now: Glance) {
   claim if is_early or (is_same_bath and (old @is_flagged or lost >= 5_000_000)) { @is_flagged }
 
   // Nothing else raises it, such as a clock that runs on or jumps forward, or the last bath's flag.
-  claim if @is_flagged { is_early or (is_same_bath and (old @is_flagged or lost >= 4_950_000)) }
+  claim if @is_flagged {
+    is_early or (is_same_bath and (old @is_flagged or lost >= 4_950_000))
+  }
 
   if current is some(run) and run.phase is :soaking(since) {
     has_lost_time = @poured == since and (@is_flagged or has_stepped_back(@last, now))

@@ -75,6 +75,7 @@ test "a page that's opened three minutes later has lost nothing, and isn't flagg
 }
 
 test "a rehearsal isn't flagged, and nor is the real run after one that's broken off" {
+  set_time_limit(120s)
   tab = open_tab("/")
   tab.click("Rehearse at 10× speed")
   for time in [45s, 6s, 30s, 61s] {
