@@ -7,14 +7,6 @@ A film developing timer for wet hands. It calls each pour and agitation, reworks
     stet prove          # proves the claims
     stet release        # writes the site to site/dist
 
-## Questions for the owner
-
-The brief doesn't settle these. Each says what the page does today.
-
-- **Should the darkroom have a backup?** It lives in one browser, which may clear it. The CSV has only the log, and can't be read back. Saved data that can't be read is kept aside, but no screen offers it.
-- **Should a half-typed table or bottle be kept?** Escape or a reload discards it.
-- **Should a run be dated by its first pour?** It's dated by the press of **Begin**, even if that was days earlier.
-
 ## Using it
 
 To see it work, press **Rehearse at 10× speed**, which saves nothing.
@@ -58,7 +50,7 @@ Keep the page in front, since a browser may delay a hidden tab's calls. The cloc
 
 **A clock that's set back is flagged.** The countdown follows the device's clock, which is how it outlasts a reload or a sleeping phone. So setting that clock back lengthens a bath, and the page then tells you to time the bath by another. It says so aloud once, as soon as it's unmuted and allowed to. It's proved that each time the page reads the clock during a bath:
 
-- The flag goes up if the clock has gone back five seconds or more since it was last read, or is that far before the bath's pour or its latest reading. A rehearsal gets only the first of those checks.
+- The flag goes up if the clock has gone back five seconds or more since it was last read, as measured by the browser's steady clock, or is that far before the bath's pour or its latest reading. A rehearsal gets only the first of those checks.
 - Nothing else raises it, bar a step within a twentieth of a second of five. A clock that keeps time or jumps forward never does.
 - It stays for as long as that bath is in the tank, and no longer. It isn't saved, so a page that's opened again checks afresh.
 
@@ -77,22 +69,28 @@ The rest is only tested:
 - Opening offline. test/offline.mjs begins a roll on the built site, quits Chromium, stops the server, and then carries on with the roll. It takes one visit with a network first.
 - Which words are sent to be spoken, and when the screen is asked to stay awake. test/sound.mjs measures that the built site either plays its tunes or asks for the touch that allows them. Nobody has listened to the speech or tried a real phone.
 
-Saved data is checked each time that it's read. If it contradicts itself, say by naming a bottle that isn't there, the page tells you, shows the examples and keeps the old text aside. A browser has no lock on its storage, so if two tabs save within a few milliseconds, one change may be lost. If the storage is full, the page says so and the timer carries on, but a reload loses what wasn't saved.
+Saved data is checked each time that it's read. If it contradicts itself, say by naming a bottle that isn't there, the page tells you, shows the examples and keeps the old text aside.
 
 ## Limits
 
+- There's no backup. The darkroom lives in one browser, which may clear it. The CSV has only the log, and can't be read back. Saved data that can't be read is kept aside, but no screen offers it.
+- A browser has no lock on its storage, so if two tabs save within a few milliseconds, one change may be lost.
+- If the storage is full, the page says so and the timer carries on, but a reload loses what wasn't saved.
 - A clock that's set forward shortens the bath with no flag, since the page can't tell that from sleep.
 - A step back of under five seconds lengthens the bath with no flag. So do several such steps, and a larger one that's made while the page is closed or the device is asleep, unless they leave the clock five seconds before the pour or the latest reading. A hidden tab may be late to notice a step.
 
 ## Where the brief was silent
 
 - A *run* is one tankful, and may hold several rolls. A bottle counts as used at the press that pours it. A run that never got wet isn't logged, and one that did can't be deleted.
+- A run is dated by the press of **Begin**, even if its first pour comes days later.
 - Wear is the bottle's percentage times its rolls so far, without compounding, up to ten times the fresh time. It's fixed as a run begins, along with the table. Rolls that a bottle did elsewhere can be entered on its label.
 - A temperature outside the table, a spent bottle or one too small for the tank gets a warning, and doesn't stop you.
 - Only the developer's time depends on the temperature, and readings stop once that time is up.
 - Pouring out a chemical is called ten seconds early. Its clock runs until you say that the tank is empty.
 - Your agitation pattern is for the developer. Stop and fix get 30 seconds, and then 10 each minute.
 - Wet fingers bounce, so the key rests for a second after a press, an early drain or abandoning.
+- Escape or a reload discards a half-typed table or bottle.
+- Deleting the chosen table chooses the first that's left.
 - A table that was typed on one scale is shown rounded on the other, so a reading that looks equal to its end row may be flagged.
 
 ## The code
