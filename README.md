@@ -38,7 +38,7 @@ Keep the page in front, since a browser may delay a hidden tab's calls. The cloc
 - Your choice of a bottle stands until you change it or retire that bottle. So does "One use", unless you add a bottle of a chemical that you had none of.
 - If you retire a bath's chosen bottle, the bath gets the fresh batch that you mix. Without one, it gets the only bottle of that chemical that's left, or "One use" if there are none or several. No other choice changes.
 - A fresh batch has the old bottle's label, with the next batch number and no rolls.
-- A bottle is retired only if its bath gets what the question said it would.
+- A bottle is retired only if the outcome that the page asked you about is still the one that its bath would get.
 - The press that pours from a bottle adds the run's rolls to that bottle once. Nothing else adds a logged roll, and nothing takes one away.
 - Every run that got wet has one entry in the log. Once it has left the timer, the run never changes, though its note can.
 - Rolls stay with their bottle. None is removed, swapped or brought back, a new one inherits no rolls, and one can't be retired while its run is under way.
@@ -60,7 +60,7 @@ They cover site/src/rules, and calls that return. They take on trust the moment,
 
 The rest is only tested:
 
-- That wiring, and all that's drawn, including the flag. site/src/evening.tests works through random evenings in two tabs, and checks the dial, the flag, the bottles and the log against a separate tally.
+- That wiring, and all that's drawn, including the flags. site/src/evening.tests works through random evenings in two tabs, and checks the dial, the flags, the bottles and the log against a separate tally.
 - That the clock's flag shows within two seconds on any screen, and is spoken once without a call cutting it off. test/clock.mjs tries that on the built site, with a date that's moved inside Chromium.
 - The words of the question before retiring a bottle, and that it's asked again if another tab has made it untrue.
 - When to agitate and when to rest, the wording of each call, reading what you type, the keys and their bounce, saving and rehearsing.
