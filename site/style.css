@@ -84,10 +84,10 @@
 .flag + .clock-flag { margin-top: 0.2rem }
 
 /* Stet's notices go just below the tabs, since at the foot they'd cover the big key. */
-#notices { inset-block: 3.5rem auto }
+#notices { inset-block: var(--notice-top, 3.5rem) auto }
 
 /* The clock's flag needs that place, so they go above it, or on a phone, below it. */
-body:has(.clock-flag) #notices { top: 0.5rem }
+body:has(.clock-flag) { --notice-top: 0.5rem }
 
 .reminder {
   display: flex;
@@ -109,15 +109,20 @@ body:has(.clock-flag) #notices { top: 0.5rem }
 
 /* In a short window, the clock's flag takes its room from the film strip and the other flags. */
 @media (height < 50rem) {
-  main:has(> .clock-flag) .flag { padding-block: 0.2rem; font-size: 0.85rem; line-height: 1.25 }
-  main:has(> .clock-flag) .film-strip { padding-block: 0.2rem; background: none }
-  main:has(> .clock-flag) .film-strip li { padding-block: 0.1rem }
-  main:has(> .clock-flag) .film-strip small { display: none }
+  .clock-flag, .clock-flag ~ * .flag, .flag:has(~ .clock-flag) {
+    padding-block: 0.2rem;
+    font-size: 0.85rem;
+    line-height: 1.25;
+  }
+
+  .clock-flag ~ * .film-strip { padding-block: 0.2rem; background: none }
+  .clock-flag ~ * .film-strip li { padding-block: 0.1rem }
+  .clock-flag ~ * .film-strip small { display: none }
 }
 
 @media (width < 36rem) {
   :root { --dial-size: 43vw }
-  body:has(.clock-flag) #notices { top: 7.75rem }
+  body:has(.clock-flag) { --notice-top: 7.75rem }
 
   /* Only the safelight is left of the title, which keeps the masthead to one row. */
   .masthead { flex-wrap: nowrap; gap: 0.5rem; padding-block: 0.4rem 0.6rem }
