@@ -18,6 +18,26 @@ To see it work, press **Rehearse at 10× speed**, which saves nothing.
 
 Keep the page in front, since a browser may delay a hidden tab's calls. The clock itself survives a reload or a closed tab. Everything is kept in this browser alone, and the **Log** can be downloaded as CSV.
 
+## The baths
+
+Each table lists its own baths, and a new one starts with Develop, Stop, Fix and Wash. Develop is timed by the table's rows, and each other bath has its own time.
+
+| Bath | Comes from | Agitation | Pouring out is called |
+|-|-|-|-|
+| Presoak | Water | 30 seconds, and then 10 each minute | Ten seconds early |
+| Develop | A bottle, or "One use" | Your own pattern | Ten seconds early |
+| Stop, Bleach, Fix, Wash aid | A bottle, or "One use" | 30 seconds, and then 10 each minute | Ten seconds early |
+| Wash | Running water | None | When its time is up |
+| Final rinse | A bottle, or "One use" | None, since it foams | Ten seconds early |
+
+- A list has exactly one Develop, and ten baths at most. Only Wash may repeat. Presoak can only come first, and nothing else comes before Develop. The form says which rule a list breaks, and won't save it. A list with no Fix is saved, and its card asks if that's a slip.
+- A run, or a rehearsal, calls the list as it stood at **Begin**, each bath once and in order. "Hang it up to dry" follows the last.
+- The timer offers a bottle only for the chemicals that the chosen table lists. Your other choices are remembered. Those bottles get no rolls or warnings from the run, and can be retired during it.
+- Only time in the developer develops the film. Until it's poured, a reading just replaces the starting temperature, and the one that it replaces leaves no flag and nothing in the log.
+- A run is logged from its first pour, even a presoak. **Developed** is the developer's time alone, **Bottles** are in the order poured, and a bath that was cut short is remarked on by its title.
+- A table or a run that was saved before there were lists opens with the four baths that it had.
+- On a phone, ten baths leave the current one's frame, the countdown, the call, the key and any flag in sight. Sideways, the temperature field is in sight too, at least when no flag shows.
+
 ## The rules that it keeps
 
 **A new temperature changes only the time still to come.** If your table gives eight minutes at some temperature, a minute there does an eighth of the work. It's proved that:
@@ -30,7 +50,7 @@ Keep the page in front, since a browser may delay a hidden tab's calls. The cloc
 
 - A temperature that you listed gets your time, and one between two rows gets the time on the straight line between them, to the nearest second.
 - A reading is marked exactly when it's outside the table, and then gets the nearest row's time.
-- A run is flagged, and its log entry says "outside the table", exactly when one of its readings is. Once the film is wet, every reading is kept, and so is the flag, even if the device's clock is set back. The exceptions are a reading that's corrected in the same millisecond, and one thirty days into the bath.
+- A run is flagged, and its log entry says "outside the table", exactly when one of its readings is. Once the developer is poured, every reading is kept, and so is the flag, even if the device's clock is set back. The exceptions are a reading that's corrected in the same millisecond, and one thirty days into the bath.
 
 **Each roll counts exactly once against every bottle that it used, even if it's abandoned.** Bottles have no counters, and their rolls are added up from the log. It's proved that:
 
@@ -46,7 +66,7 @@ Keep the page in front, since a browser may delay a hidden tab's calls. The cloc
 
 **Times lengthen as the bottles tire.** It's proved that a run begins with your time for each bath, lengthened by the rolls that its own bottle has logged and those on its label, and that more rolls never shorten a time. The dial's figures are proved to be what's left of the bath's time.
 
-**One key gets you through.** It's proved that a press pours the bath that's called and starts its clock, and that once the key unlocks, a press drains it and calls the next. The key does nothing while a bath is being called to agitate or rest, unlocks at most ten seconds early, and is never locked once time is up. Abandoning ends a run, and otherwise only draining the wash does. The rules can't panic on a press or a reading, or in working out the countdown or which call is due.
+**One key gets you through.** It's proved that a press pours the bath that's called and starts its clock, and that once the key unlocks, a press drains it and calls the next. The key does nothing while a bath is being called to agitate or rest, unlocks at most ten seconds early, and is never locked once time is up. Abandoning ends a run, and otherwise only draining the last bath does. The rules can't panic on a press or a reading, or in working out the countdown or which call is due.
 
 **A clock that's set back is flagged.** The countdown follows the device's clock, which is how it outlasts a reload or a sleeping phone. So setting that clock back lengthens a bath, and the page then tells you to time the bath by another. It says so aloud once, as soon as it's unmuted and allowed to. It's proved that each time the page reads the clock during a bath:
 
@@ -86,8 +106,7 @@ Saved data is checked each time that it's read. If it contradicts itself, say by
 - Wear is the bottle's percentage times its rolls so far, without compounding, up to ten times the fresh time. It's fixed as a run begins, along with the table. Rolls that a bottle did elsewhere can be entered on its label.
 - A temperature outside the table, a spent bottle or one too small for the tank gets a warning, and doesn't stop you.
 - Only the developer's time depends on the temperature, and readings stop once that time is up.
-- Pouring out a chemical is called ten seconds early. Its clock runs until you say that the tank is empty.
-- Your agitation pattern is for the developer. Stop and fix get 30 seconds, and then 10 each minute.
+- A bath's clock runs until you say that the tank is empty.
 - Wet fingers bounce, so the key rests for a second after a press, an early drain or abandoning.
 - Escape or a reload discards a half-typed table or bottle.
 - Deleting the chosen table chooses the first that's left.
