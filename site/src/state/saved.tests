@@ -1,5 +1,5 @@
 import test_tabs { css, open_tab, role, wait }
-import ../hands { QuietDevice, abandon, answer, bath_times, call, countdown, pour_developer }
+import ../hands { QuietDevice, abandon, answer, bath_times, call, countdown, go_to, pour_developer }
 import ./device { Device }
 
 with test_tabs, Device = QuietDevice {}
@@ -110,4 +110,36 @@ test "with no network, a reload in mid-roll keeps the clock" {
   wait(10.5s)
   tab.reload()
   expect countdown(tab) == "7:20"
+}
+
+// The last page without lists of baths saved this. It has the examples, a finished roll, and a
+// second whose fixer was poured at 9:32:54. A test begins at 9:00.
+const four_baths: Str = embed "four_baths.json"
+
+test "what was saved before tables had lists opens with its four baths, even in mid-bath" {
+  tab = open_tab("/")
+  wait(32m + 54s + 120.5s)
+  tab.store(:unsent, "darkroom", four_baths)
+  tab.reload()
+  expect tab.texts(css(".film-strip span")) == ["Develop", "Stop", "Fix", "Wash"]
+  expect bath_times(tab) == ["8:15", "1:00", "5:12", "10:00"] and countdown(tab) == "3:12"
+  go_to(tab, "Bottles")
+  expect tab.texts(css(".used"))
+    == ["2 of 4 rolls used", "2 of 15 rolls used", "2 of 24 rolls used"]
+  go_to(tab, "Log")
+  expect tab.texts(css("tbody tr")) == [
+    "2 Example: HP5 Plus in D-76 Mar 1, 2027 1 20.0 °C 8:15 "
+      + "D-76 stock, Citric stop, Rapid fixer In progress",
+    "1 Example: HP5 Plus in D-76 Mar 1, 2027 1 20.0 °C 7:30 "
+      + "D-76 stock, Citric stop, Rapid fixer Finished",
+  ]
+
+  // It carries on, and what it then saves is read back.
+  go_to(tab, "Timer")
+  wait(192s)
+  answer(tab, "Tank is empty")
+  tab.reload()
+  expect call(tab).starts_with("Start the wash")
+  abandon(tab)
+  expect bath_times(tab) == ["9:00", "1:00", "5:24", "10:00"]
 }
