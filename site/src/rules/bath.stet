@@ -1,4 +1,4 @@
-// The four baths, in the order that the film meets them.
+// The kinds of bath that a table can list.
 import json { Json }
 
 pub table Bath | title: Str | liquid: Str {

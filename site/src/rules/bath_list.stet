@@ -1,6 +1,6 @@
 // The baths that a table lists, in the order that the film meets them.
 import json { Json }
-import ./bath { Bath }
+import ./bath { Bath, chemicals }
 import ./times { Seconds }
 
 pub const most_baths = 10
@@ -64,3 +64,8 @@ pub fn BathList.usual(stop: Seconds, fix: Seconds, wash: Seconds) -> BathList {
 }
 
 pub fn BathList.has(self, bath: Bath) -> Bool { @steps.any(step => step.bath == bath) }
+
+// Those of its baths that can come from a bottle, in order.
+pub fn BathList.chemicals(self) -> List<Bath> {
+  @steps.map(step => step.bath).filter(bath => chemicals.has(bath))
+}

@@ -9,10 +9,10 @@ pub type Call = pour_in | agitate | rest | pour_out | overdue | finished | aband
 pub const clock_warning = "The device's clock was set back. Time this bath by another clock."
 
 pub fn spells(run: Run) -> List<Spell> {
-  run.plan.recipe.agitation_in(run.bath()).spells(run.drains_at(run.bath()))
+  run.plan.recipe.agitation_in(run.bath()).spells(run.drains_at(run.step()))
 }
 
-spec fn time_left(run: Run, now: Moment) -> Int { run.time_for(run.bath()) - run.elapsed(now) }
+spec fn time_left(run: Run, now: Moment) -> Int { run.time_for(run.step()) - run.elapsed(now) }
 
 pub fn call_at(run: Run, now: Moment) -> Call {
   claim never panics
@@ -22,8 +22,8 @@ pub fn call_at(run: Run, now: Moment) -> Call {
   claim (result == :pour_in) == (run.phase == :waiting)
   claim (result == :overdue) == (run.phase is :soaking(_) and time_left(run, now) <= 0)
 
-  // She's told to hang up only a film that has been through all four baths.
-  claim (result == :finished) == (run.spent.size == 4 and not run.is_abandoned)
+  // She's told to hang up only a film that has been through every bath on its list.
+  claim (result == :finished) == (run.spent.size == run.steps().size and not run.is_abandoned)
   claim (result == :abandoned) == run.is_abandoned
 
   if run.phase == :waiting { return :pour_in }
@@ -32,8 +32,8 @@ pub fn call_at(run: Run, now: Moment) -> Call {
   }
 
   elapsed = run.elapsed(now)
-  if elapsed >= run.drains_at(run.bath()) {
-    return if elapsed >= run.time_for(run.bath()) { :overdue } else { :pour_out }
+  if elapsed >= run.drains_at(run.step()) {
+    return if elapsed >= run.time_for(run.step()) { :overdue } else { :pour_out }
   }
 
   if spells(run).any(spell => spell.from <= elapsed < spell.until) { :agitate } else { :rest }
@@ -78,7 +78,7 @@ pub fn detail(run: Run, now: Moment) -> Text {
 
 fn what_comes_next(run: Run, elapsed: Int) -> Text {
   spell = spells(run).first_where(spell => elapsed < spell.until)
-    else return "Pour out in {times.show_left(run.drains_at(run.bath()) - elapsed)}."
+    else return "Pour out in {times.show_left(run.drains_at(run.step()) - elapsed)}."
 
   if elapsed < spell.from { return "Agitate in {times.show_left(spell.from - elapsed)}." }
   "Keep going for {times.show_left(spell.until - elapsed)}."
@@ -100,7 +100,7 @@ pub fn countdown(run: Run, now: Moment) -> Text {
   spec seconds = (time_left(run, now) + 999).floor_div(1000)
   claim result == if seconds >= 0 { clock_face(seconds) } else { "+{clock_face(-seconds)}" }
 
-  left = run.time_for(run.bath()) - run.elapsed(now)
+  left = run.time_for(run.step()) - run.elapsed(now)
   if left <= -1000 { "+{times.show_passed(-left)}" } else { times.show_left(max(left, 0)) }
 }
 
@@ -111,11 +111,11 @@ pub fn until_next_second(run: Run, now: Moment) -> Duration {
   claim 1ms <= result <= 1s
   claim if run.phase is :soaking(since) {
     wakes_at = (now - since).ms() + result.ms()
-    wakes_at % 1000 == 0 or (wakes_at - run.time_for(run.bath())) % 1000 == 0
+    wakes_at % 1000 == 0 or (wakes_at - run.time_for(run.step())) % 1000 == 0
   }
 
   // The elapsed time won't do, since it stands still while the clock is before the pour.
   since_pour = if run.phase is :soaking(since) { (now - since).ms() } else { 0 }
-  since_end = since_pour - run.time_for(run.bath())
+  since_end = since_pour - run.time_for(run.step())
   1s - max(since_pour.floor_mod(1000), since_end.floor_mod(1000)) * 1ms
 }

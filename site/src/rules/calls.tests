@@ -1,4 +1,5 @@
 import ./agitation { Agitation }
+import ./bath_list { BathList }
 import ./samples { celsius, sample_run, second }
 
 fn words(run: Run, at: Int) -> Text { "{headline(run, second(at))}: {detail(run, second(at))}" }
@@ -41,7 +42,7 @@ test "the clock wakes for the countdown's seconds and for the agitation's" {
 test "her agitation is for the developer alone, and the wash gets none" {
   var plan = sample_run().plan
   plan.recipe.agitation = Agitation { first: 45, burst: 5, interval: 200 }
-  plan.recipe.fix = 125
+  plan.recipe.baths = BathList.usual(60, 125, 600)
   var run = Run(plan, celsius(20), second(0)), heard = List<Text>()
   for start in 0..4000 by 1000 {
     run.apply(:press, second(start))

@@ -3,7 +3,7 @@
 // A bottle has no counter to bump, and so none to bump twice or to forget. Its rolls are added up
 // from the log, which a run is in from its first call.
 import json { Json }
-import ./bath { Bath, chemicals }
+import ./bath { Bath }
 import ./development { has_taken_reading }
 import ./run { Command, Plan, Run, Source }
 import ./setup { Setup }
@@ -64,7 +64,7 @@ pub type Darkroom {
     @runs == old @runs and @is_busy == old @is_busy
   }
 
-pub Darkroom is Json
+pub Darkroom is Json { is_saved = true }
 
 pub fn Darkroom.new(setup: Setup) -> Darkroom { Darkroom { setup } }
 
@@ -74,11 +74,15 @@ spec fn count_put_away(runs: [Run], is_busy: Bool) -> Int {
 
 fn rolls_through(runs: [Run], id: BottleId) -> Int { runs.sum(run => run.rolls_through(id)) }
 
+spec fn has_drained(run: Run, bath: Bath) -> Bool {
+  any place in 0..run.spent.size { run.steps()[place].bath == bath }
+}
+
 // Whether a bath from this bottle has been drained from the tank, or is in it now.
 spec fn has_met(run: Run, id: BottleId) -> Bool {
   any source in run.plan.sources {
     is_in_tank = run.phase is :soaking(_) and source.bath == run.bath()
-    source.bottle == id and (is_in_tank or Int(source.bath) < run.spent.size)
+    source.bottle == id and (is_in_tank or has_drained(run, source.bath))
   }
 }
 
@@ -129,29 +133,35 @@ pub fn Darkroom.next_run(self, now: Moment) -> Run? {
     run.began == now and run.phase == :waiting and run.pours() == 0
   }
 
-  // It has each bottle that she chose, and no other.
+  // It has the bottle that she chose for each chemical that the table lists, and no other.
   claim if result is some(run) {
-    every bath in chemicals { run.plan.source(bath)?.bottle == @shelf.chosen.get(bath) }
+    every step in run.steps() {
+      step.bath == :wash or run.plan.source(step.bath)?.bottle == @shelf.chosen.get(step.bath)
+    }
   }
 
   claim if result is some(run) {
-    every source in run.plan.sources { @shelf.chosen.get(source.bath) == source.bottle }
+    every source in run.plan.sources {
+      is_listed = any step in run.steps() { step.bath == source.bath }
+      is_listed and @shelf.chosen.get(source.bath) == source.bottle
+    }
   }
 
   // Each bath gets her time for it, lengthened by the rolls that its own bottle has done.
   claim if result is some(run) {
-    every bath: Bath {
-      fresh = run.plan.recipe.fresh_time(bath, @setup.temperature) * 1000
-      added = if bath == :wash { 0 } else { @percent_added(@shelf.chosen.get(bath)) }
-      run.time_for(bath) * 100 == fresh * (100 + added)
+    every step in run.steps() {
+      fresh = run.plan.recipe.fresh_time(step, @setup.temperature) * 1000
+      added = if step.bath == :wash { 0 } else { @percent_added(@shelf.chosen.get(step.bath)) }
+      run.time_for(step) * 100 == fresh * (100 + added)
     }
   }
 
+  recipe = try @setup.recipe()
   plan = Plan {
-    recipe: try @setup.recipe(),
+    recipe,
     rolls: @setup.rolls_in_tank(),
     volume: @setup.tank.volume,
-    sources: chemicals.filter_map(bath => @source_for(bath)),
+    sources: recipe.baths.chemicals().filter_map(bath => @source_for(bath)),
   }
 
   Run(plan, @setup.temperature, now)
@@ -207,8 +217,8 @@ pub proof fn answers_only_what_was_shown(drawn: Darkroom, saved: Darkroom) {
 spec fn Darkroom.rolls_awaiting(self, id: BottleId) -> Int {
   run = @current() else return 0
   sources = run.plan.sources
-  is_next = any source in sources { source.bottle == id and Int(source.bath) == run.spent.size }
-  was_used = any source in sources { source.bottle == id and Int(source.bath) < run.spent.size }
+  is_next = any source in sources { source.bottle == id and source.bath == run.bath() }
+  was_used = any source in sources { source.bottle == id and has_drained(run, source.bath) }
   if run.phase == :waiting and is_next and not was_used { run.plan.rolls } else { 0 }
 }
 

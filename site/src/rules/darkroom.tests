@@ -1,4 +1,6 @@
-import ./samples { bottle_of, celsius, round_recipe, second }
+import ./bath { chemicals }
+import ./bath_list { BathList, Step }
+import ./samples { bottle_of, celsius, round_recipe, second, seconds_for }
 import ./setup { Tank }
 
 // Two rolls are in the tank, and bottles 0, 1 and 2 are the developer, the stop and the fixer.
@@ -24,7 +26,7 @@ test "an abandoned run lengthens the next one, by the bottles that it used" {
   room.put_away()
   expect counts(room) == [2, 2, 0]
   next = room.next_run(second(0)) else panic("there's a recipe")
-  expect Bath.all.map(bath => next.time_for(bath) / 1000) == [576, 72, 300, 600]
+  expect seconds_for(next) == [576, 72, 300, 600]
 }
 
 test "two answers to one call pour nothing further" {
@@ -56,7 +58,7 @@ test "a reading reaches the run on the timer, and not the one before it" {
 
   // With a fifth added for wear, it takes 576 seconds at 20 °C and 288 at 24 °C.
   room.take_reading(celsius(24), second(288))
-  expect room.current()?.time_for(:develop) == 432_000 and room.runs[0] == earlier
+  expect room.current()?.development.ends_at() == 432_000 and room.runs[0] == earlier
 }
 
 test "retiring a bottle moves no rolls to its twin, or to the next one that's added" {
@@ -77,7 +79,28 @@ test "each bath's time follows its own bottle, up to ten times the fresh one" {
   room.choose_bottle(:develop, 3)
   room.take_reading(celsius(19), second(0))
   room.begin(second(0))
-  expect Bath.all.map(bath => room.runs[0].time_for(bath) / 1000) == [810, 600, 363, 600]
+  expect seconds_for(room.runs[0]) == [810, 600, 363, 600]
+}
+
+test "a run follows its table's list, and uses only the bottles on it" {
+  var room = stocked()
+  baths = BathList.from_steps([
+    Step { bath: :develop },
+    Step { bath: :wash, time: 30 },
+    Step { bath: :wash, time: 40 },
+    Step { bath: :fix, time: 50 },
+  ])
+  room.setup.recipes["round"].baths = baths
+  room.begin(second(0))
+  room.setup.save_recipe("round", round_recipe())
+  expect seconds_for(room.runs[0]) == [480, 30, 40, 50] and not room.is_in_use(1)
+  for bath in [Bath.develop, Bath.wash, Bath.wash, Bath.fix] {
+    expect room.runs[0].phase == :waiting and room.runs[0].bath() == bath
+    expect counts(room)[2] == 0
+    send(edit room, [:press, :cut_short])
+  }
+
+  expect room.runs[0].phase == :ended and counts(room) == [2, 0, 2]
 }
 
 // The first build saved this, with a run that was abandoned, one that finished and one under way.
@@ -88,7 +111,7 @@ test "a darkroom that the first build saved is still read, with its counts and i
   expect counts(room) == [2, 2, 2, 4]
 
   // A fifth was done in 108 seconds, and the rest takes four fifths of 360.
-  expect room.current()?.time_for(:develop) == 396_000
+  expect room.current()?.development.ends_at() == 396_000
 }
 
 test "a saved darkroom that contradicts itself is refused" {

@@ -1,7 +1,6 @@
 // The log, as it's read on the page and in a spreadsheet.
 import csv
 import fields
-import ./bath { Bath }
 import ./darkroom { Darkroom }
 import ./run { Run }
 import ./temperature { Scale }
@@ -71,8 +70,7 @@ fn temperature_range(run: Run, scale: Scale) -> Text {
 }
 
 fn bottles_used(run: Run) -> Text {
-  poured = run.plan.sources.filter(source => run.rolls_through(source.bottle) > 0)
-  poured.map(source => source.label).join(", ")
+  run.steps()[..run.pours()].filter_map(step => run.plan.source(step.bath)?.label).join(", ")
 }
 
 fn remarks(run: Run) -> Text {
@@ -88,8 +86,10 @@ fn remarks(run: Run) -> Text {
   }
 
   for index, time in run.spent {
-    bath = Bath.all[index]
-    if time < run.drains_at(bath) and not run.is_abandoned { text.add(", {bath.name} cut short") }
+    step = run.steps()[index]
+    if time < run.drains_at(step) and not run.is_abandoned {
+      text.add(", {step.bath.title.lower_ascii()} cut short")
+    }
   }
 
   if run.development.has_left_table() { text.add(", outside the table") }

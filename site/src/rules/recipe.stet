@@ -2,12 +2,28 @@
 import json { Json }
 import ./agitation { Agitation, no_agitation, usual_agitation }
 import ./bath { Bath }
+import ./bath_list { BathList, Step }
 import ./temperature { Temperature }
 import ./time_table { TimeTable }
 import ./times { Seconds }
 
 // The times are for fresh chemicals.
-pub data Recipe is Json {
+pub data Recipe { name: Text, time_table: TimeTable, agitation: Agitation, baths: BathList }
+
+pub Recipe is Json {
+  version = 2
+  fn upgrade(take old: RecipeV1) -> Recipe {
+    Recipe {
+      name: old.name,
+      time_table: old.time_table,
+      agitation: old.agitation,
+      baths: BathList.usual(old.stop, old.fix, old.wash),
+    }
+  }
+}
+
+// A recipe as it was saved when every run had the same four baths.
+data RecipeV1 {
   name: Text,
   time_table: TimeTable,
   agitation: Agitation,
@@ -15,6 +31,8 @@ pub data Recipe is Json {
   fix: Seconds,
   wash: Seconds,
 }
+
+pub RecipeV1 is Json
 
 // Her own pattern is for the developer alone, since fixer mustn't be left to stand.
 pub fn Recipe.agitation_in(self, bath: Bath) -> Agitation {
@@ -26,11 +44,6 @@ pub fn Recipe.agitation_in(self, bath: Bath) -> Agitation {
 }
 
 // For claims: the time that she gave a bath, at a temperature that holds steady.
-pub spec fn Recipe.fresh_time(self, bath: Bath, temperature: Temperature) -> Seconds {
-  match bath {
-    :develop => @time_table.look_up(temperature).time
-    :stop => @stop
-    :fix => @fix
-    :wash => @wash
-  }
+pub spec fn Recipe.fresh_time(self, step: Step, temperature: Temperature) -> Seconds {
+  step.time else @time_table.look_up(temperature).time
 }

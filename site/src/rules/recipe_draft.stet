@@ -1,5 +1,7 @@
 // A recipe as it's typed, and what's said when it can't be read.
 import ./agitation { Agitation, Pace }
+import ./bath { Bath }
+import ./bath_list { BathList, Flaw, Step }
 import ./recipe { Recipe }
 import ./temperature { Scale, Temperature }
 import ./time_table { Row, TimeTable }
@@ -8,6 +10,9 @@ import ./times { Seconds }
 // `original` is the temperature that the row was opened with.
 pub data DraftRow { temperature: Text = "", time: Text = "", original: Temperature? = none }
 
+// `id` stays with a bath as it's moved. Develop's `time` isn't read.
+pub data DraftBath { key id: Int, bath: Bath, time: Text = "" }
+
 pub data Draft {
   scale: Scale,
   name: Text = "",
@@ -15,9 +20,7 @@ pub data Draft {
   first: Text = "30",
   burst: Text = "10",
   interval: Text = "60",
-  stop: Text = "1:00",
-  fix: Text = "5:00",
-  wash: Text = "10:00",
+  baths: List<DraftBath> = draft_baths(BathList.usual(60, 300, 600)),
 }
 
 pub data Mistake { message: Text }
@@ -34,10 +37,15 @@ pub fn Draft.from_recipe(recipe: Recipe, scale: Scale) -> Draft {
     first: "{recipe.agitation.first}",
     burst: "{recipe.agitation.burst}",
     interval: "{recipe.agitation.interval}",
-    stop: times.show(recipe.stop),
-    fix: times.show(recipe.fix),
-    wash: times.show(recipe.wash),
+    baths: draft_baths(recipe.baths),
   }
+}
+
+fn draft_baths(list: BathList) -> List<DraftBath> {
+  List.filled_by(list.steps.size, id => {
+    step = list.steps[id]
+    DraftBath { id, bath: step.bath, time: step.time.map(time => times.show(time)) else "" }
+  })
 }
 
 pub fn Draft.to_recipe(self) -> Recipe {
@@ -50,9 +58,26 @@ pub fn Draft.to_recipe(self) -> Recipe {
       burst: read_pace(@burst),
       interval: read_pace(@interval),
     },
-    stop: read_time(@stop, "Stop"),
-    fix: read_time(@fix, "Fix"),
-    wash: read_time(@wash, "Wash"),
+    baths: @to_baths(),
+  }
+}
+
+fn Draft.to_baths(self) -> BathList {
+  steps = @baths.map(row => row.to_step())
+  BathList.from_steps(steps) catch flaw { fail Mistake { message: explain(flaw) } }
+}
+
+fn DraftBath.to_step(self) -> Step {
+  if @bath == :develop { return Step { bath: :develop } }
+  Step { bath: @bath, time: read_time(@time, @bath.title) }
+}
+
+fn explain(flaw: Flaw) -> Text {
+  match flaw {
+    :too_many => "A table can list ten baths at most."
+    :no_develop => "The baths have to include Develop."
+    :repeated(bath) => "{bath.title} is listed more than once. Only Wash may repeat."
+    :before_develop(bath) => "{bath.title} can't come before Develop."
   }
 }
 

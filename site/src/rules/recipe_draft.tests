@@ -24,7 +24,8 @@ test "each mistake is named, with its place" {
   expect complaint(draft_of([("", ""), ("", "8")])).starts_with("Row 2: Enter a temperature")
   expect complaint(draft_of([("20", "7.30")])).starts_with("Row 1: Enter minutes")
   expect complaint(draft_of([("20", "8"), ("20.0", "7")])) == "Two rows have the same temperature."
-  expect complaint(Draft { ..draft_of([("20", "8")]), fix: "" }).starts_with("Fix:")
+  baths: List<DraftBath> = [DraftBath { id: 0, bath: :develop }, DraftBath { id: 1, bath: :fix }]
+  expect complaint(Draft { ..draft_of([("20", "8")]), baths }).starts_with("Fix:")
   expect complaint(Draft { ..draft_of([("20", "8")]), burst: "-1" }).starts_with("Agitation:")
 }
 
@@ -35,6 +36,6 @@ test "opening and saving changes nothing, on either scale" (
   scale: Scale,
 ) {
   time_table = TimeTable.from_rows([row]) else panic("one row makes a table")
-  recipe = Recipe { ..round_recipe(), time_table, agitation, stop }
+  recipe = Recipe { ..round_recipe(), time_table, agitation, baths: BathList.usual(stop, 300, 600) }
   expect Draft.from_recipe(recipe, scale).to_recipe() == recipe
 }

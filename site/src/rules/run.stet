@@ -1,6 +1,7 @@
-// One tankful of film, on its way from the developer to the wash.
+// One tankful of film, on its way through the baths that its table listed.
 import json { Json }
 import ./bath { Bath }
+import ./bath_list { Step }
 import ./development { Development, has_taken_reading, keeps_readings }
 import ./recipe { Recipe }
 import ./shelf { BottleId, Milliliters }
@@ -44,9 +45,9 @@ pub type Run {
   pub readonly phase: Phase = :waiting,
   pub readonly is_abandoned: Bool = false,
 }
-  claim @spent.size < 4 or (@spent.size == 4 and @phase == :ended)
-  // Unless it's abandoned, a run ends only after the wash.
-  claim if @is_abandoned { @phase == :ended } else { (@phase == :ended) == (@spent.size == 4) }
+  claim @spent.size <= @plan.recipe.baths.steps.size
+  // Unless it's abandoned, a run ends just when the last bath has been drained.
+  claim (@phase == :ended) == (@is_abandoned or @spent.size == @plan.recipe.baths.steps.size)
   // The film is developed by the plan's table, with the wear of the plan's developer.
   claim @development.time_table == @plan.recipe.time_table
   claim @development.wear == @plan.wear(:develop)
@@ -64,28 +65,32 @@ pub fn Run.new(plan: Plan, temperature: Temperature, began: Moment) -> Run {
   Run { plan, began, development }
 }
 
+pub fn Run.steps(self) -> [Step] { @plan.recipe.baths.steps }
+
 // How many baths have gone into the tank.
 pub fn Run.pours(self) -> Int {
   @spent.size + if @phase is :soaking(_) { 1 } else { 0 }
 }
 
+fn Run.has_poured(self, bath: Bath) -> Bool {
+  any place in 0..@pours() { @steps()[place].bath == bath }
+}
+
 // How many rolls this run has put through a bottle.
 pub fn Run.rolls_through(self, bottle: BottleId) -> Size {
-  is_used = @plan.sources.any(source => source.bottle == bottle and Int(source.bath) < @pours())
+  is_used = @plan.sources.any(source => source.bottle == bottle and @has_poured(source.bath))
   if is_used { @plan.rolls } else { 0 }
 }
 
 // The bath that's in the tank, or is next to go in.
-pub fn Run.bath(self) -> Bath {
-  claim result == match @spent.size {
-    0 => Bath.develop
-    1 => Bath.stop
-    2 => Bath.fix
-    else => Bath.wash
-  }
+pub fn Run.step(self) -> Step {
+  // It's the first on the list that hasn't been drained, so none is skipped or called twice.
+  claim if @phase != :ended { @plan.recipe.baths.steps.get(@spent.size) == result }
 
-  Bath.all[min(@spent.size, 3)]
+  @steps()[min(@spent.size, @steps().size - 1)]
 }
+
+pub fn Run.bath(self) -> Bath { @step().bath }
 
 pub fn Run.elapsed(self, now: Moment) -> Elapsed {
   claim if @phase is :soaking(since) {
@@ -98,45 +103,42 @@ pub fn Run.elapsed(self, now: Moment) -> Elapsed {
 }
 
 // How long a bath should last, in milliseconds.
-pub fn Run.time_for(self, bath: Bath) -> Int {
+pub fn Run.time_for(self, step: Step) -> Int {
   // Each chemical is lengthened by its own bottle, and only the developer feels a drift.
-  claim if bath == :develop { result == @development.ends_at() }
-  claim if bath != :develop or @development.past.is_empty() {
-    fresh = @plan.recipe.fresh_time(bath, @development.latest.temperature)
-    result == lengthen(fresh, if bath == :wash { 0 } else { @plan.wear(bath) })
+  claim if step.bath == :develop { result == @development.ends_at() }
+  claim if step.bath != :develop or @development.past.is_empty() {
+    fresh = @plan.recipe.fresh_time(step, @development.latest.temperature)
+    result == lengthen(fresh, if step.bath == :wash { 0 } else { @plan.wear(step.bath) })
   }
 
-  match bath {
-    :develop => @development.ends_at()
-    :stop => lengthen(@plan.recipe.stop, @plan.wear(:stop))
-    :fix => lengthen(@plan.recipe.fix, @plan.wear(:fix))
-    :wash => @plan.recipe.wash * 1000
-  }
+  fresh = step.time else return @development.ends_at()
+  if step.bath == :wash { fresh * 1000 } else { lengthen(fresh, @plan.wear(step.bath)) }
 }
 
 // When to begin pouring out. Even a very short bath gets half of its time first.
-pub fn Run.drains_at(self, bath: Bath) -> Int {
-  time = @time_for(bath)
-  if bath == :wash { time } else { time - min(drain_time, time / 2) }
+pub fn Run.drains_at(self, step: Step) -> Int {
+  time = @time_for(step)
+  if step.bath == :wash { time } else { time - min(drain_time, time / 2) }
 }
 
 // The key is locked while a bath works, so that a stray elbow can't end it.
 pub fn Run.is_locked(self, now: Moment) -> Bool {
   // It never keeps the film in a bath past its time, or her from pouring the next.
-  spec left = @time_for(@bath()) - @elapsed(now)
+  spec left = @time_for(@step()) - @elapsed(now)
   claim if @phase is not :soaking(_) or left <= 0 { not result }
 
-  // No press can cost a bath more than ten seconds or half of its time, or the wash any at all.
+  // No press can cost a bath more than ten seconds or half of its time, or a wash any at all.
   claim if @phase is :soaking(_) and left > 0 {
     result == (left > 10_000 or left > @elapsed(now) or @bath() == :wash)
   }
 
-  @phase is :soaking(_) and @elapsed(now) < @drains_at(@bath())
+  @phase is :soaking(_) and @elapsed(now) < @drains_at(@step())
 }
 
 // Whether there's any development still to come for a reading to change.
 pub fn Run.takes_readings(self, now: Moment) -> Bool {
-  claim result == (@phase != :ended and @spent.is_empty() and @elapsed(now) < @time_for(:develop))
+  claim result
+    == (@phase != :ended and @spent.is_empty() and @elapsed(now) < @development.ends_at())
 
   @phase != :ended and @bath() == :develop and @elapsed(now) < @development.ends_at()
 }
@@ -180,7 +182,7 @@ pub fn Run.apply(edit self, command: Command, now: Moment) {
   spec ends_bath = command == :cut_short or (command == :press and not (old self).is_locked(now))
   claim if was_soaking and ends_bath {
     has_drained(old self, self, now)
-      and @phase == if (old self).bath() == :wash { Phase.ended } else { Phase.waiting }
+      and @phase == if @spent.size == @steps().size { Phase.ended } else { Phase.waiting }
   }
 
   claim if command == :cut_short and not was_soaking { identical(self, old self) }
@@ -238,7 +240,7 @@ fn Run.drain(edit self, now: Moment) {
   require @phase is :soaking(_)
 
   @spent.push(@elapsed(now))
-  @phase = if @spent.size == Bath.all.size { :ended } else { :waiting }
+  @phase = if @spent.size == @steps().size { :ended } else { :waiting }
 }
 
 fn Run.abandon(edit self, now: Moment) {

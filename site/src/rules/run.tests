@@ -1,4 +1,4 @@
-import ./samples { celsius, sample_run, second }
+import ./samples { celsius, sample_run, second, seconds_for }
 
 fn pressed_at(seconds: [Int]) -> Run {
   var run = sample_run()
@@ -19,7 +19,7 @@ test "the key unlocks ten seconds before the end" {
 }
 
 test "each bath is lengthened by its own bottle" {
-  expect Bath.all.map(bath => sample_run().time_for(bath) / 1000) == [480, 60, 360, 600]
+  expect seconds_for(sample_run()) == [480, 60, 360, 600]
 }
 
 test "an abandoned run has used what was poured, and pours no more" {
@@ -34,13 +34,13 @@ test "a reading can't reopen a development that's over" {
   var run = pressed_at([100])
   run.apply(:read(celsius(24)), second(340))
   run.apply(:read(celsius(10)), second(460))
-  expect run.time_for(:develop) == 360_000 and not run.development.has_left_table()
+  expect run.time_for(run.step()) == 360_000 and not run.development.has_left_table()
 }
 
 test "a reading in the last millisecond is taken, and leaves that millisecond to come" {
   var run = pressed_at([100])
   run.apply(:read(celsius(24)), second(580) - 1ms)
-  expect run.development.latest.at == 479_999 and run.time_for(:develop) == 480_000
+  expect run.development.latest.at == 479_999 and run.time_for(run.step()) == 480_000
 }
 
 test "a spell outside the table isn't forgotten when the clock is set back" {
@@ -49,7 +49,7 @@ test "a spell outside the table isn't forgotten when the clock is set back" {
   run.apply(:read(celsius(20)), second(each(4030, 400)))
   expect run.development.has_left_table()
   expect run.development.readings().map(reading => reading.temperature) == [20, 30, 20].map(celsius)
-  expect (run.time_for(:develop) - 480_000).abs() <= 1
+  expect (run.time_for(run.step()) - 480_000).abs() <= 1
 }
 
 test "the wash stays locked until its time is up" {

@@ -1,6 +1,7 @@
 // Values that several tests share. Their numbers are easy to work with by hand.
 import ./agitation { usual_agitation }
 import ./bath { Bath }
+import ./bath_list { BathList }
 import ./recipe { Recipe }
 import ./run { Plan, Run, Source }
 import ./shelf { Bottle }
@@ -31,9 +32,7 @@ pub fn round_recipe() -> Recipe {
     name: "Round",
     time_table: round_table(),
     agitation: usual_agitation,
-    stop: 60,
-    fix: 300,
-    wash: 600,
+    baths: BathList.usual(60, 300, 600),
   }
 }
 
@@ -46,3 +45,6 @@ pub fn sample_run() -> Run {
   ]
   Run(Plan { recipe: round_recipe(), rolls: 2, volume: 600, sources }, celsius(20), second(0))
 }
+
+// How many seconds each of a run's baths should last.
+pub fn seconds_for(run: Run) -> List<Int> { run.steps().map(step => run.time_for(step) / 1000) }

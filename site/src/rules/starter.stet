@@ -1,6 +1,7 @@
 // The examples that a first visit finds, so that the timer can be tried before anything is typed.
 import ./agitation { usual_agitation }
 import ./bath { Bath }
+import ./bath_list { BathList }
 import ./darkroom { Darkroom }
 import ./recipe { Recipe }
 import ./setup { Setup, Tank }
@@ -25,9 +26,7 @@ fn example_recipe() -> Recipe {
     name: "Example: HP5 Plus in D-76",
     time_table: TimeTable.from_rows(rows) else panic("the example's temperatures differ"),
     agitation: usual_agitation,
-    stop: 60,
-    fix: 300,
-    wash: 600,
+    baths: BathList.usual(60, 300, 600),
   }
 }
 

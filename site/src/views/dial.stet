@@ -36,7 +36,7 @@ pub view Dial(run: Run, now: Moment) {
 fn percent_done(run: Run, time: Elapsed) -> F64 {
   (part, whole) = match run.bath() {
     :develop => (run.development.progress_at(time), complete)
-    else => (Int(time), run.time_for(run.bath()))
+    else => (Int(time), run.time_for(run.step()))
   }
 
   min(F64(part) * 100.0 / F64(whole), 100.0)

@@ -1,4 +1,4 @@
-// The four baths, as frames on a strip of film.
+// A run's baths, as frames on a strip of film.
 import ../rules/bath { Bath }
 import ../rules/run { Run }
 import ../rules/times
@@ -6,20 +6,24 @@ import ../rules/times
 // A bath that has been drained shows the time that it got, and the others the time that they need.
 pub view FilmStrip(run: Run, is_live: Bool = false) {
   <ol class="film-strip" aria-label="Baths">
-    for index, bath in Bath.all key index {
+    for index, step in run.steps() key index {
       spent = run.spent.get(index)
-      is_current = is_live and run.phase != :ended and run.bath() == bath
+      is_current = is_live and run.phase != :ended and index == run.spent.size
       <li class.drained={spent is not none} aria-current={is_current}>
-        <span>{bath.title}</span>
+        <span>{step.bath.title}</span>
         <strong>
           match spent {
             some(time) => "{times.show_passed(time)}"
             none if run.is_abandoned => "–"
-            none => "{times.show_left(run.time_for(bath))}"
+            none => "{times.show_left(run.time_for(step))}"
           }
         </strong>
         <small>
-          if spent is none and run.is_abandoned { "Not poured" } else { {source_of(run, bath)} }
+          if spent is none and run.is_abandoned {
+            "Not poured"
+          } else {
+            {source_of(run, step.bath)}
+          }
         </small>
       </li>
     }

@@ -37,9 +37,11 @@ pub view RecipeForm(id: Str, on.close) {
         <label>"Every (s)" <input inputmode="numeric" value={edit @draft.interval}/></label>
       </div>
       <div class="fields">
-        <label>"Stop (m:ss)" <input value={edit @draft.stop}/></label>
-        <label>"Fix (m:ss)" <input value={edit @draft.fix}/></label>
-        <label>"Wash (m:ss)" <input value={edit @draft.wash}/></label>
+        for index in 1..@draft.baths.size {
+          <label>
+            "{@draft.baths[index].bath.title} (m:ss)" <input value={edit @draft.baths[index].time}/>
+          </label>
+        }
       </div>
       if not @complaint.is_empty() { <p class="flag" role="alert">{@complaint}</p> }
       <footer>

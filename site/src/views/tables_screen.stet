@@ -2,6 +2,7 @@
 import page
 import widgets/dialog
 import ../rules/agitation { Agitation }
+import ../rules/bath_list { Step }
 import ../rules/recipe { Recipe }
 import ../rules/time_table { TimeTable }
 import ../rules/times
@@ -68,9 +69,7 @@ view RecipeCard(recipe: Recipe, on.edit, on.delete) {
     }
     <div class="muted">
       <p>{describe(recipe.agitation)}</p>
-      <p>
-        "Stop {times.show(recipe.stop)} · Fix {times.show(recipe.fix)} · Wash {times.show(recipe.wash)}"
-      </p>
+      <p>{recipe.baths.steps.map(step => describe_step(step)).join(" · ")}</p>
     </div>
     <footer class="row">
       <button class="small" on.click={on.edit()}>"Edit"</button>
@@ -83,6 +82,11 @@ fn describe(agitation: Agitation) -> Text {
   start = "Agitate for {agitation.first} s"
   if agitation.interval == 0 or agitation.burst == 0 { return "{start}, then let it stand" }
   "{start}, then {agitation.burst} s every {agitation.interval} s"
+}
+
+fn describe_step(step: Step) -> Text {
+  time = step.time else return step.bath.title
+  "{step.bath.title} {times.show(time)}"
 }
 
 view Curve(time_table: TimeTable) {

@@ -26,7 +26,7 @@ test "her own table is listed, drawn and followed" {
     "19.0 °C 10:00",
     "24.0 °C 5:00",
     "Agitate for 15 s, then 5 s every 30 s",
-    "Stop 0:30 · Fix 4:00 · Wash 12:00",
+    "Develop · Stop 0:30 · Fix 4:00 · Wash 12:00",
   ]
   expect tab.attribute(css(".recipe:last-child polyline"), "points") == "44,10 344,60"
   go_to(tab, "Timer")
