@@ -50,3 +50,25 @@ pub shared type SettableClock { pub ahead: Duration = 0s }
 pub SettableClock is ClockSetting {
   fn offset(self) -> Duration { @ahead }
 }
+
+// Opens the only table's form, and types these baths in place of its own. Each is a title, and then
+// any time, as in "Fix 5:00".
+pub fn list_baths(tab: BrowserTab, baths: [Str]) {
+  go_to(tab, "Tables & tank")
+  tab.click("Edit")
+  while tab.is_visible("Remove bath 1") { tab.click("Remove bath 1") }
+  for index, bath in baths {
+    (title, time) = if bath.has(':') { bath.cut_last(' ') } else { (bath, none) }
+    tab.click("Add a bath")
+    tab.type("Bath {index + 1}", title)
+    if time is some(text) { tab.type("Time of bath {index + 1}", text) }
+  }
+}
+
+// Saves that list, and goes back to the timer.
+pub fn use_baths(tab: BrowserTab, baths: [Str]) {
+  list_baths(tab, baths)
+  tab.click("Save")
+  expect not tab.is_visible("Save")
+  go_to(tab, "Timer")
+}

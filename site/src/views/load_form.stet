@@ -1,6 +1,6 @@
 // What's in the tank, and which bottles it will meet.
 import icons { Icon }
-import ../rules/bath { Bath, chemicals }
+import ../rules/bath { Bath }
 import ../rules/run { Plan }
 import ../rules/shelf { BottleId }
 import ../state/keys
@@ -30,7 +30,9 @@ pub view LoadForm() {
         for count in 1..=@setup.tank.reels { <option value={count}>{count}</option> }
       </select>
     </label>
-    for bath in chemicals { <BottlePicker bath={bath}/> }
+    if @setup.recipe() is some(recipe) {
+      for bath in recipe.baths.chemicals() { <BottlePicker bath={bath}/> }
+    }
   </div>
 }
 

@@ -1,5 +1,5 @@
 import test_tabs { css, in_row, open_tab, wait }
-import ../hands { QuietDevice, abandon, answer, bath_times, call, go_to, pour_developer }
+import ../hands { QuietDevice, abandon, answer, bath_times, call, go_to, pour_developer, use_baths }
 import ../state/device { Device }
 
 with test_tabs, Device = QuietDevice {}
@@ -52,4 +52,20 @@ test "fixer that's mixed for one use spares just the fixer's bottle" {
   go_to(tab, "Bottles")
   expect tab.texts(css(".used"))
     == ["1 of 4 rolls used", "1 of 15 rolls used", "0 of 24 rolls used"]
+}
+
+test "a chemical that isn't listed has no choice and no warning, and its choice is remembered" {
+  tab = open_tab("/")
+  go_to(tab, "Bottles")
+  tab.click(in_row("Citric stop", "Edit"))
+  tab.type("Volume in ml", "599")
+  tab.click("Save")
+  use_baths(tab, ["Develop", "Wash 1:00", "Fix 5:00"])
+  expect not tab.is_visible("Stop in") and tab.count(css(".flag")) == 0
+  tab.type("Fix in", "One use")
+  use_baths(tab, ["Develop", "Stop 1:00"])
+  expect tab.is_visible("Stop in") and not tab.is_visible("Fix in")
+  expect tab.texts(css(".flag")) == ["Citric stop holds 599 ml, and your tank needs 600 ml."]
+  use_baths(tab, ["Develop", "Stop 1:00", "Fix 5:00"])
+  expect tab.texts(css(".film-strip small")) == ["D-76 stock", "Citric stop", "One use"]
 }

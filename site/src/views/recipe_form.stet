@@ -1,7 +1,9 @@
 // The dialog in which a table is typed in.
 import icons { Icon }
+import extra/sortable { Sortable }
 import widgets/dialog
-import ../rules/recipe_draft { Draft, DraftRow }
+import ../rules/bath { Bath }
+import ../rules/recipe_draft { Draft, DraftBath, DraftRow }
 import ../state/saved
 
 pub view RecipeForm(id: Str, on.close) {
@@ -36,13 +38,7 @@ pub view RecipeForm(id: Str, on.close) {
         <label>"Then for (s)" <input inputmode="numeric" value={edit @draft.burst}/></label>
         <label>"Every (s)" <input inputmode="numeric" value={edit @draft.interval}/></label>
       </div>
-      <div class="fields">
-        for index in 1..@draft.baths.size {
-          <label>
-            "{@draft.baths[index].bath.title} (m:ss)" <input value={edit @draft.baths[index].time}/>
-          </label>
-        }
-      </div>
+      <Baths baths={edit @draft.baths}/>
       if not @complaint.is_empty() { <p class="flag" role="alert">{@complaint}</p> }
       <footer>
         <button type="button" on.click={on.close()}>"Cancel"</button>
@@ -73,5 +69,48 @@ view Rows(edit rows: List<DraftRow>, symbol: Str) {
       </button>
     }
     <button type="button" class="small" on.click={@rows.push(DraftRow {})}>"Add a row"</button>
+  </div>
+}
+
+// The list may break any rule while she works on it, since it's checked when it's saved.
+view Baths(edit baths: List<DraftBath>) {
+  fn add_bath() {
+    id = (@baths.map(other => other.id).max() else 0) + 1
+    @baths.push(DraftBath { id, bath: :wash })
+  }
+
+  <div class="baths">
+    <span>"Baths in order, and their times when fresh (m:ss)"</span>
+    <Sortable
+      items={@baths}
+      id={item => item.id}
+      name={item => item.bath.title}
+      label="Baths"
+      by_handle_only
+      on.move={value.apply(edit @baths, item => item.id)}
+    >
+      view row(item) {
+        index = @baths.find_where(other => other.id == item.id) else return
+        <div class="bath">
+          <select aria-label="Bath {index + 1}" value={edit @baths[index].bath}>
+            for choice in Bath.all { <option value={choice.name}>{choice.title}</option> }
+          </select>
+          if item.bath == :develop {
+            <small class="muted">"By the rows"</small>
+          } else {
+            <input aria-label="Time of bath {index + 1}" value={edit @baths[index].time}/>
+          }
+          <button
+            type="button"
+            class="ghost icon"
+            aria-label="Remove bath {index + 1}"
+            on.click={_ = @baths.remove(index)}
+          >
+            <Icon name={icons.x}/>
+          </button>
+        </div>
+      }
+    </Sortable>
+    <button type="button" class="small" on.click={add_bath()}>"Add a bath"</button>
   </div>
 }

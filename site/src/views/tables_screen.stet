@@ -67,6 +67,7 @@ view RecipeCard(recipe: Recipe, on.edit, on.delete) {
     if recipe.time_table.slows_as_it_warms() {
       <p class="flag">"A warmer row takes longer than a colder one. Is that a slip?"</p>
     }
+    if not recipe.baths.has(:fix) { <p class="flag">"There's no Fix. Is that a slip?"</p> }
     <div class="muted">
       <p>{describe(recipe.agitation)}</p>
       <p>{recipe.baths.steps.map(step => describe_step(step)).join(" · ")}</p>

@@ -1,5 +1,5 @@
 import test_tabs { css, open_tab, wait }
-import ../hands { QuietDevice, abandon, bath_times, call, go_to, pour_developer }
+import ../hands { QuietDevice, abandon, bath_times, call, go_to, list_baths, pour_developer }
 import ../state/device { Device }
 
 with test_tabs, Device = QuietDevice {}
@@ -12,8 +12,8 @@ test "her own table is listed, drawn and followed" {
   for (field, text) in [
     ("Name", "Tri-X"), ("Temperature 1", "24"), ("Time 1", "5"), ("Temperature 2", "99"),
     ("Temperature 4", "19"), ("Time 4", "10:00"), ("Agitate first (s)", "15"),
-    ("Then for (s)", "5"), ("Every (s)", "30"), ("Stop (m:ss)", "0:30"), ("Fix (m:ss)", "4"),
-    ("Wash (m:ss)", "12"),
+    ("Then for (s)", "5"), ("Every (s)", "30"), ("Time of bath 2", "0:30"),
+    ("Time of bath 3", "4"), ("Time of bath 4", "12"),
   ] {
     tab.type(field, text)
   }
@@ -63,4 +63,62 @@ test "a run outlasts its table, and the next can't begin without one" {
   abandon(tab)
   tab.press("space")
   expect tab.is_visible("The timer needs a table of times. Add one under Tables & tank.")
+}
+
+test "a list that breaks a rule isn't saved, and the form says why" {
+  eleven = ["Develop"] + List.filled(10, "Wash 1:00")
+  refusals: List<(List<Str>, Str)> = [
+    ([], "The baths have to include Develop."),
+    (["Stop 1:00", "Fix 5:00"], "The baths have to include Develop."),
+    (["Develop", "Develop"], "Develop is listed more than once. Only Wash may repeat."),
+    (["Develop", "Fix 5:00", "Fix 5:00"], "Fix is listed more than once. Only Wash may repeat."),
+    (["Stop 1:00", "Develop"], "Stop can't come before Develop."),
+    (eleven, "A table can list ten baths at most."),
+    (["Develop", "Fix"], "Fix: Enter minutes and seconds, such as 7:30."),
+  ]
+
+  (baths, complaint) = refusals[each(0..refusals.size)]
+  tab = open_tab("/")
+  list_baths(tab, baths)
+  tab.click("Save")
+  expect tab.texts(css("form .flag")) == [complaint]
+  expect tab.stored(:unsent, "darkroom") is none
+}
+
+test "a list with no Fix is saved, and questioned" {
+  tab = open_tab("/")
+  list_baths(tab, ["Develop", "Wash 5:00"])
+  tab.click("Save")
+  expect tab.texts(css(".recipe .flag")) == ["There's no Fix. Is that a slip?"]
+  expect tab.is_visible("Develop · Wash 5:00")
+}
+
+test "a new table starts with the usual four baths, which can be reordered, removed and added to" {
+  tab = open_tab("/")
+  go_to(tab, "Tables & tank")
+  tab.click("Add a table")
+  for (field, text) in [("Name", "Tri-X"), ("Temperature 1", "20"), ("Time 1", "8")] {
+    tab.type(field, text)
+  }
+
+  expect [1, 2, 3, 4].map(number => tab.value("Bath {number}"))
+    == ["develop", "stop", "fix", "wash"]
+  tab.focus("Move Wash")
+  for key in ["space", "up", "space"] { tab.press(key) }
+  tab.click("Remove bath 2")
+  tab.click("Add a bath")
+  tab.type("Time of bath 4", "7")
+  tab.click("Save")
+  expect tab.is_visible("Develop · Wash 10:00 · Fix 5:00 · Wash 7:00")
+}
+
+test "on a phone, the reason is in sight however far up the form she is" {
+  tab = open_tab("/")
+  tab.resize(740, 360)
+  go_to(tab, "Tables & tank")
+  tab.click("Edit")
+  tab.click("Remove bath 1")
+  tab.press_in("Name", "enter")
+  reason = tab.bounding_box(css("form .flag"))
+  expect reason.y >= 0.0 and reason.y + reason.height <= 360.0
 }
