@@ -72,3 +72,20 @@ pub fn use_baths(tab: BrowserTab, baths: [Str]) {
   expect not tab.is_visible("Save")
   go_to(tab, "Timer")
 }
+
+// Adds a liter of a chemical to the shelf.
+pub fn add_liter(tab: BrowserTab, name: Str, chemical: Str, lasts: Int, percent: Int, used: Int = 0) {
+  go_to(tab, "Bottles")
+  tab.click("Add a bottle")
+  tab.type("Name", name)
+  tab.type("Chemical", chemical)
+  tab.type("Rolls it lasts", "{lasts}")
+  tab.type("% longer per roll", "{percent}")
+  tab.type("Rolls that aren't in the log", "{used}")
+  tab.click("Save")
+}
+
+pub fn end_bath_early(tab: BrowserTab) {
+  tab.click("End bath early")
+  tab.click("End it now")
+}

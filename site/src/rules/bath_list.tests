@@ -1,9 +1,4 @@
-fn list_of(baths: [Bath]) -> BathList {
-  BathList.from_steps(baths.map(bath => Step {
-    bath,
-    time: if bath == :develop { none } else { 60 },
-  }))
-}
+import ./samples { list_of }
 
 fn develop_and_washes(count: Size) -> List<Bath> { [Bath.develop] + List.filled(count, Bath.wash) }
 

@@ -1,6 +1,7 @@
 import ./agitation { Agitation }
+import ./bath { Bath }
 import ./bath_list { BathList }
-import ./samples { celsius, sample_run, second }
+import ./samples { celsius, list_of, sample_run, second }
 
 fn words(run: Run, at: Int) -> Text { "{headline(run, second(at))}: {detail(run, second(at))}" }
 
@@ -63,4 +64,24 @@ test "her agitation is for the developer alone, and the wash gets none" {
     "0 agitate, 30 rest, 60 agitate, 70 rest, 120 agitate, 130 rest, 140 pour_out, 150 overdue",
     "0 rest, 600 overdue",
   ]
+}
+
+test "bleach and wash aid are agitated as fixer is, a final rinse rests, and each is called by name" {
+  (bath, name, at_first) = each(
+    (Bath.bleach, "bleach", "Agitate: Keep going for 0:25."),
+    (Bath.wash_aid, "wash aid", "Agitate: Keep going for 0:25."),
+    (Bath.final_rinse, "final rinse", "Let it rest: Pour out in 0:45."),
+  )
+
+  var plan = sample_run().plan
+  plan.recipe.baths = list_of([:develop, bath])
+  var run = Run(plan, celsius(20), second(0))
+  run.apply(:press, second(0))
+  run.apply(:press, second(480))
+  expect words(run, 480) == "Pour in the {name}: 600 ml, mixed for one use."
+  run.apply(:press, second(500))
+  expect words(run, 505) == at_first
+  expect words(run, 550) == "Pour out the {name}: Drain the tank. The {name} isn't kept."
+  run.apply(:press, second(550))
+  expect words(run, 550) == "Hang it up to dry: It's in the log."
 }

@@ -1,13 +1,14 @@
-import ./bath { chemicals }
 import ./bath_list { BathList, Step }
-import ./samples { bottle_of, celsius, round_recipe, second, seconds_for }
+import ./samples { bottle_of, celsius, list_of, round_recipe, second, seconds_for }
 import ./setup { Tank }
+
+const usual_chemicals: List<Bath> = [:develop, :stop, :fix]
 
 // Two rolls are in the tank, and bottles 0, 1 and 2 are the developer, the stop and the fixer.
 fn stocked() -> Darkroom {
   var room = Darkroom(Setup { tank: Tank { volume: 600, reels: 2 }, rolls: 2 })
   room.setup.save_recipe("round", round_recipe())
-  for bath in chemicals { room.add_bottle(bottle_of(bath)) }
+  for bath in usual_chemicals { room.add_bottle(bottle_of(bath)) }
   room
 }
 
@@ -144,7 +145,7 @@ test "the counts match a tally that's kept on each bottle" (moves: List<Move>) {
       :next | :next_twice => for _ in 0..(if move == :next { 1 } else { 2 }) {
         clock += 10_000
         room.apply(:press, room.stage(), second(clock))
-        if presses is 0 | 2 | 4 { tally[room.shelf.chosen[chemicals[presses / 2]]] += 2 }
+        if presses is 0 | 2 | 4 { tally[room.shelf.chosen[usual_chemicals[presses / 2]]] += 2 }
         presses = min(presses + 1, 8)
       }
       :abandon => {
@@ -178,7 +179,9 @@ fn jars_of(jars: [Jar], bath: Bath) -> List<Int> {
 test "after any work on the shelf, a roll counts against just the bottles that she'd expect" (
   chores: List<Chore>,
 ) {
-  var room = stocked(), jars = chemicals.map(bath => Jar { bath, is_ticked: true })
+  var room = stocked(), jars = usual_chemicals.map(bath => Jar { bath, is_ticked: true })
+  room.setup.recipes["round"].baths =
+    list_of([:develop, :bleach, :wash, :fix, :final_rinse, :wash_aid])
   for chore in chores {
     match chore {
       :add(bath) => if bath != :wash {
@@ -211,10 +214,13 @@ test "after any work on the shelf, a roll counts against just the bottles that s
     }
 
     room.begin(second(0))
-    send(edit room, [:press, :cut_short, :press, :cut_short, :press, :abandon])
+    for _ in 0..5 { send(edit room, [:press, :cut_short]) }
+    send(edit room, [:abandon])
     room.put_away()
+
+    // The stop isn't listed, and the run never gets to the wash aid.
     for edit jar in jars {
-      if jar.is_ticked { jar.strokes += 2 }
+      if jar.is_ticked and jar.bath is not :stop | :wash_aid { jar.strokes += 2 }
     }
 
     expect counts(room) == jars.map(jar => jar.strokes)

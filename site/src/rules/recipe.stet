@@ -34,12 +34,13 @@ data RecipeV1 {
 
 pub RecipeV1 is Json
 
-// Her own pattern is for the developer alone, since fixer mustn't be left to stand.
+// Her own pattern is for the developer alone, since fixer mustn't be left to stand. A final
+// rinse would foam.
 pub fn Recipe.agitation_in(self, bath: Bath) -> Agitation {
   match bath {
     :develop => @agitation
-    :stop | :fix => usual_agitation
-    :wash => no_agitation
+    :stop | :bleach | :fix | :wash_aid => usual_agitation
+    :wash | :final_rinse => no_agitation
   }
 }
 

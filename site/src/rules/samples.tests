@@ -1,7 +1,7 @@
 // Values that several tests share. Their numbers are easy to work with by hand.
 import ./agitation { usual_agitation }
 import ./bath { Bath }
-import ./bath_list { BathList }
+import ./bath_list { BathList, Step }
 import ./recipe { Recipe }
 import ./run { Plan, Run, Source }
 import ./shelf { Bottle }
@@ -26,6 +26,14 @@ pub fn bottle_of(bath: Bath) -> Bottle {
 }
 
 pub fn second(count: Int) -> Moment { Moment.from_seconds(count) }
+
+// Each bath but the developer takes a minute.
+pub fn list_of(baths: [Bath]) -> BathList {
+  BathList.from_steps(baths.map(bath => Step {
+    bath,
+    time: if bath == :develop { none } else { 60 },
+  }))
+}
 
 pub fn round_recipe() -> Recipe {
   Recipe {

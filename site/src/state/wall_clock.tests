@@ -1,6 +1,6 @@
 import random
 import test_tabs { BrowserTab, css, open_tab, wait }
-import ../hands { QuietDevice, SettableClock, abandon, answer, countdown, go_to, pour_developer }
+import ../hands { QuietDevice, SettableClock, abandon, answer, countdown, end_bath_early, go_to, pour_developer }
 import ./device { Device }
 
 with test_tabs, Device = QuietDevice {}, ClockSetting = SettableClock {}
@@ -11,11 +11,6 @@ fn set_clock_back(time: Duration) { ClockSetting.ahead -= time }
 
 fn times_warned() -> Int {
   Device.announce.calls.count(call => call.args.words == warning)
-}
-
-fn end_bath_early(tab: BrowserTab) {
-  tab.click("End bath early")
-  tab.click("End it now")
 }
 
 test "the countdown follows the device's clock" {

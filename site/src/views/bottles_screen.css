@@ -3,7 +3,10 @@
 
 .develop { --liquid: #e8892f }
 .stop { --liquid: #e5c64b }
+.bleach { --liquid: #b8405e }
 .fix { --liquid: #d1523a }
+.wash_aid { --liquid: #c9a37a }
+.final_rinse { --liquid: #f0b9a0 }
 
 .facts small { color: var(--muted-foreground) }
 .used { margin-top: 0.75rem; font-size: 1.15rem; font-weight: 600 }

@@ -1,5 +1,8 @@
-import test_tabs { BrowserTab, css, in_row, open_tab }
-import ../hands { QuietDevice, abandon, answer, bath_times, call, go_to, pour_developer }
+import test_tabs { BrowserTab, css, in_row, open_tab, wait }
+import ../hands {
+  QuietDevice, abandon, add_liter, answer, bath_times, call, end_bath_early, go_to, pour_developer,
+  use_baths,
+}
 import ../state/device { Device }
 
 with test_tabs, Device = QuietDevice {}
@@ -235,4 +238,32 @@ test "a fresh batch keeps the old bottle's label, and so its warning that it can
   go_to(tab, "Timer")
   expect bath_times(tab)[0] == "7:30"
   expect tab.texts(css(".flag")) == ["ID-11 (batch 2) holds 500 ml, and your tank needs 600 ml."]
+}
+
+test "a wash aid is worn, warned of, remarked on and retired as a fixer is" {
+  tab = open_tab("/")
+  add_liter(tab, "Sulfite", "wash aid", 2, 50, used: 1)
+  use_baths(tab, ["Develop", "Wash aid 2:00"])
+  expect bath_times(tab) == ["7:30", "3:00"] and tab.count(css(".flag")) == 0
+  pour_developer(tab)
+  end_bath_early(tab)
+  wait(1s)
+  expect call(tab) == "Pour in the wash aid: 600 ml from Sulfite."
+  answer(tab, "Pouring now")
+  end_bath_early(tab)
+  wait(1s)
+  answer(tab, "Next roll")
+  expect bath_times(tab) == ["8:15", "4:00"]
+  expect tab.texts(css(".flag")) == ["This would be roll 3 for Sulfite, which lasts for 2."]
+  go_to(tab, "Log")
+  expect tab.is_visible("Finished, develop cut short, wash aid cut short")
+  go_to(tab, "Bottles")
+  tab.click(in_row("Sulfite", "Retire"))
+  expect tab.has_text(
+    css("dialog"),
+    "Wash aid will be mixed for one use until you choose a bottle.",
+  )
+  tab.click("Retire it")
+  go_to(tab, "Timer")
+  expect tab.texts(css(".film-strip small"))[1] == "One use" and bath_times(tab)[1] == "2:00"
 }
