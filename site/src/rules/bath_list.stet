@@ -12,7 +12,8 @@ pub Step is Json
 
 pub type BathList { pub readonly steps: List<Step> }
   claim 1 <= @steps.size <= most_baths
-  claim @steps[0].bath == :develop
+  claim @steps.get(develop_place(@steps))?.bath == :develop
+  claim every place in 1..@steps.size { @steps[place].bath != :presoak }
   // allow(slow-guard): There are ten steps at most.
   claim every later in 0..@steps.size {
     every earlier in 0..later { may_share_list(@steps[earlier].bath, @steps[later].bath) }
@@ -20,17 +21,24 @@ pub type BathList { pub readonly steps: List<Step> }
 
 pub BathList is Json
 
+fn develop_place(steps: [Step]) -> Size {
+  if steps.first()?.bath == :presoak { 1 } else { 0 }
+}
+
 fn may_share_list(one: Bath, other: Bath) -> Bool { one != other or one == :wash }
 
 // Why some baths don't make a list.
-pub type Flaw = too_many | no_develop | repeated(Bath) | before_develop(Bath)
+pub type Flaw = too_many | no_develop | repeated(Bath) | late_presoak | before_develop(Bath)
 
 // The rules as she gave them.
 spec fn is_allowed(steps: [Step]) -> Bool {
   has_develop = any step in steps { step.bath == :develop }
   steps.size <= 10 and has_develop and every place, step in steps {
     every later in (place + 1)..steps.size {
-      (steps[later].bath != step.bath or step.bath == :wash) and steps[later].bath != :develop
+      next = steps[later].bath
+      (next != step.bath or next == :wash)
+        and next != :presoak
+        and (next != :develop or step.bath == :presoak)
     }
   }
 }
@@ -47,7 +55,9 @@ pub fn BathList.from_steps(steps: [Step]) -> BathList {
     }
   }
 
-  if steps[0].bath != :develop { fail Flaw.before_develop(steps[0].bath) }
+  if steps[1..].any(step => step.bath == :presoak) { fail Flaw.late_presoak }
+  first = steps[develop_place(steps)].bath
+  if first != :develop { fail Flaw.before_develop(first) }
   BathList { steps }
 }
 
@@ -61,6 +71,13 @@ pub fn BathList.usual(stop: Seconds, fix: Seconds, wash: Seconds) -> BathList {
       Step { bath: :wash, time: wash },
     ],
   }
+}
+
+pub fn BathList.develop_place(self) -> Size {
+  claim result < @steps.size
+  claim every place, step in @steps { (step.bath == :develop) == (place == result) }
+
+  develop_place(@steps)
 }
 
 pub fn BathList.has(self, bath: Bath) -> Bool { @steps.any(step => step.bath == bath) }

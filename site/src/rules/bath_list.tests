@@ -15,6 +15,10 @@ test "a list that breaks a rule is refused for that rule" {
   expect list_of([:develop, :fix, :wash, :fix]) fails Flaw.repeated(:fix)
   expect list_of([:stop, :develop]) fails Flaw.before_develop(:stop)
   expect list_of([:wash, :develop]) fails Flaw.before_develop(:wash)
+  expect list_of([:presoak]) fails Flaw.no_develop
+  expect list_of([:presoak, :stop, :develop]) fails Flaw.before_develop(:stop)
+  expect list_of([:presoak, :presoak, :develop]) fails Flaw.repeated(:presoak)
+  expect list_of([:develop, :presoak]) fails Flaw.late_presoak
 }
 
 test "a saved list that breaks a rule is refused" {

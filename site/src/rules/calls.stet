@@ -66,9 +66,11 @@ pub fn detail(run: Run, now: Moment) -> Text {
   bottle = run.plan.source(run.bath())?.label
   match (call_at(run, now), bottle) {
     (:pour_in, _) if run.bath() == :wash => "Fill the tank with running water."
+    (:pour_in, _) if run.bath() == :presoak => "{run.plan.volume} ml of water."
     (:pour_in, some(label)) => "{run.plan.volume} ml from {label}."
     (:pour_in, none) => "{run.plan.volume} ml, mixed for one use."
     (:agitate | :rest, _) => what_comes_next(run, run.elapsed(now))
+    (:pour_out | :overdue, _) if run.bath() == :presoak => "Drain the tank."
     (:pour_out | :overdue, some(label)) => "Drain the tank back into {label}."
     (:pour_out | :overdue, none) => "Drain the tank. The {run.bath().liquid} isn't kept."
     (:finished, _) => "It's in the log."

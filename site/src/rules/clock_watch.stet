@@ -31,7 +31,8 @@ spec fn is_before_record(run: Run, now: Moment) -> Bool {
   :soaking(since) = run.phase else return false
   pour = since.micros()
   reading = pour + run.development.latest.at * 1000
-  now.micros() + 5_000_000 <= pour or (run.spent.is_empty() and now.micros() + 5_000_000 <= reading)
+  now.micros() + 5_000_000 <= pour
+    or (run.steps()[run.spent.size].bath == :develop and now.micros() + 5_000_000 <= reading)
 }
 
 // A rehearsal's record is on a faster clock, so it says nothing about the device's.

@@ -136,7 +136,7 @@ pub fn Darkroom.next_run(self, now: Moment) -> Run? {
   // It has the bottle that she chose for each chemical that the table lists, and no other.
   claim if result is some(run) {
     every step in run.steps() {
-      step.bath == :wash or run.plan.source(step.bath)?.bottle == @shelf.chosen.get(step.bath)
+      step.bath.is_water() or run.plan.source(step.bath)?.bottle == @shelf.chosen.get(step.bath)
     }
   }
 
@@ -151,7 +151,7 @@ pub fn Darkroom.next_run(self, now: Moment) -> Run? {
   claim if result is some(run) {
     every step in run.steps() {
       fresh = run.plan.recipe.fresh_time(step, @setup.temperature) * 1000
-      added = if step.bath == :wash { 0 } else { @percent_added(@shelf.chosen.get(step.bath)) }
+      added = if step.bath.is_water() { 0 } else { @percent_added(@shelf.chosen.get(step.bath)) }
       run.time_for(step) * 100 == fresh * (100 + added)
     }
   }

@@ -184,7 +184,7 @@ test "after any work on the shelf, a roll counts against just the bottles that s
     list_of([:develop, :bleach, :wash, :fix, :final_rinse, :wash_aid])
   for chore in chores {
     match chore {
-      :add(bath) => if bath != :wash {
+      :add(bath) => if not bath.is_water() {
         room.add_bottle(bottle_of(bath))
         jars.push(Jar { bath, is_ticked: jars_of(jars, bath).is_empty() })
       }

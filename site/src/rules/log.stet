@@ -46,7 +46,7 @@ pub fn entries(room: Darkroom) -> List<Entry> {
       film: run.plan.recipe.name,
       rolls: run.plan.rolls,
       temperature: temperature_range(run, room.setup.scale),
-      developed: run.spent.first().map(time => times.show_passed(time)) else "",
+      developed: run.developed().map(time => times.show_passed(time)) else "",
       bottles: bottles_used(run),
       remarks: remarks(run),
       note: room.notes.get(index) else "",

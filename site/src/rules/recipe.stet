@@ -39,7 +39,7 @@ pub RecipeV1 is Json
 pub fn Recipe.agitation_in(self, bath: Bath) -> Agitation {
   match bath {
     :develop => @agitation
-    :stop | :bleach | :fix | :wash_aid => usual_agitation
+    :presoak | :stop | :bleach | :fix | :wash_aid => usual_agitation
     :wash | :final_rinse => no_agitation
   }
 }

@@ -77,7 +77,8 @@ fn explain(flaw: Flaw) -> Text {
     :too_many => "A table can list ten baths at most."
     :no_develop => "The baths have to include Develop."
     :repeated(bath) => "{bath.title} is listed more than once. Only Wash may repeat."
-    :before_develop(bath) => "{bath.title} can't come before Develop."
+    :late_presoak => "Presoak can only come first."
+    :before_develop(bath) => "{bath.title} can't come before Develop. Only Presoak can."
   }
 }
 

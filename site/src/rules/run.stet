@@ -51,6 +51,8 @@ pub type Run {
   // The film is developed by the plan's table, with the wear of the plan's developer.
   claim @development.time_table == @plan.recipe.time_table
   claim @development.wear == @plan.wear(:develop)
+  // Until the developer is poured, there's only a starting temperature, and nothing has developed.
+  claim if @pours() <= @plan.recipe.baths.develop_place() { @development.past.is_empty() }
   // Every change to it goes through `apply`, and so is held to its claims.
   claim every method except [apply] { @development == old @development }
 
@@ -102,17 +104,33 @@ pub fn Run.elapsed(self, now: Moment) -> Elapsed {
   if @phase is :soaking(since) { times.between(since, now) } else { 0 }
 }
 
+// The time that the film spent in the developer, once that has been drained.
+pub fn Run.developed(self) -> Elapsed? {
+  claim every place, step in @steps() { step.bath != :develop or result == @spent.get(place) }
+
+  @spent.get(@plan.recipe.baths.develop_place())
+}
+
+// The clock that development goes by. It stands still in every other bath, and between baths.
+pub fn Run.developing_time(self, now: Moment) -> Elapsed {
+  claim if not @has_poured(:develop) { result == 0 }
+  claim if @phase is :soaking(_) and @bath() == :develop { result == @elapsed(now) }
+  claim if @developed() is some(time) { result == time }
+
+  @developed() else if @bath() == :develop { @elapsed(now) } else { 0 }
+}
+
 // How long a bath should last, in milliseconds.
 pub fn Run.time_for(self, step: Step) -> Int {
   // Each chemical is lengthened by its own bottle, and only the developer feels a drift.
   claim if step.bath == :develop { result == @development.ends_at() }
   claim if step.bath != :develop or @development.past.is_empty() {
     fresh = @plan.recipe.fresh_time(step, @development.latest.temperature)
-    result == lengthen(fresh, if step.bath == :wash { 0 } else { @plan.wear(step.bath) })
+    result == lengthen(fresh, if step.bath.is_water() { 0 } else { @plan.wear(step.bath) })
   }
 
   fresh = step.time else return @development.ends_at()
-  if step.bath == :wash { fresh * 1000 } else { lengthen(fresh, @plan.wear(step.bath)) }
+  if step.bath.is_water() { fresh * 1000 } else { lengthen(fresh, @plan.wear(step.bath)) }
 }
 
 // When to begin pouring out. Even a very short bath gets half of its time first.
@@ -137,18 +155,23 @@ pub fn Run.is_locked(self, now: Moment) -> Bool {
 
 // Whether there's any development still to come for a reading to change.
 pub fn Run.takes_readings(self, now: Moment) -> Bool {
-  claim result
-    == (@phase != :ended and @spent.is_empty() and @elapsed(now) < @development.ends_at())
+  // However long a presoak lasts, it never uses up the developer's time.
+  spec is_developing = @bath() == :develop and @elapsed(now) < @development.ends_at()
+  claim result == (@phase != :ended and (not @has_poured(:develop) or is_developing))
 
-  @phase != :ended and @bath() == :develop and @elapsed(now) < @development.ends_at()
+  @phase != :ended and @developed() is none and @developing_time(now) < @development.ends_at()
 }
 
 // The time from which a reading counts. If the device's clock has been set back past the latest
 // one, there's no telling how long that held, so it gets a millisecond, which keeps it in the log.
 pub fn Run.reading_time(self, now: Moment) -> Elapsed {
-  claim @elapsed(now) <= result <= max(@elapsed(now), @development.latest.at + 1)
-  claim if @phase == :waiting { result == 0 }
+  claim if @bath() == :develop {
+    @elapsed(now) <= result <= max(@elapsed(now), @development.latest.at + 1)
+  }
 
+  claim if @phase == :waiting or not @has_poured(:develop) { result == 0 }
+
+  if @bath() != :develop { return 0 }
   latest_at = @development.latest.at
   is_set_back = @phase is :soaking(since) and (now - since).ms() < latest_at
   if is_set_back { min(latest_at + 1, thirty_days) } else { @elapsed(now) }
@@ -206,11 +229,18 @@ pub fn Run.apply(edit self, command: Command, now: Moment) {
 
   claim if command is :read(_) { @phase == old @phase and @spent == old @spent }
 
-  // Wherever the clock has got to, the log keeps every temperature that the wet film has had, and
-  // so keeps its flag. Only a second reading in the same millisecond is a correction.
+  // Until the developer is poured, a reading leaves no trace of the one before it.
+  claim if command is :read(temperature) and @phase != :ended and not @has_poured(:develop) {
+    @development.past.is_empty()
+      and @development.latest.temperature == temperature
+      and @development.has_left_table() == not @plan.recipe.time_table.covers(temperature)
+  }
+
+  // From then on, wherever the clock has got to, the log keeps every temperature that the film has
+  // had, and so keeps its flag. Only a second reading in the same millisecond is a correction.
   spec latest_at = old @development.latest.at
   spec is_correction = old @phase is :soaking(since) and (now - since).ms() == latest_at
-  claim if old @pours() > 0 and not is_correction and latest_at < thirty_days {
+  claim if (old self).has_poured(:develop) and not is_correction and latest_at < thirty_days {
     keeps_readings(old @development, @development)
   }
 
@@ -219,7 +249,7 @@ pub fn Run.apply(edit self, command: Command, now: Moment) {
 
   // No command changes the development that has already happened.
   claim every time: Elapsed {
-    if time <= (old self).elapsed(now) {
+    if time <= (old self).developing_time(now) {
       @development.progress_at(time) == (old @development).progress_at(time)
     }
   }

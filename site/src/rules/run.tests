@@ -1,4 +1,4 @@
-import ./samples { celsius, sample_run, second, seconds_for }
+import ./samples { celsius, list_of, sample_run, second, seconds_for }
 
 fn pressed_at(seconds: [Int]) -> Run {
   var run = sample_run()
@@ -60,4 +60,39 @@ test "the wash stays locked until its time is up" {
 
 test "a bath that was forgotten for a year can still be drained" {
   expect pressed_at([0, 365 * 86_400]).spent == [30 * 86_400_000]
+}
+
+fn presoaking_since(start: Int) -> Run {
+  var plan = sample_run().plan
+  plan.recipe.baths = list_of([:presoak, :develop, :fix])
+  var run = Run(plan, celsius(20), second(0))
+  run.apply(:press, second(start))
+  run
+}
+
+test "however long a presoak lasts, a reading in it only replaces the starting temperature" {
+  var run = presoaking_since(100)
+
+  // The second is longer after the pour than the whole development, and the third is before it.
+  for (degrees, at) in [(30, 120), (10, 5000), (24, 50)] {
+    run.apply(:read(celsius(degrees)), second(at))
+    expect run.development.readings().map(reading => reading.temperature) == [celsius(degrees)]
+    expect run.developing_time(second(at)) == 0
+  }
+
+  run.apply(:press, second(6000))
+  run.apply(:press, second(7000))
+  expect run.development.ends_at() == 240_000 and not run.development.has_left_table()
+  expect run.developing_time(second(7010)) == 10_000 and run.developed() is none
+  run.apply(:press, second(7240))
+  run.apply(:press, second(7250))
+  expect run.developing_time(second(7260)) == 240_000 and run.developed() == 240_000
+}
+
+test "a run that's abandoned before its developer has developed nothing, and used no bottle" {
+  var run = presoaking_since(0)
+  if each(false, true) { run.apply(:press, second(60)) }
+  run.apply(:abandon, second(61))
+  expect run.developed() is none and run.developing_time(second(99)) == 0
+  expect run.pours() == 1 and run.rolls_through(0) == 0 and not run.takes_readings(second(99))
 }

@@ -8,7 +8,7 @@ import ./plot { Axis, BottomLabel, Plot, SideLabel }
 pub view DriftGraph(run: Run, now: Moment) {
   live development = run.development
   live end = @development.ends_at()
-  live reached = min(Int(run.spent.first() else run.elapsed(now)), @end)
+  live reached = min(Int(run.developing_time(now)), @end)
   live coldest = @development.time_table.coldest().temperature
   live warmest = @development.time_table.warmest().temperature
   live across = Axis { low: 0, high: @end }
@@ -60,7 +60,7 @@ fn steps(development: Development, across: Axis, up: Axis) -> Text {
 
 fn caption(run: Run) -> Text {
   development = run.development
-  if run.spent.first() is some(time) {
+  if run.developed() is some(time) {
     percent = F64(development.progress_at(time)) * 100.0 / F64(complete)
     return "By your table, it was {percent.to_fixed(0)}% developed."
   }

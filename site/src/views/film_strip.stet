@@ -31,6 +31,6 @@ pub view FilmStrip(run: Run, is_live: Bool = false) {
 }
 
 fn source_of(run: Run, bath: Bath) -> Text {
-  source = run.plan.source(bath) else return if bath == :wash { "Water" } else { "One use" }
+  source = run.plan.source(bath) else return if bath.is_water() { "Water" } else { "One use" }
   if source.wear == 0 { source.label } else { "{source.label} +{source.wear}%" }
 }

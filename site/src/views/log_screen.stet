@@ -39,7 +39,7 @@ pub view LogScreen() {
     <DataTable
       table={@rows}
       label="Rolls"
-      empty="A roll is logged as soon as its developer is poured."
+      empty="A roll is logged as soon as its first bath is poured."
     >
       view cell(entry, field) {
         match field {

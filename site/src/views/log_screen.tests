@@ -8,7 +8,7 @@ test "a roll is in the log from its first pour" {
   tab = open_tab("/")
   answer(tab, "Begin")
   go_to(tab, "Log")
-  expect tab.is_visible("A roll is logged as soon as its developer is poured.")
+  expect tab.is_visible("A roll is logged as soon as its first bath is poured.")
   go_to(tab, "Timer")
   answer(tab, "Pouring now")
   go_to(tab, "Log")

@@ -72,9 +72,10 @@ test "a list that breaks a rule isn't saved, and the form says why" {
     (["Stop 1:00", "Fix 5:00"], "The baths have to include Develop."),
     (["Develop", "Develop"], "Develop is listed more than once. Only Wash may repeat."),
     (["Develop", "Fix 5:00", "Fix 5:00"], "Fix is listed more than once. Only Wash may repeat."),
-    (["Stop 1:00", "Develop"], "Stop can't come before Develop."),
+    (["Stop 1:00", "Develop"], "Stop can't come before Develop. Only Presoak can."),
+    (["Develop", "Presoak 1:00"], "Presoak can only come first."),
     (eleven, "A table can list ten baths at most."),
-    (["Develop", "Fix"], "Fix: Enter minutes and seconds, such as 7:30."),
+    (["Develop", "Bleach"], "Bleach: Enter minutes and seconds, such as 7:30."),
   ]
 
   (baths, complaint) = refusals[each(0..refusals.size)]
