@@ -1,6 +1,8 @@
 // These tests use the real speaker and wake lock, in Chromium.
 import test_tabs { BrowserTab, css, open_tab, wait }
-import ./hands { SettableClock, enter_reading, go_to, pour_developer }
+import ./hands {
+  SettableClock, add_liter, answer, end_bath_early, enter_reading, go_to, pour_developer, use_baths,
+}
 
 with test_tabs
 
@@ -72,6 +74,132 @@ test "the clock's flag hides nothing, even beside another two"
   flag = tab.bounding_box(css(".clock-flag"))
   expect tab.bounding_box(css(".masthead")).y < -100.0 and flag.y == 0.0
   expect not flag.overlaps(tab.bounding_box(css("[role=timer]")))
+}
+
+const ten_baths: List<Str> = [
+  "Presoak 1:00", "Develop", "Stop 1:00", "Wash 1:00", "Bleach 6:00", "Wash 3:00", "Fix 5:00",
+  "Wash aid 2:00", "Wash 10:00", "Final rinse 0:30",
+]
+
+// Each part is wholly in the window, and none that's outside the dock is under it.
+fn expect_in_sight(tab: BrowserTab, width: Int, height: Int, parts: Str) {
+  dock = tab.bounding_box(css(".dock"))
+  found = tab.bounding_boxes(css(parts))
+  expect not found.is_empty() and not found.any(part => part.overlaps(dock))
+  for part in found + tab.bounding_boxes(css(".flag, #big-key")) {
+    expect part.x >= 0.0 and part.x + part.width <= F64(width)
+    expect part.y >= 0.0 and part.y + part.height <= F64(height)
+  }
+}
+
+fn expect_bath_in_sight(tab: BrowserTab, width: Int, height: Int) {
+  expect_in_sight(tab, width, height, "[aria-current=true], [role=timer], .call > h2, .call > p")
+  (frame, strip) =
+    (tab.bounding_box(css("[aria-current=true]")), tab.bounding_box(css(".film-strip")))
+  expect strip.x <= frame.x and frame.x + frame.width <= strip.x + strip.width
+  expect not tab.overflows_horizontally(css("html"))
+}
+
+test "on a phone, each of ten baths has its frame, countdown, call, flag and key in sight" {
+  set_time_limit(180s)
+  (width, height) = each((390, 800), (740, 360))
+  tab = open_tab("/")
+  use_baths(tab, ten_baths)
+  enter_reading(tab, "25")
+  tab.resize(width, height)
+  answer(tab, "Begin")
+  for _ in ten_baths {
+    expect_bath_in_sight(tab, width, height)
+    answer(tab, "Pouring now")
+    expect tab.count(css(".flag")) == 1
+    expect_bath_in_sight(tab, width, height)
+    end_bath_early(tab)
+    wait(1s)
+  }
+
+  expect tab.is_visible("Hang it up to dry")
+  expect_in_sight(tab, width, height, ".call > h2")
+  answer(tab, "Next roll")
+  expect_in_sight(tab, width, height, ".film-strip li:first-child")
+}
+
+test "late in ten baths, all that stays in sight after a reload or a turn, beside three flags"
+    with ClockSetting = SettableClock {} {
+  set_time_limit(180s)
+  first = open_tab("/")
+  use_baths(first, ten_baths)
+  enter_reading(first, "25")
+  pour_developer(first)
+  for _ in 0..7 {
+    end_bath_early(first)
+    wait(1s)
+    first.click("Pouring now")
+  }
+
+  first.close()
+  wait(118s)
+  tab = open_tab("/")
+  ClockSetting.ahead -= 7s
+  wait(2s)
+  expect tab.count(css(".flag")) == 3 and tab.is_visible("Pour out the wash aid")
+  for (width, height) in [(390, 800), (740, 360), (390, 800)] {
+    tab.resize(width, height)
+    expect_bath_in_sight(tab, width, height)
+  }
+
+  expect_no_scrolling(tab)
+}
+
+test "on a phone, the thermometer is in sight through the presoak and the developer" {
+  set_time_limit(120s)
+  (width, height) = each((390, 800), (740, 360))
+  tab = open_tab("/")
+  use_baths(tab, ten_baths)
+  tab.resize(width, height)
+  expect_in_sight(tab, width, height, ".call > h2, #temperature")
+  answer(tab, "Begin")
+  for _ in 0..2 {
+    answer(tab, "Pouring now")
+    expect_in_sight(tab, width, height, "#temperature, .nudges")
+    enter_reading(tab, "25")
+    expect_in_sight(tab, width, height, "#temperature")
+    enter_reading(tab, "20")
+    end_bath_early(tab)
+    wait(1s)
+  }
+}
+
+test "on a phone, a spent kit's warnings are in sight, and no number of them hides the key" {
+  set_time_limit(120s)
+  (width, height) = each((390, 800), (740, 360))
+  tab = open_tab("/")
+  for chemical in ["bleach", "wash aid", "final rinse"] {
+    add_liter(tab, "Kit {chemical}", chemical, 2, 5, used: 2)
+  }
+
+  use_baths(tab, ten_baths)
+  tab.resize(width, height)
+  expect tab.count(css(".flag")) == 3
+  expect_in_sight(tab, width, height, ".call > h2")
+  go_to(tab, "Tables & tank")
+  tab.type("Tank size in ml", "2000")
+  tab.press("enter")
+  go_to(tab, "Timer")
+  enter_reading(tab, "25")
+  key = tab.bounding_box(css("#big-key"))
+  expect tab.count(css(".flag")) == 10 and key.y + key.height <= F64(height)
+}
+
+test "on a phone, a run begins in sight even if she had scrolled down to its last bottle" {
+  set_time_limit(120s)
+  tab = open_tab("/")
+  use_baths(tab, ten_baths)
+  tab.resize(740, 360)
+  tab.scroll_by(css(".call > h2"), 0.0, 200.0)
+  wait(1s)
+  expect tab.bounding_box(css(".film-strip")).y < -100.0
+  answer(tab, "Begin")
+  expect_bath_in_sight(tab, 740, 360)
 }
 
 type Mishap = full_disk | bad_tank_size | unfinished_reading

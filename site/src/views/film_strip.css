@@ -1,7 +1,9 @@
 .film-strip {
   --sprockets: linear-gradient(90deg, transparent 25%, var(--background) 0 75%, transparent 0);
+  --frame: minmax(min(6.5rem, 22%), 1fr);
   display: grid;
-  grid-template-columns: repeat(4, minmax(0, 1fr));
+  grid-auto-columns: var(--frame);
+  grid-auto-flow: column;
   gap: 0.35rem;
   margin: 0;
   padding: 17px 0.35rem;
@@ -11,7 +13,15 @@
     var(--sprockets) 0 calc(100% - 5px) / 20px 7px repeat-x,
     #43251a;
   list-style: none;
+  overflow-x: auto;
+  scroll-snap-type: x mandatory;
+  scrollbar-width: thin;
 }
+
+.wrapped { grid-auto-flow: row; grid-template-columns: repeat(auto-fit, var(--frame)) }
+
+/* A strip that's too long for the window winds on to the only frame that it can snap to. */
+[aria-current="true"] { scroll-snap-align: center }
 
 li {
   display: flex;
@@ -35,6 +45,10 @@ small { width: 100%; color: var(--muted-foreground); line-height: 1.25; overflow
 .drained { background: #2a1812; color: var(--muted-foreground) }
 [aria-current="true"] { background: var(--safelight); color: #fff4e8 }
 [aria-current="true"] small { color: inherit }
+
+.long li { padding-inline: 0.4rem }
+.long span { width: 100%; letter-spacing: 0.03em }
+.long small { font-size: 0.7rem }
 
 @media (width < 44rem) or (height < 34rem) {
   span { width: 100%; letter-spacing: 0.03em }

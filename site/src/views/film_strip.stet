@@ -4,8 +4,8 @@ import ../rules/run { Run }
 import ../rules/times
 
 // A bath that has been drained shows the time that it got, and the others the time that they need.
-pub view FilmStrip(run: Run, is_live: Bool = false) {
-  <ol class="film-strip" aria-label="Baths">
+pub view FilmStrip(run: Run, is_live: Bool = false, wraps: Bool = false) {
+  <ol class="film-strip" class.long={run.steps().size > 4} class.wrapped={wraps} aria-label="Baths">
     for index, step in run.steps() key index {
       spent = run.spent.get(index)
       is_current = is_live and run.phase != :ended and index == run.spent.size

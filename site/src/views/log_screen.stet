@@ -66,7 +66,7 @@ view RunDetails(index: Size, on.close) {
   <dialog.Dialog class="details" aria-label="Log entry {index + 1}" on.close={on.close()}>
     <div class="stack">
       <hgroup><h2>{@run.plan.recipe.name}</h2><p>{locale.date_time(@run.began)}</p></hgroup>
-      <FilmStrip run={@run}/>
+      <FilmStrip run={@run} wraps/>
       <DriftGraph run={@run} now={timer.now}/>
       <ol class="row readings" aria-label="Thermometer readings">
         for reading in @run.development.readings() key reading.at {

@@ -34,6 +34,10 @@
   background: var(--background);
 }
 
+/* Six bottles can raise twelve warnings, which mustn't push the key out of the window. */
+.flags { display: grid; gap: inherit; max-height: 50dvh; overflow-y: auto }
+.flags:empty { display: none }
+
 @media (width < 62rem) {
   .bench { grid-template-columns: minmax(0, 1fr); padding-top: 0 }
 }
@@ -63,4 +67,16 @@
   .stage { gap: 0.8rem; align-items: start }
   .stage:not(.begun) :global(.dial) { display: none }
   .dock { grid-area: 1 / 2 / 3; font-size: 0.85rem; line-height: 1.25 }
+}
+
+/* Nor has it room for the thermometer there, so that goes above the key. */
+@media (height < 34rem) and (36rem <= width < 62rem) {
+  .timer-screen { grid-template-rows: auto auto 1fr }
+  .bench, .card { display: contents }
+  .stage { grid-area: 2 / 1 }
+  .card :global(.thermometer) { grid-area: 1 / 2 / 3; align-self: start }
+  .card :global(.drift) { grid-area: 3 / 1 }
+  .dock { grid-row-end: 4; gap: 0.3rem; font-size: 0.8rem }
+  .flags :global(.flag) { padding: 0.2rem 0.4rem }
+  .flags :global(svg) { display: none }
 }

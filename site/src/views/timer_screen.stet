@@ -15,6 +15,13 @@ import ./thermometer { TableFlag, Thermometer }
 pub view TimerScreen() {
   live shown = if timer.current is none { saved.room.next_run(timer.now) } else { timer.current }
 
+  // On a phone she may have scrolled down to choose a bottle, which would hide the first call.
+  task show_the_call {
+    run while timer.is_running
+
+    Window.scroll("html", 0, 0)
+  }
+
   <div class="timer-screen">
     if @shown is some(run) {
       <Bench run={run} has_begun={timer.current is not none}/>
@@ -23,8 +30,10 @@ pub view TimerScreen() {
     }
     <div class="dock">
       if @shown is some(run) {
-        <TableFlag development={run.development}/>
-        if timer.current is none { <BottleWarnings plan={run.plan}/> }
+        <div class="flags">
+          <TableFlag development={run.development}/>
+          if timer.current is none { <BottleWarnings plan={run.plan}/> }
+        </div>
       }
       <BigKey/>
     </div>
@@ -33,7 +42,8 @@ pub view TimerScreen() {
 
 // Until a run has begun, this previews the one that would.
 view Bench(run: Run, has_begun: Bool) {
-  <FilmStrip run={run} is_live={has_begun}/>
+  // The key winds a long strip back to its start for the next roll.
+  <FilmStrip key={has_begun} run={run} is_live={has_begun}/>
   <div class="bench">
     <div class="stage" class.begun={has_begun}>
       if run.phase != :ended {
