@@ -74,7 +74,14 @@ pub fn use_baths(tab: BrowserTab, baths: [Str]) {
 }
 
 // Adds a liter of a chemical to the shelf.
-pub fn add_liter(tab: BrowserTab, name: Str, chemical: Str, lasts: Int, percent: Int, used: Int = 0) {
+pub fn add_liter(
+  tab: BrowserTab,
+  name: Str,
+  chemical: Str,
+  lasts: Int,
+  percent: Int,
+  used: Int = 0,
+) {
   go_to(tab, "Bottles")
   tab.click("Add a bottle")
   tab.type("Name", name)

@@ -4,7 +4,7 @@ import fields
 import ./darkroom { Darkroom }
 import ./run { Run }
 import ./temperature { Scale }
-import ./times
+import ./times { Elapsed }
 
 // `number` is the run's place in the log, counted from 1.
 pub data Entry {
@@ -22,12 +22,19 @@ pub data Entry {
 pub Entry is fields.Fields
 Entry is csv.Csv
 
+spec fn shown(time: Elapsed?) -> Str {
+  if time is some(known) { times.show_passed(known) } else { "" }
+}
+
 spec fn is_true_to(entry: Entry, run: Run) -> Bool {
   entry.began == run.began
     and entry.film == run.plan.recipe.name
     and entry.rolls == run.plan.rolls
     and entry.remarks.starts_with("Abandoned") == run.is_abandoned
     and entry.remarks.ends_with("outside the table") == run.development.has_left_table()
+    and every place, step in run.steps() {
+      step.bath != :develop or entry.developed == shown(run.spent.get(place))
+    }
 }
 
 // Every run that has had a pour, oldest first.

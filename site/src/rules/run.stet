@@ -52,7 +52,9 @@ pub type Run {
   claim @development.time_table == @plan.recipe.time_table
   claim @development.wear == @plan.wear(:develop)
   // Until the developer is poured, there's only a starting temperature, and nothing has developed.
-  claim if @pours() <= @plan.recipe.baths.develop_place() { @development.past.is_empty() }
+  claim @development.past.is_empty()
+    or @spent.size + (if @phase is :soaking(_) { 1 } else { 0 })
+      > @plan.recipe.baths.develop_place()
   // Every change to it goes through `apply`, and so is held to its claims.
   claim every method except [apply] { @development == old @development }
 
@@ -118,6 +120,20 @@ pub fn Run.developing_time(self, now: Moment) -> Elapsed {
   claim if @developed() is some(time) { result == time }
 
   @developed() else if @bath() == :develop { @elapsed(now) } else { 0 }
+}
+
+// However long the film lies in another bath, or in none, it develops no further.
+pub proof fn only_the_developer_develops(run: Run, now: Moment, later: Moment) {
+  spec done = run.development.progress_at(run.developing_time(now))
+  claim if run.phase is not :soaking(_) or run.bath() != :develop {
+    run.development.progress_at(run.developing_time(later)) == done
+  }
+
+  // Whatever came before it, the developer starts from nothing, and has its whole time to come.
+  claim if not run.has_poured(:develop) {
+    fresh = run.plan.recipe.time_table.look_up(run.development.latest.temperature).time
+    done == 0 and run.development.ends_at() == lengthen(fresh, run.plan.wear(:develop))
+  }
 }
 
 // How long a bath should last, in milliseconds.
@@ -269,8 +285,9 @@ pub fn Run.apply(edit self, command: Command, now: Moment) {
 fn Run.drain(edit self, now: Moment) {
   require @phase is :soaking(_)
 
+  is_last = @spent.size + 1 == @steps().size
   @spent.push(@elapsed(now))
-  @phase = if @spent.size == @steps().size { :ended } else { :waiting }
+  @phase = if is_last { :ended } else { :waiting }
 }
 
 fn Run.abandon(edit self, now: Moment) {

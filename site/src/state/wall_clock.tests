@@ -1,6 +1,8 @@
 import random
 import test_tabs { BrowserTab, css, open_tab, wait }
-import ../hands { QuietDevice, SettableClock, abandon, answer, countdown, end_bath_early, go_to, pour_developer }
+import ../hands {
+  QuietDevice, SettableClock, abandon, answer, countdown, end_bath_early, go_to, pour_developer,
+}
 import ./device { Device }
 
 with test_tabs, Device = QuietDevice {}, ClockSetting = SettableClock {}
