@@ -2,14 +2,27 @@
 // no code with the rules, so it covers what the page passes to them and what it draws from them.
 import random
 import test_tabs { BrowserTab, css, open_tab, wait }
-import ./hands { QuietDevice, abandon, answer, countdown, enter_reading, go_to }
+import ./hands {
+  QuietDevice, abandon, add_liter, answer, countdown, enter_reading, go_to, use_baths,
+}
 import ./state/device { Device }
 
 with test_tabs, Device = QuietDevice {}
 
 // These are the examples that a first visit finds. The table goes from 18 °C to 24 °C.
 const seconds_from_17 = [540, 540, 495, 450, 410, 370, 335, 300, 300]
-const percent_per_roll = [10, 0, 4]
+
+// The shelf, in its order. She adds the bleach herself.
+const bottles: List<Str> = ["Develop", "Stop", "Bleach", "Fix"]
+const percent_per_roll = [10, 0, 5, 4]
+
+// The lists that she gives the table, with each bath's minutes. It starts with the first.
+const lists: List<List<(Str, Int)>> = [
+  [("Develop", 0), ("Stop", 1), ("Fix", 5), ("Wash", 10)],
+  [("Presoak", 9), ("Develop", 0), ("Bleach", 6), ("Wash", 3), ("Fix", 4), ("Wash", 2)],
+  [("Presoak", 1), ("Develop", 0), ("Fix", 3), ("Stop", 2), ("Final rinse", 1)],
+  [("Presoak", 2), ("Develop", 0)],
+]
 
 type Degrees = Int where 17 <= it <= 25
 
@@ -18,47 +31,60 @@ type Move =
   | wait_and_read(seconds: Int, degrees: Degrees)
   | abandon
   | change_rolls
+  | change_list(Int)
   | mix_fresh
   | rehearse
   | reload
 
 // Most moves carry on with the run, or few runs would get as far as the fixer.
 fn random_move(edit dice: random.Rng) -> Move {
-  match dice.below(24) {
+  match dice.below(26) {
     0 => :abandon
     1 => :change_rolls
     2 => :mix_fresh
     3 => :rehearse
     4 | 5 => :reload
+    24 | 25 => :change_list(dice.below(lists.size))
     6..=13 => :go_on(1 + dice.below(3))
     else => :wait_and_read(dice.below(200), 17 + dice.below(9))
   }
 }
 
-// One tankful. After an odd number of presses it has a bath in it, and after eight it's finished.
+// One tankful. After an odd number of presses it has a bath in it, and two for each finish it.
 data Tankful {
+  list: Int,
   percent_added: List<Int>,
   presses: Int = 0,
   done: F64 = 0.0,
   has_been_outside: Bool = false,
 }
 
+fn Tankful.is_finished(self) -> Bool { @presses == 2 * lists[@list].size }
+
+// The title and the minutes of the bath that's in the tank, or is next.
+fn Tankful.bath(self) -> (Str, Int) { lists[@list][@presses / 2] }
+
 data Notebook {
+  list: Int = 0,
   tankful: Tankful? = none,
   degrees: Degrees = 20,
   rolls: Int = 1,
-  used: List<Int> = [0, 0, 0],
+  used: List<Int> = [0, 0, 0, 0],
   logged: Int = 0,
 }
 
 fn Notebook.next_tankful(self) -> Tankful {
-  Tankful { percent_added: List.filled_by(3, bath => @used[bath] * percent_per_roll[bath]) + [0] }
+  Tankful {
+    list: @list,
+    percent_added: List.filled_by(4, bottle => @used[bottle] * percent_per_roll[bottle]),
+  }
 }
 
 fn Notebook.full_time(self, tankful: Tankful) -> F64 {
-  bath = tankful.presses / 2
-  fresh = [seconds_from_17[@degrees - 17], 60, 300, 600][bath]
-  F64(fresh * (100 + tankful.percent_added[bath])) / 100.0
+  (title, minutes) = tankful.bath()
+  fresh = if title == "Develop" { seconds_from_17[@degrees - 17] } else { minutes * 60 }
+  added = bottles.find(title).map(bottle => tankful.percent_added[bottle]) else 0
+  F64(fresh * (100 + added)) / 100.0
 }
 
 fn Notebook.is_outside(self) -> Bool { not 18 <= @degrees <= 24 }
@@ -68,7 +94,7 @@ fn pass_time(edit book: Notebook, seconds: Int) {
   var tankful = book.tankful else return
   if tankful.presses % 2 == 0 or seconds == 0 { return }
   tankful.done += F64(seconds) / book.full_time(tankful)
-  if tankful.presses == 1 and book.is_outside() { tankful.has_been_outside = true }
+  if tankful.bath().0 == "Develop" and book.is_outside() { tankful.has_been_outside = true }
   book.tankful = tankful
 }
 
@@ -82,10 +108,13 @@ fn go_on(edit book: Notebook, tab: BrowserTab) {
 
   match book.tankful {
     none => book.tankful = book.next_tankful()
-    some(tankful) if tankful.presses == 8 => book.tankful = none
+    some(tankful) if tankful.is_finished() => book.tankful = none
     some(tankful) => {
       if tankful.presses == 0 { book.logged += book.rolls }
-      if tankful.presses is 0 | 2 | 4 { book.used[tankful.presses / 2] += book.rolls }
+      if tankful.presses % 2 == 0 and bottles.find(tankful.bath().0) is some(bottle) {
+        book.used[bottle] += book.rolls
+      }
+
       book.tankful = Tankful { ..tankful, presses: tankful.presses + 1, done: 0.0 }
     }
   }
@@ -100,7 +129,7 @@ fn clear_timer(edit book: Notebook, tab: BrowserTab) {
       tab.click("Go back")
       wait(1s)
     }
-    8 => answer(tab, "Next roll")
+    _ if tankful.is_finished() => answer(tab, "Next roll")
     else => abandon(tab)
   }
 }
@@ -120,6 +149,14 @@ fn make_move(edit book: Notebook, tab: BrowserTab, move: Move) {
     :change_rolls => {
       book.rolls = 3 - book.rolls
       tab.type("Rolls in tank", "{book.rolls}")
+    }
+    :change_list(list) => {
+      typed = lists[list].map(((title, minutes)) => {
+        if minutes == 0 { Text(title) } else { "{title} {minutes}:00" }
+      })
+
+      use_baths(tab, typed.map(text => text[..]))
+      book.list = list
     }
     :mix_fresh => {
       go_to(tab, "Bottles")
@@ -150,13 +187,16 @@ fn check_timer(book: Notebook, tab: BrowserTab) {
   is_flagged = tab.count(css(".flag"), showing: "your table") == 1
   expect is_flagged == (tankful.has_been_outside or book.is_outside())
   expect tab.count(css(".flag"), showing: "set back") == 0
-  expect tab.is_visible("Hang it up to dry") == (tankful.presses == 8)
-  if tankful.presses == 8 { return }
+  expect tab.is_visible("Hang it up to dry") == tankful.is_finished()
+  expect tab.texts(css(".film-strip span")) == lists[tankful.list].map(bath => copy bath.0)
+  if tankful.is_finished() { return }
+  title = tankful.bath().0
+  if book.tankful is not none { expect tab.texts(css("[aria-current=true] span")) == [title] }
 
   // The dial rounds up to a second, and rounding the progress may first add a millisecond.
   left = (1.0 - tankful.done) * book.full_time(tankful)
   expect left - 0.000_001 <= F64(seconds_on_dial(tab)) <= left + 1.001
-  takes_readings = tankful.presses <= 1 and seconds_on_dial(tab) > 0
+  takes_readings = title == "Presoak" or (title == "Develop" and seconds_on_dial(tab) > 0)
   expect tab.is_visible("Developer temperature") == takes_readings
 }
 
@@ -172,7 +212,10 @@ fn check_counts(book: Notebook, tab: BrowserTab) {
 test "the dial, the flag, the bottles and the log agree with her notebook" {
   set_time_limit(180s)
   (left, right) = (open_tab("/"), open_tab("/"))
-  var book = Notebook {}, dice = random.new(each(0..8))
+  seed = each(0..8)
+  var book = Notebook {}, dice = random.new(seed)
+  add_liter(left, "Kit bleach", "bleach", 99, 5)
+  make_move(edit book, left, :change_list(seed % lists.size))
   for _ in 0..30 {
     (working, watching) = if dice.below(2) == 0 { (left, right) } else { (right, left) }
     make_move(edit book, working, random_move(edit dice))

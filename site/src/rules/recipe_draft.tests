@@ -32,10 +32,10 @@ test "each mistake is named, with its place" {
 test "opening and saving changes nothing, on either scale" (
   row: Row,
   agitation: Agitation,
-  stop: Seconds,
+  baths: BathList,
   scale: Scale,
 ) {
   time_table = TimeTable.from_rows([row]) else panic("one row makes a table")
-  recipe = Recipe { ..round_recipe(), time_table, agitation, baths: BathList.usual(stop, 300, 600) }
+  recipe = Recipe { ..round_recipe(), time_table, agitation, baths }
   expect Draft.from_recipe(recipe, scale).to_recipe() == recipe
 }

@@ -2,6 +2,7 @@ import random
 import test_tabs { BrowserTab, css, open_tab, wait }
 import ../hands {
   QuietDevice, SettableClock, abandon, answer, countdown, end_bath_early, go_to, pour_developer,
+  use_baths,
 }
 import ./device { Device }
 
@@ -221,5 +222,21 @@ test "whatever is done to the clock, just the baths that lost five seconds are f
     wait((3000 + dice.below(10) * 100) * 1ms)
     expect tab.is_visible(warning) == witness.is_flagged and times_warned() == witness.warnings
     go_to(tab, "Timer")
+  }
+}
+
+test "a reading in the presoak leaves nothing for the clock to be behind, and one after it does" {
+  tab = open_tab("/")
+  use_baths(tab, ["Presoak 5:00", "Develop"])
+  answer(tab, "Begin")
+  for is_flagged in [false, true] {
+    tab.click("Pouring now")
+    wait(120s)
+    tab.click("+0.1")
+    set_clock_back(30s)
+    tab.reload()
+    expect tab.is_visible(warning) == is_flagged
+    end_bath_early(tab)
+    wait(1s)
   }
 }
