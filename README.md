@@ -11,7 +11,7 @@ A film developing timer for wet hands. It calls each pour and agitation, reworks
 
 To see it work, press **Rehearse at 10× speed**, which saves nothing.
 
-1. Under **Tables & tank** and **Bottles**, replace the examples with your own. Their figures are only illustrations, so take yours from the data sheets.
+1. Under **Tables & tank** and **Bottles**, replace the examples with your own. Their figures are only illustrations, so take yours from the data sheets. A table's form lists its baths, which you reorder by their handles.
 2. Load the tank away from the screen, whose light would fog film. Choose your table and bottles, and enter the developer's temperature.
 3. Press the big key, or the space bar, to begin. After that, press it as you pour each bath in, and again when the tank is empty.
 4. Whenever the thermometer moves, type the reading, tap ±, or use ↑ and ↓.
@@ -36,15 +36,27 @@ Each table lists its own baths, and a new one starts with Develop, Stop, Fix and
 - Only time in the developer develops the film. Until it's poured, a reading just replaces the starting temperature, and the one that it replaces leaves no flag and nothing in the log.
 - A run is logged from its first pour, even a presoak. **Developed** is the developer's time alone, **Bottles** are in the order poured, and a bath that was cut short is remarked on by its title.
 - A table or a run that was saved before there were lists opens with the four baths that it had.
-- On a phone, ten baths leave the current one's frame, the countdown, the call, the key and any flag in sight. Sideways, the temperature field is in sight too, at least when no flag shows.
+- On a phone, ten baths leave the current one's frame, the countdown, the call, the key and any flag in sight. Sideways, the temperature field is in sight too, at least when no flag shows. A strip that's too long for the window scrolls, and during a run it springs back to the current frame.
 
 ## The rules that it keeps
 
+**A run calls exactly the baths that its table listed.** It's proved that:
+
+- Some baths make a list exactly when they keep the rules above, and it then has those baths, in that order.
+- A run keeps the list that it began with. The bath that's called is always the first on it that hasn't been drained.
+- You're told to hang up the film exactly when the last has been drained, unless the run was abandoned.
+
+**Only time in the developer develops the film.** It's proved that:
+
+- Until the developer is poured, nothing has developed and its whole time is to come. A reading then replaces the starting temperature, and the run is flagged only if that reading is outside the table.
+- Development stands still in every other bath, and between baths.
+- The log's Developed is the time that the developer was in the tank, and is empty until it has been drained.
+
 **A new temperature changes only the time still to come.** If your table gives eight minutes at some temperature, a minute there does an eighth of the work. It's proved that:
 
-- While there's development to come, a reading reaches the run on the timer, and sets the pace from that very moment. If the device's clock has been set back past the last reading, it counts from a millisecond after that one.
+- While there's development to come, a reading reaches the run on the timer. In the developer, it sets the pace from that very moment. If the device's clock has been set back past the last reading, it counts from a millisecond after that one.
 - It leaves the progress at every earlier moment as it was, and never says that the film should already have come out.
-- Each moment since the pour counts at just one temperature, and the developing time ends just when the progress adds up to the whole.
+- Each moment since the developer's pour counts at just one temperature, and the developing time ends just when the progress adds up to the whole.
 
 **A temperature outside your table is flagged, and never extrapolated.** It's proved that:
 
@@ -54,7 +66,7 @@ Each table lists its own baths, and a new one starts with Develop, Stop, Fix and
 
 **Each roll counts exactly once against every bottle that it used, even if it's abandoned.** Bottles have no counters, and their rolls are added up from the log. It's proved that:
 
-- A run begins with the table, temperature and bottles that you chose, and your number of rolls, up to what the tank holds.
+- A run begins with the table and temperature that you chose, and your number of rolls, up to what the tank holds. It has your bottle for each chemical that the table lists, and no other.
 - Your choice of a bottle stands until you change it or retire that bottle. So does "One use", unless you add a bottle of a chemical that you had none of.
 - If you retire a bath's chosen bottle, the bath gets the fresh batch that you mix. Without one, it gets the only bottle of that chemical that's left, or "One use" if there are none or several. No other choice changes.
 - A fresh batch has the old bottle's label, with the next batch number and no rolls.
@@ -70,7 +82,7 @@ Each table lists its own baths, and a new one starts with Develop, Stop, Fix and
 
 **A clock that's set back is flagged.** The countdown follows the device's clock, which is how it outlasts a reload or a sleeping phone. So setting that clock back lengthens a bath, and the page then tells you to time the bath by another. It says so aloud once, as soon as it's unmuted and allowed to. It's proved that each time the page reads the clock during a bath:
 
-- The flag goes up if the clock has gone back five seconds or more since it was last read, as measured by the browser's steady clock, or is that far before the bath's pour or its latest reading. A rehearsal gets only the first of those checks.
+- The flag goes up if the clock has gone back five seconds or more since it was last read, as measured by the browser's steady clock, or is that far before the bath's pour or, in the developer, its latest reading. A rehearsal gets only the first of those checks.
 - Nothing else raises it, bar a step within a twentieth of a second of five. A clock that keeps time or jumps forward never does.
 - It stays for as long as that bath is in the tank, and no longer. It isn't saved, so a page that's opened again checks afresh.
 
@@ -80,12 +92,13 @@ They cover site/src/rules, and calls that return. They take on trust the moment,
 
 The rest is only tested:
 
-- That wiring, and all that's drawn, including the flags. site/src/evening.tests works through random evenings in two tabs, and checks the dial, the flags, the bottles and the log against a separate tally.
+- That wiring, and all that's drawn, including the flags. site/src/evening.tests works through random evenings in two tabs, with four lists of baths, and checks the strip, the dial, the flags, the bottles and the log against a separate tally.
 - That the clock's flag shows within two seconds on any screen, and is spoken once without a call cutting it off. test/clock.mjs tries that on the built site, with a date that's moved inside Chromium.
 - The words of the question before retiring a bottle, and that it's asked again if another tab has made it untrue.
 - When to agitate and when to rest, the wording of each call, reading what you type, the keys and their bounce, saving and rehearsing.
-- That the countdown, the call and the key are in sight, in ten shapes of window, and beside a notice or the clock's flag.
-- That a new or corrected bottle reaches the shelf, the log's temperatures, times, bottles and notes, and its CSV.
+- That the countdown, the call and the key are in sight, in ten shapes of window, and beside a notice or the clock's flag. The frame of each of ten baths, and the temperature field, are checked at 390 by 800 and 740 by 360.
+- The form's list of baths and its reasons, the card's warning, which bottles the timer offers, and opening what was saved before there were lists.
+- That a new or corrected bottle reaches the shelf, the log's temperatures, other times, bottles, "cut short" remarks and notes, and its CSV.
 - Opening offline. test/offline.mjs begins a roll on the built site, quits Chromium, stops the server, and then carries on with the roll. It takes one visit with a network first.
 - Which words are sent to be spoken, and when the screen is asked to stay awake. test/sound.mjs measures that the built site either plays its tunes or asks for the touch that allows them. Nobody has listened to the speech or tried a real phone.
 
@@ -94,6 +107,8 @@ Saved data is checked each time that it's read. If it contradicts itself, say by
 ## Limits
 
 - There's no backup. The darkroom lives in one browser, which may clear it. The CSV has only the log, and can't be read back. Saved data that can't be read is kept aside, but no screen offers it.
+- A page from before there were lists can't read what this one saves, so close any tab that still has it. It would show the examples, and at its next save put your darkroom aside.
+- Flags above the key take half of the window at most, and then scroll. Only the warnings before **Begin** get that far, from about four on a phone that's sideways.
 - A browser has no lock on its storage, so if two tabs save within a few milliseconds, one change may be lost.
 - If the storage is full, the page says so and the timer carries on, but a reload loses what wasn't saved.
 - A clock that's set forward shortens the bath with no flag, since the page can't tell that from sleep.
@@ -102,6 +117,8 @@ Saved data is checked each time that it's read. If it contradicts itself, say by
 ## Where the brief was silent
 
 - A *run* is one tankful, and may hold several rolls. A bottle counts as used at the press that pours it. A run that never got wet isn't logged, and one that did can't be deleted.
+- An abandoned run's remark doesn't name the baths that were cut short. One that's abandoned before its developer is logged with the starting temperature that stood, and is flagged if that's outside the table.
+- A bath that's added to a list starts as a Wash with no time.
 - A run is dated by the press of **Begin**, even if its first pour comes days later.
 - Wear is the bottle's percentage times its rolls so far, without compounding, up to ten times the fresh time. It's fixed as a run begins, along with the table. Rolls that a bottle did elsewhere can be entered on its label.
 - A temperature outside the table, a spent bottle or one too small for the tank gets a warning, and doesn't stop you.
@@ -116,4 +133,4 @@ Saved data is checked each time that it's read. If it contradicts itself, say by
 
 site/src/rules has the rules and their claims, site/src/state has storage, the clock, keys and sound, and site/src/views has the screens. Tests sit beside what they test, test/ has the scripts that run the built site, and saved/ records the layout of the saved data.
 
-It uses Stet's look, icons, tabs, dialog, shortcuts and data_table. It leaves data_table's grid for typing in a table of times, since a grid checks each cell as it's entered, and these few rows are a draft that's checked as a whole. A saved table's rows are the key to its graph, with nothing to sort or search. It leaves toasts, since a warning has to stay for someone who's looking at the tank.
+It uses Stet's look, icons, tabs, dialog, shortcuts, sortable and data_table. It leaves data_table's grid for typing in a table of times, since a grid checks each cell as it's entered, and these few rows are a draft that's checked as a whole. A saved table's rows are the key to its graph, with nothing to sort or search. It leaves toasts, since a warning has to stay for someone who's looking at the tank.
