@@ -35,8 +35,18 @@ Each table lists its own baths, and a new one starts with Develop, Stop, Fix and
 - The timer offers a bottle only for the chemicals that the chosen table lists. Your other choices are remembered. Those bottles get no rolls or warnings from the run, and can be retired during it.
 - Only time in the developer develops the film. Until it's poured, a reading just replaces the starting temperature, and the one that it replaces leaves no flag and nothing in the log.
 - A run is logged from its first pour, even a presoak. **Developed** is the developer's time alone, **Bottles** are in the order poured, and a bath that was cut short is remarked on by its title.
+- A table's card keeps each bath's title and time on one line.
 - A table or a run that was saved before there were lists opens with the four baths that it had.
 - On a phone, ten baths leave the current one's frame, the countdown, the call, the key and any flag in sight. Sideways, the temperature field is in sight too, at least when no flag shows. A strip that's too long for the window scrolls, and during a run it springs back to the current frame.
+
+## Changing bottles during a run
+
+**Change bottles** shows the choices for each chemical on the run's list, with any bottle that you've added since **Begin**. The clock and the calls carry on. A rehearsal has no such button, and nor has a run that has ended.
+
+- A change is saved at once, and stays your choice for later runs. That bath's calls, frame, time, rolls and log entry go by the new bottle, with its wear as it stands at the change. The old bottle can then be retired, and the new one can't until the run ends.
+- The bottle that a call tells you to pour is the one whose wear times that bath. A change touches no other bath, and never pours or drains one.
+- **A bath that has been poured keeps its bottle,** or its "One use", so its choice is shown but can't be changed. The ticket asked for a choice for every chemical. But a roll counts against every bottle that it used, nothing takes one away, and development that has happened isn't reworked, and those rules come first. So change a bottle before you press **Pouring now**.
+- Beside the choices, you're warned of each bottle still to be poured that's spent or too small, as before **Begin**.
 
 ## The rules that it keeps
 
@@ -120,7 +130,7 @@ Saved data is checked each time that it's read. If it contradicts itself, say by
 - An abandoned run's remark doesn't name the baths that were cut short. One that's abandoned before its developer is logged with the starting temperature that stood, and is flagged if that's outside the table.
 - A bath that's added to a list starts as a Wash with no time.
 - A run is dated by the press of **Begin**, even if its first pour comes days later.
-- Wear is the bottle's percentage times its rolls so far, without compounding, up to ten times the fresh time. It's fixed as a run begins, along with the table. Rolls that a bottle did elsewhere can be entered on its label.
+- Wear is the bottle's percentage times its rolls so far, without compounding, up to ten times the fresh time. It's fixed as a run begins, along with the table, or when you change that bath's bottle. Rolls that a bottle did elsewhere can be entered on its label.
 - A temperature outside the table, a spent bottle or one too small for the tank gets a warning, and doesn't stop you.
 - Only the developer's time depends on the temperature, and readings stop once that time is up.
 - A bath's clock runs until you say that the tank is empty.
