@@ -70,7 +70,12 @@ view RecipeCard(recipe: Recipe, on.edit, on.delete) {
     if not recipe.baths.has(:fix) { <p class="flag">"There's no Fix. Is that a slip?"</p> }
     <div class="muted">
       <p>{describe(recipe.agitation)}</p>
-      <p>{recipe.baths.steps.map(step => describe_step(step)).join(" · ")}</p>
+      <p>
+        for index, step in recipe.baths.steps key index {
+          if index > 0 { " · " }
+          <span class="step">{describe_step(step)}</span>
+        }
+      </p>
     </div>
     <footer class="row">
       <button class="small" on.click={on.edit()}>"Edit"</button>

@@ -123,3 +123,24 @@ test "on a phone, the reason is in sight however far up the form she is" {
   reason = tab.bounding_box(css("form .flag"))
   expect reason.y >= 0.0 and reason.y + reason.height <= 360.0
 }
+
+test "a card keeps each bath's title and time on one line" {
+  set_time_limit(120s)
+  baths: List<Str> = [
+    "Presoak 1:00", "Develop", "Stop 0:30", "Bleach 0:40", "Wash 0:30", "Fix 0:40", "Wash 0:30",
+    "Wash aid 0:30", "Wash 0:30", "Final rinse 0:30",
+  ]
+
+  tab = open_tab("/")
+  list_baths(tab, baths)
+  tab.click("Save")
+  expect tab.texts(css(".recipe .step")).join(", ") == baths.join(", ")
+  for width in [1280, 390, 360, 320] {
+    tab.resize(width, 800)
+    boxes = tab.bounding_boxes(css(".recipe .step"))
+
+    // Develop is one word, so it's one line high.
+    expect boxes.all(box => box.height < boxes[1].height * 1.5)
+    expect not tab.overflows_horizontally(css(".recipe"))
+  }
+}
