@@ -5,7 +5,7 @@
 import json { Json }
 import ./bath { Bath }
 import ./development { has_taken_reading }
-import ./run { Command, Plan, Run, Source }
+import ./run { Command, Plan, Run, Source, changes_only }
 import ./setup { Setup }
 import ./shelf {
   Bottle, BottleId, Handover, Shelf, gains_fresh_batch, keeps_choices, keeps_ids, keeps_labels,
@@ -59,8 +59,8 @@ pub type Darkroom {
     count_put_away(@runs, @is_busy) >= kept
       and every index in 0..kept { @runs[index] == (old @runs)[index] }
   }
-  // Work on the shelf leaves the run on the timer alone too.
-  claim every method except [begin, apply, take_reading, put_away] {
+  // Any other work on the shelf than choosing a bottle leaves the run on the timer alone too.
+  claim every method except [begin, apply, take_reading, put_away, choose_bottle] {
     @runs == old @runs and @is_busy == old @is_busy
   }
 
@@ -290,11 +290,43 @@ pub fn Darkroom.relabel_bottle(edit self, id: BottleId, bottle: Bottle) {
   @shelf.relabel(id, bottle)
 }
 
+// This bottle, and no other, is named for the bath and will get its rolls, and its wear times it.
+spec fn Darkroom.is_source(self, run: Run, bath: Bath, choice: BottleId?) -> Bool {
+  is_named = run.plan.source(bath)?.bottle == choice and every source in run.plan.sources {
+    source.bath != bath
+      or (source.bottle == choice and source.label == @shelf.bottles.get(source.bottle)?.label())
+  }
+
+  is_named and every step in run.steps() {
+    fresh = run.plan.recipe.fresh_time(step, run.development.latest.temperature) * 1000
+    step.bath != bath or run.time_for(step) * 100 == fresh * (100 + @percent_added(choice))
+  }
+}
+
+// Her choice is for later runs, and for the one on the timer too if it has yet to pour this bath.
 pub fn Darkroom.choose_bottle(edit self, bath: Bath, choice: BottleId?) {
+  claim never panics
   spec is_offered = choice is not some(id) or (old @shelf).bottles_of(bath).has(id)
   claim if is_offered { @shelf.chosen.get(bath) == choice }
+  claim every other: Bath {
+    other == bath or @shelf.chosen.get(other) == (old @shelf).chosen.get(other)
+  }
+
+  claim if is_offered and (old self).current() is some(before) and before.awaits(bath) {
+    @current() is some(after)
+      and (old self).is_source(after, bath, choice)
+      and changes_only(before, after, bath)
+  } else {
+    @runs == old @runs
+  }
+
+  claim @runs.size == old @runs.size and @is_busy == old @is_busy
 
   @shelf.choose(bath, choice)
+  if @shelf.chosen.get(bath) == choice and @current()?.awaits(bath) == true {
+    source = @source_for(bath)
+    @runs[@runs.size - 1].change_source(bath, source)
+  }
 }
 
 // A bottle stays until its run is over, or the run would count against one that it never met.

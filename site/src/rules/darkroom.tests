@@ -104,6 +104,55 @@ test "a run follows its table's list, and uses only the bottles on it" {
   expect room.runs[0].phase == :ended and counts(room) == [2, 0, 2]
 }
 
+// Bottles 3, 4 and 5 are spares for the other three. Each has done five rolls, and so adds a half.
+fn with_spares() -> Darkroom {
+  var room = stocked()
+  for bath in usual_chemicals {
+    room.add_bottle(Bottle { ..bottle_of(bath), earlier_rolls: 5 })
+  }
+
+  room
+}
+
+test "a bath's bottle can be changed until it's poured, and the rolls go to the one that was" {
+  (place, presses) = (each(0..3), each(0..=8))
+  var room = with_spares(), times: List<Int> = [480, 60, 300, 600]
+  var used: List<Int> = [2, 2, 2, 5, 5, 5]
+  room.begin(second(0))
+  for press in 0..=8 {
+    if press == presses { room.choose_bottle(usual_chemicals[place], place + 3) }
+    room.apply(:press, room.stage(), second(press * 1000))
+  }
+
+  if presses <= place * 2 {
+    times[place] = times[place] * 3 / 2
+    (used[place], used[place + 3]) = (0, 7)
+  }
+
+  expect seconds_for(room.runs[0]) == times and counts(room) == used
+  expect room.runs[0].spent == List.filled(4, 1_000_000)
+}
+
+test "a run takes no bottle that's retired, of another chemical or not on its list" {
+  var room = with_spares()
+  room.add_bottle(bottle_of(:bleach))
+  room.retire_bottle(5, mixes_fresh: false)
+  room.begin(second(0))
+  before = room.runs
+  (bath, id) = each((Bath.fix, 5), (Bath.fix, 4), (Bath.fix, 99), (Bath.bleach, 6))
+  room.choose_bottle(bath, id)
+  expect room.runs == before
+}
+
+test "a press that was meant for the old bottle doesn't pour the new one" {
+  var room = with_spares()
+  room.begin(second(0))
+  seen = room.stage()
+  room.choose_bottle(:develop, 3)
+  room.apply(:press, seen, second(1))
+  expect room.runs[0].pours() == 0
+}
+
 // The first build saved this, with a run that was abandoned, one that finished and one under way.
 const first_layout: Str = embed "first_layout.json"
 

@@ -14,10 +14,11 @@ const drain_time = 10_000
 
 pub type RollCount = Int where 1 <= it <= 99, "Enter a number from 1 to 99."
 
-// The bottle that a bath comes from, as it was when the run began.
+// The bottle that a bath comes from, as it was when the run began or she changed to it.
 pub data Source is Json { bath: Bath, bottle: BottleId, label: Text, wear: Wear }
 
-// All that's settled before the first pour. Editing a table or a bottle later doesn't change it.
+// All that's settled as a run begins. Editing a table or a bottle later doesn't change it, but a
+// bath can be given another source until it's poured.
 pub data Plan is Json {
   recipe: Recipe,
   rolls: RollCount,
@@ -55,8 +56,14 @@ pub type Run {
   claim @development.past.is_empty()
     or @spent.size + (if @phase is :soaking(_) { 1 } else { 0 })
       > @plan.recipe.baths.develop_place()
-  // Every change to it goes through `apply`, and so is held to its claims.
-  claim every method except [apply] { @development == old @development }
+  // Every change to it goes through these two, and so is held to their claims.
+  claim every method except [apply, change_source] { @development == old @development }
+  // The film has met whatever was poured, so that bath keeps its bottle, its label and its wear.
+  claim every method {
+    every bath: Bath {
+      if (old self).has_poured(bath) { @plan.source(bath) == (old @plan).source(bath) }
+    }
+  }
 
 pub Run is Json
 
@@ -78,6 +85,17 @@ pub fn Run.pours(self) -> Int {
 
 fn Run.has_poured(self, bath: Bath) -> Bool {
   any place in 0..@pours() { @steps()[place].bath == bath }
+}
+
+// Whether this is a chemical that the run has yet to pour.
+pub fn Run.awaits(self, bath: Bath) -> Bool {
+  spec is_to_come = any place in @pours()..@steps().size { @steps()[place].bath == bath }
+  claim result == (@phase != :ended and not bath.is_water() and is_to_come)
+
+  @phase != :ended
+    and not bath.is_water()
+    and @plan.recipe.baths.has(bath)
+    and not @has_poured(bath)
 }
 
 // How many rolls this run has put through a bottle.
@@ -279,6 +297,51 @@ pub fn Run.apply(edit self, command: Command, now: Moment) {
     (:read(temperature), _) => if @takes_readings(now) {
       @development.read(temperature, @reading_time(now))
     }
+  }
+}
+
+// The run is where it was, with the same clock, and only this bath's bottle and time may differ.
+pub spec fn changes_only(before: Run, after: Run, bath: Bath) -> Bool {
+  is_at_same_step = after.phase == before.phase and after.spent == before.spent
+  has_same_readings = if bath == :develop {
+    after.development.past == before.development.past
+      and after.development.latest.temperature == before.development.latest.temperature
+  } else {
+    after.development == before.development
+  }
+
+  keeps_other_bottles = every other: Bath {
+    other == bath or after.plan.source(other) == before.plan.source(other)
+  }
+
+  keeps_other_times = every step in before.steps() {
+    step.bath == bath or after.time_for(step) == before.time_for(step)
+  }
+
+  is_at_same_step
+    and has_same_readings
+    and keeps_other_bottles
+    and keeps_other_times
+    and after.began == before.began
+    and after.plan == Plan { ..before.plan, sources: after.plan.sources }
+}
+
+// With no source, the bath is mixed for one use.
+pub fn Run.change_source(edit self, bath: Bath, source: Source?) {
+  require @awaits(bath) and (source?.bath else bath) == bath
+  claim @plan.source(bath) == source
+  claim every kept in @plan.sources {
+    if kept.bath == bath { kept == source } else { (old @plan.sources).has(kept) }
+  }
+
+  claim changes_only(old self, self, bath)
+  claim every id: BottleId { @rolls_through(id) == (old self).rolls_through(id) }
+
+  @plan.sources.retain(other => other.bath != bath)
+  if source is some(chosen) { @plan.sources.push(chosen) }
+  if bath == :develop {
+    temperature = @development.latest.temperature
+    @development = Development(@plan.recipe.time_table, @plan.wear(:develop), temperature)
   }
 }
 
