@@ -2,7 +2,7 @@
 import test_tabs { BrowserTab, css, in_row, open_tab, wait }
 import ./hands {
   QuietDevice, abandon, add_liter, answer, bath_times, call, countdown, end_bath_early,
-  enter_reading, go_to, use_baths,
+  enter_reading, go_to, logged, rolls_used, soak, use_baths,
 }
 import ./state/device { Device }
 
@@ -13,41 +13,13 @@ const kit: List<Str> = [
   "Final rinse 0:30",
 ]
 
+// The shelf has D-76 stock, Citric stop, Kit bleach, Rapid fixer and Flo, in that order.
 fn open_kit() -> BrowserTab {
   tab = open_tab("/")
   add_liter(tab, "Kit bleach", "bleach", 8, 5, used: 2)
   add_liter(tab, "Flo", "final rinse", 20, 0)
   use_baths(tab, kit)
   tab
-}
-
-// Pours each bath that's called, and drains it after its time. Returns the calls to pour.
-fn soak(tab: BrowserTab, times: [Duration]) -> List<Text> {
-  var heard = List<Text>()
-  for time in times {
-    heard.push(call(tab))
-    tab.click("Pouring now")
-    wait(time)
-    answer(tab, "Tank is empty")
-  }
-
-  heard
-}
-
-// The shelf has D-76 stock, Citric stop, Kit bleach, Rapid fixer and Flo, in that order.
-fn rolls_used(tab: BrowserTab) -> List<Text> {
-  go_to(tab, "Bottles")
-  used = tab.texts(css(".used")).map(text => text.replace(" rolls used", ""))
-  go_to(tab, "Timer")
-  used
-}
-
-// Each entry's Temperature, Developed, Bottles and Remarks.
-fn logged(tab: BrowserTab) -> List<Text> {
-  go_to(tab, "Log")
-  cells = tab.texts(css("tbody td:nth-last-child(-n+4)"))
-  go_to(tab, "Timer")
-  cells
 }
 
 test "one key goes through seven baths, and two rolls count against each bottle that's poured" {

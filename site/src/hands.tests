@@ -92,7 +92,42 @@ pub fn add_liter(
   tab.click("Save")
 }
 
+pub fn change_bottle(tab: BrowserTab, bath: Str, bottle: Str) {
+  tab.click("Change bottles")
+  tab.type("{bath} in", bottle)
+  tab.click("Done")
+}
+
 pub fn end_bath_early(tab: BrowserTab) {
   tab.click("End bath early")
   tab.click("End it now")
+}
+
+// Pours each bath that's called, and drains it after its time. Returns the calls to pour.
+pub fn soak(tab: BrowserTab, times: [Duration]) -> List<Text> {
+  var heard = List<Text>()
+  for time in times {
+    heard.push(call(tab))
+    tab.click("Pouring now")
+    wait(time)
+    answer(tab, "Tank is empty")
+  }
+
+  heard
+}
+
+// Each bottle's count, in the shelf's order.
+pub fn rolls_used(tab: BrowserTab) -> List<Text> {
+  go_to(tab, "Bottles")
+  used = tab.texts(css(".used")).map(text => text.replace(" rolls used", ""))
+  go_to(tab, "Timer")
+  used
+}
+
+// Each entry's Temperature, Developed, Bottles and Remarks.
+pub fn logged(tab: BrowserTab) -> List<Text> {
+  go_to(tab, "Log")
+  cells = tab.texts(css("tbody td:nth-last-child(-n+4)"))
+  go_to(tab, "Timer")
+  cells
 }

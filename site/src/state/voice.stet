@@ -1,7 +1,6 @@
 // Makes each call aloud, since her eyes are on the tank.
 import storage
 import ../rules/calls { Call }
-import ./saved
 import ./device { Device }
 import ./timer
 
@@ -23,7 +22,9 @@ pub live is_muted: Bool = @muting.value
 pub live needs_touch = timer.is_running and not @is_muted and not @has_been_touched
 
 live is_audible = @has_been_touched and not @is_muted
-live cue = timer.current.map(run => (saved.room.stage(), calls.call_at(run, timer.now)))
+
+// The run's bottles are left out, so that changing one doesn't repeat the call.
+live cue = timer.current.map(run => (run.began, run.spent.size, calls.call_at(run, timer.now)))
 
 pub fn toggle() { @muting.set(not @is_muted) }
 

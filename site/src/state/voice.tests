@@ -1,5 +1,5 @@
 import test_tabs { open_tab, wait }
-import ../hands { QuietDevice, enter_reading, go_to, pour_developer }
+import ../hands { QuietDevice, change_bottle, enter_reading, go_to, pour_developer }
 
 with test_tabs, Device = QuietDevice {}
 
@@ -36,4 +36,13 @@ test "after a reload, it asks for the touch that allows sound" {
   expect tab.is_visible(request)
   tab.press("space")
   expect not tab.is_visible(request) and heard().last() == "Let it rest"
+}
+
+test "changing a bottle doesn't repeat the call" {
+  tab = open_tab("/")
+  pour_developer(tab)
+  wait(5s)
+  change_bottle(tab, "Fix", "One use")
+  wait(30s)
+  expect heard() == ["Pour in the developer", "Agitate", "Let it rest"]
 }

@@ -1,7 +1,7 @@
 // What's in the tank, and which bottles it will meet.
 import icons { Icon }
 import ../rules/bath { Bath }
-import ../rules/run { Plan }
+import ../rules/run { Run }
 import ../rules/shelf { BottleId }
 import ../state/keys
 import ../state/saved
@@ -31,20 +31,22 @@ pub view LoadForm() {
       </select>
     </label>
     if @setup.recipe() is some(recipe) {
-      for bath in recipe.baths.chemicals() { <BottlePicker bath={bath}/> }
+      for bath in recipe.baths.chemicals() {
+        <BottlePicker bath={bath} chosen={saved.room.shelf.chosen.get(bath)}/>
+      }
     }
   </div>
 }
 
-view BottlePicker(bath: Bath) {
+pub view BottlePicker(bath: Bath, chosen: BottleId?, is_poured: Bool = false) {
   live shelf = saved.room.shelf
-  live chosen: BottleId? = @shelf.chosen.get(bath)
 
   <label>
     "{bath.title} in"
     <select
       on.keydown={pass_on_space(event)}
-      value={@chosen}
+      disabled={is_poured}
+      value={chosen}
       on.change={saved.change(room => room.choose_bottle(bath, value))}
     >
       for id in @shelf.bottles_of(bath) { <option value={id}>{@shelf.bottles[id].label()}</option> }
@@ -59,15 +61,19 @@ fn pass_on_space(event: KeyEvent) {
 }
 
 // These warn her and don't stop her, since she knows her chemicals best.
-pub view BottleWarnings(plan: Plan) {
-  for source in plan.sources key source.bath {
+pub view BottleWarnings(run: Run) {
+  live plan = run.plan
+
+  // A bottle that has been poured already has this run's rolls.
+  for bath in @plan.recipe.baths.chemicals().filter(bath => run.awaits(bath)) {
+    source = @plan.source(bath) else continue
     bottle = saved.room.shelf.bottles[source.bottle]
-    total = saved.room.rolls_used(source.bottle) + plan.rolls
+    total = saved.room.rolls_used(source.bottle) + @plan.rolls
     if total > bottle.capacity {
       <Warning text="This would be roll {total} for {source.label}, which lasts for {bottle.capacity}."/>
     }
-    if bottle.volume < plan.volume {
-      <Warning text="{source.label} holds {bottle.volume} ml, and your tank needs {plan.volume} ml."/>
+    if bottle.volume < @plan.volume {
+      <Warning text="{source.label} holds {bottle.volume} ml, and your tank needs {@plan.volume} ml."/>
     }
   }
 }

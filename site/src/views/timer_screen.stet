@@ -4,6 +4,7 @@ import ../rules/run { Run }
 import ../state/saved
 import ../state/timer
 import ./big_key { BigKey }
+import ./change_bottles { ChangeBottles }
 import ./dial { Dial }
 import ./drift_graph { DriftGraph }
 import ./film_strip { FilmStrip }
@@ -32,7 +33,7 @@ pub view TimerScreen() {
       if @shown is some(run) {
         <div class="flags">
           <TableFlag development={run.development}/>
-          if timer.current is none { <BottleWarnings plan={run.plan}/> }
+          if timer.current is none { <BottleWarnings run={run}/> }
         </div>
       }
       <BigKey/>
@@ -102,6 +103,7 @@ view WaysOut(run: Run) {
       <button class="small" on.click={timer.ask_to_abandon()}>
         if run.pours() == 0 { "Go back" } else { "Abandon" }
       </button>
+      <ChangeBottles run={run}/>
     }
     if run.is_locked(timer.now) {
       <button class="small" on.click={timer.ask_to_cut_short()}>"End bath early"</button>
