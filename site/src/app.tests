@@ -202,6 +202,43 @@ test "on a phone, a run begins in sight even if she had scrolled down to its las
   expect_bath_in_sight(tab, 740, 360)
 }
 
+test "on a phone, the small buttons are in sight, and move neither the dial nor the thermometer" {
+  set_time_limit(120s)
+  (width, height) = each((390, 740), (360, 740), (740, 360))
+  tab = open_tab("/")
+  tab.resize(width, height)
+  parts = css(".dial, #temperature")
+  answer(tab, "Begin")
+  places = tab.bounding_boxes(parts)
+  tab.click("Pouring now")
+  for (delay, buttons) in [(5s, 3), (440s, 2)] {
+    wait(delay)
+    expect tab.count(css(".call button")) == buttons and tab.bounding_boxes(parts) == places
+    expect_in_sight(tab, width, height, ".call button, #temperature, .nudges")
+  }
+}
+
+test "on a phone, six choices have the call and a warning in sight, and then leave all as it was" {
+  set_time_limit(120s)
+  (width, height) = each((390, 800), (740, 360))
+  tab = open_tab("/")
+  add_liter(tab, "Old fixer", "fixer", 2, 5, used: 2)
+  use_baths(tab, ten_baths)
+  tab.resize(width, height)
+  pour_developer(tab)
+  tab.click("Change bottles")
+  tab.type("Fix in", "Old fixer")
+  wait(1s)
+  box = tab.bounding_box(css("dialog"))
+  parts = tab.bounding_boxes(css("dialog :is(header, select, .flag)"))
+  expect parts.size == 8 and box.y >= 0.0 and box.y + box.height <= F64(height)
+  expect parts.all(part => part.y >= box.y and part.y + part.height <= box.y + box.height)
+  expect not tab.overflows_horizontally(css("dialog"))
+  tab.click("Done")
+  expect_bath_in_sight(tab, width, height)
+  expect_in_sight(tab, width, height, "#temperature")
+}
+
 type Mishap = full_disk | bad_tank_size | unfinished_reading
 
 test "whatever a notice is about, it leaves the key, the countdown and the call in sight" {

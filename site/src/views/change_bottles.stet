@@ -21,8 +21,8 @@ pub view ChangeBottles(run: Run) {
 
 // It covers the timer on a phone, so it has the countdown and the call too.
 view Choices(run: Run, on.close) {
-  <dialog.Dialog aria-label="Bottles for this run" on.close={on.close()}>
-    <div class="stack choices">
+  <dialog.Dialog class="bottle-choices" aria-label="Bottles for this run" on.close={on.close()}>
+    <div class="choices">
       <header>
         <hgroup>
           <strong>"{calls.countdown(run, timer.now)} · {calls.headline(run, timer.now)}"</strong>

@@ -47,9 +47,13 @@
   .begun { min-height: 12.5rem }
   .stage:not(.begun) :global(.dial) { display: none }
   .call { gap: 0.3rem; font-size: 0.85rem }
-  .call .row { --gap: 0.3rem }
-  .call button { padding-inline: 0.45rem; font-size: 0.8rem }
   .dock { font-size: 0.85rem; line-height: 1.25 }
+}
+
+/* On a phone, the small buttons share a row, except upright, where only a short call has three. */
+@media (width < 36rem) or (height < 34rem) {
+  .call .row { --gap: 0.3rem }
+  .call .row > :global(button) { padding-inline: 0.35rem; font-size: 0.8rem }
 }
 
 @media (height < 44rem) {
