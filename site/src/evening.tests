@@ -12,9 +12,9 @@ with test_tabs, Device = QuietDevice {}
 // These are the examples that a first visit finds. The table goes from 18 °C to 24 °C.
 const seconds_from_17 = [540, 540, 495, 450, 410, 370, 335, 300, 300]
 
-// The shelf, in its order. She adds the bleach herself.
-const bottles: List<Str> = ["Develop", "Stop", "Bleach", "Fix"]
-const percent_per_roll = [10, 0, 5, 4]
+// The shelf, in its order. She adds the bleach and the second fixer herself.
+const bottles: List<Str> = ["Develop", "Stop", "Bleach", "Fix", "Fix"]
+const percent_per_roll = [10, 0, 5, 4, 7]
 
 // The lists that she gives the table, with each bath's minutes. It starts with the first.
 const lists: List<List<(Str, Int)>> = [
@@ -32,19 +32,21 @@ type Move =
   | abandon
   | change_rolls
   | change_list(Int)
+  | change_bottle(Int)
   | mix_fresh
   | rehearse
   | reload
 
 // Most moves carry on with the run, or few runs would get as far as the fixer.
 fn random_move(edit dice: random.Rng) -> Move {
-  match dice.below(26) {
+  match dice.below(32) {
     0 => :abandon
     1 => :change_rolls
     2 => :mix_fresh
     3 => :rehearse
     4 | 5 => :reload
     24 | 25 => :change_list(dice.below(lists.size))
+    26..=31 => :change_bottle(dice.below(bottles.size))
     6..=13 => :go_on(1 + dice.below(3))
     else => :wait_and_read(dice.below(200), 17 + dice.below(9))
   }
@@ -53,6 +55,7 @@ fn random_move(edit dice: random.Rng) -> Move {
 // One tankful. After an odd number of presses it has a bath in it, and two for each finish it.
 data Tankful {
   list: Int,
+  is_chosen: List<Bool>,
   percent_added: List<Int>,
   presses: Int = 0,
   done: F64 = 0.0,
@@ -64,26 +67,36 @@ fn Tankful.is_finished(self) -> Bool { @presses == 2 * lists[@list].size }
 // The title and the minutes of the bath that's in the tank, or is next.
 fn Tankful.bath(self) -> (Str, Int) { lists[@list][@presses / 2] }
 
+// It's none for water, and for a bath that's mixed for one use.
+fn Tankful.bottle(self) -> Int? {
+  List
+    .filled_by(bottles.size, bottle => bottle)
+    .first_where(bottle => @is_chosen[bottle] and bottles[bottle] == @bath().0)
+}
+
 data Notebook {
   list: Int = 0,
   tankful: Tankful? = none,
   degrees: Degrees = 20,
   rolls: Int = 1,
-  used: List<Int> = [0, 0, 0, 0],
+  used: List<Int> = [0, 0, 0, 0, 0],
+  is_chosen: List<Bool> = [true, true, true, true, false],
+  batch: Int = 1,
   logged: Int = 0,
 }
 
 fn Notebook.next_tankful(self) -> Tankful {
   Tankful {
     list: @list,
-    percent_added: List.filled_by(4, bottle => @used[bottle] * percent_per_roll[bottle]),
+    is_chosen: @is_chosen,
+    percent_added: List.filled_by(bottles.size, bottle => @used[bottle] * percent_per_roll[bottle]),
   }
 }
 
 fn Notebook.full_time(self, tankful: Tankful) -> F64 {
   (title, minutes) = tankful.bath()
   fresh = if title == "Develop" { seconds_from_17[@degrees - 17] } else { minutes * 60 }
-  added = bottles.find(title).map(bottle => tankful.percent_added[bottle]) else 0
+  added = tankful.bottle().map(bottle => tankful.percent_added[bottle]) else 0
   F64(fresh * (100 + added)) / 100.0
 }
 
@@ -111,7 +124,7 @@ fn go_on(edit book: Notebook, tab: BrowserTab) {
     some(tankful) if tankful.is_finished() => book.tankful = none
     some(tankful) => {
       if tankful.presses == 0 { book.logged += book.rolls }
-      if tankful.presses % 2 == 0 and bottles.find(tankful.bath().0) is some(bottle) {
+      if tankful.presses % 2 == 0 and tankful.bottle() is some(bottle) {
         book.used[bottle] += book.rolls
       }
 
@@ -132,6 +145,35 @@ fn clear_timer(edit book: Notebook, tab: BrowserTab) {
     _ if tankful.is_finished() => answer(tab, "Next roll")
     else => abandon(tab)
   }
+}
+
+// She changes to this bottle, or to "One use" if the run has it already.
+fn change_bottle(edit book: Notebook, tab: BrowserTab, bottle: Int) {
+  var tankful = book.tankful else return
+  title = bottles[bottle]
+  place = lists[tankful.list].find_where(bath => bath.0 == title) else return
+  if tankful.is_finished() { return }
+  tab.click("Change bottles")
+  is_poured = tankful.presses > 2 * place
+  expect tab.is_disabled("{title} in") == is_poured
+  if not is_poured {
+    is_one_use = tankful.is_chosen[bottle]
+    tab.type("{title} in", if is_one_use { "One use" } else { label(book, bottle) })
+    for other, chemical in bottles {
+      if chemical == title { book.is_chosen[other] = other == bottle and not is_one_use }
+    }
+
+    tankful.is_chosen = book.is_chosen
+    tankful.percent_added[bottle] = book.used[bottle] * percent_per_roll[bottle]
+    book.tankful = tankful
+  }
+
+  tab.click("Done")
+}
+
+fn label(book: Notebook, bottle: Int) -> Text {
+  if bottle == 0 and book.batch > 1 { return "D-76 stock (batch {book.batch})" }
+  ["D-76 stock", "Citric stop", "Kit bleach", "Rapid fixer", "Spare fixer"][bottle]
 }
 
 fn make_move(edit book: Notebook, tab: BrowserTab, move: Move) {
@@ -158,12 +200,14 @@ fn make_move(edit book: Notebook, tab: BrowserTab, move: Move) {
       use_baths(tab, typed.map(text => text[..]))
       book.list = list
     }
+    :change_bottle(bottle) => change_bottle(edit book, tab, bottle)
     :mix_fresh => {
       go_to(tab, "Bottles")
       tab.click(css(".develop button", text: "Mix fresh"))
       tab.click("Replace it")
       go_to(tab, "Timer")
       book.used[0] = 0
+      book.batch += 1
     }
     :rehearse => {
       tab.click("Rehearse at 10× speed")
@@ -192,6 +236,15 @@ fn check_timer(book: Notebook, tab: BrowserTab) {
   if tankful.is_finished() { return }
   title = tankful.bath().0
   if book.tankful is not none { expect tab.texts(css("[aria-current=true] span")) == [title] }
+  if book.tankful is not none and tankful.presses % 2 == 0 and bottles.has(title) {
+    source = if tankful.bottle() is some(bottle) {
+      " from {label(book, bottle)}"
+    } else {
+      ", mixed for one use"
+    }
+
+    expect tab.texts(css(".call > p")) == ["600 ml{source}."]
+  }
 
   // The dial rounds up to a second, and rounding the progress may first add a millisecond.
   left = (1.0 - tankful.done) * book.full_time(tankful)
@@ -215,8 +268,9 @@ test "the dial, the flag, the bottles and the log agree with her notebook" {
   seed = each(0..8)
   var book = Notebook {}, dice = random.new(seed)
   add_liter(left, "Kit bleach", "bleach", 99, 5)
+  add_liter(left, "Spare fixer", "fixer", 99, 7)
   make_move(edit book, left, :change_list(seed % lists.size))
-  for _ in 0..30 {
+  for _ in 0..37 {
     (working, watching) = if dice.below(2) == 0 { (left, right) } else { (right, left) }
     make_move(edit book, working, random_move(edit dice))
     check_timer(book, working)
