@@ -15,6 +15,7 @@ To see it work, press **Rehearse at 10× speed**, which saves nothing.
 2. Load the tank away from the screen, whose light would fog film. Choose your table and bottles, and enter the developer's temperature.
 3. Press the big key, or the space bar, to begin. After that, press it as you pour each bath in, and again when the tank is empty.
 4. Whenever the thermometer moves, type the reading, tap ±, or use ↑ and ↓.
+5. If the timer is on the wrong bottle, press **Change bottles** before you pour that bath.
 
 Keep the page in front, since a browser may delay a hidden tab's calls. The clock itself survives a reload or a closed tab. Everything is kept in this browser alone, and the **Log** can be downloaded as CSV.
 
@@ -47,6 +48,7 @@ Each table lists its own baths, and a new one starts with Develop, Stop, Fix and
 - The bottle that a call tells you to pour is the one whose wear times that bath. A change touches no other bath, and never pours or drains one.
 - **A bath that has been poured keeps its bottle,** or its "One use", so its choice is shown but can't be changed. The ticket asked for a choice for every chemical. But a roll counts against every bottle that it used, nothing takes one away, and development that has happened isn't reworked, and those rules come first. So change a bottle before you press **Pouring now**.
 - Beside the choices, you're warned of each bottle still to be poured that's spent or too small, as before **Begin**.
+- The choices open over the timer, with the countdown and the call at their top. **Done**, Escape or a tap outside puts them away, and gives you back the key and the thermometer. On one of the lists the space bar is still the big key, and a pour or a drain puts them away too.
 
 ## The rules that it keeps
 
@@ -88,6 +90,13 @@ Each table lists its own baths, and a new one starts with Develop, Stop, Fix and
 
 **Times lengthen as the bottles tire.** It's proved that a run begins with your time for each bath, lengthened by the rolls that its own bottle has logged and those on its label, and that more rolls never shorten a time. The dial's figures are proved to be what's left of the bath's time.
 
+**A change of bottle reaches just its own bath, and only until that's poured.** It's proved that:
+
+- If the run has yet to pour a chemical, choosing one of its bottles on the shelf, or "One use", gives the run that and no other. The bath gets your time, lengthened by that bottle's wear as it stands. The choice is also kept for later runs.
+- The call to pour names the bottle whose wear times that bath, or says that it's mixed for one use, and then the time is the fresh one.
+- No other bath's bottle or time changes, and nor does the clock, a reading or any bottle's count. Nothing is poured or drained.
+- A bath that has been poured keeps its bottle and that bottle's wear.
+
 **One key gets you through.** It's proved that a press pours the bath that's called and starts its clock, and that once the key unlocks, a press drains it and calls the next. The key does nothing while a bath is being called to agitate or rest, unlocks at most ten seconds early, and is never locked once time is up. Abandoning ends a run, and otherwise only draining the last bath does. The rules can't panic on a press or a reading, or in working out the countdown or which call is due.
 
 **A clock that's set back is flagged.** The countdown follows the device's clock, which is how it outlasts a reload or a sleeping phone. So setting that clock back lengthens a bath, and the page then tells you to time the bath by another. It says so aloud once, as soon as it's unmuted and allowed to. It's proved that each time the page reads the clock during a bath:
@@ -102,12 +111,13 @@ They cover site/src/rules, and calls that return. They take on trust the moment,
 
 The rest is only tested:
 
-- That wiring, and all that's drawn, including the flags. site/src/evening.tests works through random evenings in two tabs, with four lists of baths, and checks the strip, the dial, the flags, the bottles and the log against a separate tally.
+- That wiring, and all that's drawn, including the flags. site/src/evening.tests works through random evenings in two tabs, with four lists of baths and bottles changed in mid-run, and checks the strip, the dial, the flags, the bottles and the log against a separate tally.
 - That the clock's flag shows within two seconds on any screen, and is spoken once without a call cutting it off. test/clock.mjs tries that on the built site, with a date that's moved inside Chromium.
 - The words of the question before retiring a bottle, and that it's asked again if another tab has made it untrue.
-- When to agitate and when to rest, the wording of each call, reading what you type, the keys and their bounce, saving and rehearsing.
+- When to agitate and when to rest, the wording of the other calls, reading what you type, the keys and their bounce, saving and rehearsing.
 - That the countdown, the call and the key are in sight, in ten shapes of window, and beside a notice or the clock's flag. The frame of each of ten baths, and the temperature field, are checked at 390 by 800 and 740 by 360.
-- The form's list of baths and its reasons, the card's warning, which bottles the timer offers, and opening what was saved before there were lists.
+- When **Change bottles** shows, its choices and warnings, that a change survives a reload and repeats no spoken call, and that the button and the choices fit a phone.
+- The form's list of baths and its reasons, the card's warning and line breaks, which bottles the timer offers, and opening what was saved before there were lists.
 - That a new or corrected bottle reaches the shelf, the log's temperatures, other times, bottles, "cut short" remarks and notes, and its CSV.
 - Opening offline. test/offline.mjs begins a roll on the built site, quits Chromium, stops the server, and then carries on with the roll. It takes one visit with a network first.
 - Which words are sent to be spoken, and when the screen is asked to stay awake. test/sound.mjs measures that the built site either plays its tunes or asks for the touch that allows them. Nobody has listened to the speech or tried a real phone.
@@ -119,6 +129,7 @@ Saved data is checked each time that it's read. If it contradicts itself, say by
 - There's no backup. The darkroom lives in one browser, which may clear it. The CSV has only the log, and can't be read back. Saved data that can't be read is kept aside, but no screen offers it.
 - A page from before there were lists can't read what this one saves, so close any tab that still has it. It would show the examples, and at its next save put your darkroom aside.
 - Flags above the key take half of the window at most, and then scroll. Only the warnings before **Begin** get that far, from about four on a phone that's sideways.
+- A bottle that was poured by mistake can't be corrected once you've pressed **Pouring now**. You can add the roll to the right bottle's label, but not take it off the wrong one.
 - A browser has no lock on its storage, so if two tabs save within a few milliseconds, one change may be lost.
 - If the storage is full, the page says so and the timer carries on, but a reload loses what wasn't saved.
 - A clock that's set forward shortens the bath with no flag, since the page can't tell that from sleep.
@@ -143,4 +154,4 @@ Saved data is checked each time that it's read. If it contradicts itself, say by
 
 site/src/rules has the rules and their claims, site/src/state has storage, the clock, keys and sound, and site/src/views has the screens. Tests sit beside what they test, test/ has the scripts that run the built site, and saved/ records the layout of the saved data.
 
-It uses Stet's look, icons, tabs, dialog, shortcuts, sortable and data_table. It leaves data_table's grid for typing in a table of times, since a grid checks each cell as it's entered, and these few rows are a draft that's checked as a whole. A saved table's rows are the key to its graph, with nothing to sort or search. It leaves toasts, since a warning has to stay for someone who's looking at the tank.
+It uses Stet's look, icons, tabs, dialog, shortcuts, sortable and data_table. It leaves data_table's grid for typing in a table of times, since a grid checks each cell as it's entered, and these few rows are a draft that's checked as a whole. A saved table's rows are the key to its graph, with nothing to sort or search. It leaves the menus' popover for changing bottles, since on a phone that's sideways six choices and their warnings need the whole window. It leaves toasts, since a warning has to stay for someone who's looking at the tank.

@@ -63,6 +63,18 @@ pub fn headline(run: Run, now: Moment) -> Text {
 }
 
 pub fn detail(run: Run, now: Moment) -> Text {
+  // The bottle that she's told to pour is the one whose wear times the bath.
+  claim if run.phase == :waiting and not run.bath().is_water() {
+    fresh = run.plan.recipe.fresh_time(run.step(), run.development.latest.temperature) * 1000
+    time = run.time_for(run.step())
+    if run.plan.source(run.bath()) is some(source) {
+      result == "{run.plan.volume} ml from {source.label}."
+        and time * 100 == fresh * (100 + source.wear)
+    } else {
+      result == "{run.plan.volume} ml, mixed for one use." and time == fresh
+    }
+  }
+
   bottle = run.plan.source(run.bath())?.label
   match (call_at(run, now), bottle) {
     (:pour_in, _) if run.bath() == :wash => "Fill the tank with running water."
