@@ -211,3 +211,14 @@ test "two tabs change bottles in one run, and a pour in either puts the choices 
   second.click("Pouring now")
   expect not first.is_visible("Done") and bath_times(first) == ["10:30", "1:00", "6:00", "10:00"]
 }
+
+test "a tab that has missed the pour can't move the roll to another bottle" {
+  (tab, elsewhere) = (open_with_spares(), open_tab("/", browser: "elsewhere"))
+  answer(tab, "Begin")
+  elsewhere.store(:unsent, "darkroom", tab.stored(:unsent, "darkroom"))
+  elsewhere.click("Pouring now")
+  tab.store(:unsent, "darkroom", elsewhere.stored(:unsent, "darkroom"), is_heard: false)
+  tab.click("Change bottles")
+  tab.type("Develop in", "Old D-76")
+  expect countdown(tab) == "7:30" and rolls_used(tab)[..2] == ["1 of 4", "4 of 4"]
+}
