@@ -54,27 +54,28 @@ Each table lists its own baths, and a new one starts with Develop, Stop, Fix and
 
 **A run calls exactly the baths that its table listed.** It's proved that:
 
-- Some baths make a list exactly when they keep the rules above, and it then has those baths, in that order.
+- A list of baths is accepted exactly when it keeps the rules under "The baths", and it stays in your order.
 - A run keeps the list that it began with. The bath that's called is always the first on it that hasn't been drained.
 - You're told to hang up the film exactly when the last has been drained, unless the run was abandoned.
 
 **Only time in the developer develops the film.** It's proved that:
 
-- Until the developer is poured, nothing has developed and its whole time is to come. A reading then replaces the starting temperature, and the run is flagged only if that reading is outside the table.
+- Until the developer is poured, nothing has developed and its whole time is to come. A reading before that pour replaces the starting temperature, and only the last such reading can flag the run.
 - Development stands still in every other bath, and between baths.
-- The log's Developed is the time that the developer was in the tank, and is empty until it has been drained.
+- The log's Developed is the time from your press that poured the developer to the one that ended its bath. Until then it's empty.
 
 **A new temperature changes only the time still to come.** If your table gives eight minutes at some temperature, a minute there does an eighth of the work. It's proved that:
 
-- While there's development to come, a reading reaches the run on the timer. In the developer, it sets the pace from that very moment. If the device's clock has been set back past the last reading, it counts from a millisecond after that one.
-- It leaves the progress at every earlier moment as it was, and never says that the film should already have come out.
+- Until the developing time is up, every reading is taken. In the developer, it sets the pace from that very moment, or from just after the last reading if the device's clock has been set back past that one.
+- A reading leaves the progress at every earlier moment as it was, and never says that the film should already have come out.
 - Each moment since the developer's pour counts at just one temperature, and the developing time ends just when the progress adds up to the whole.
 
 **A temperature outside your table is flagged, and never extrapolated.** It's proved that:
 
 - A temperature that you listed gets your time, and one between two rows gets the time on the straight line between them, to the nearest second.
 - A reading is marked exactly when it's outside the table, and then gets the nearest row's time.
-- A run is flagged, and its log entry says "outside the table", exactly when one of its readings is. Once the developer is poured, every reading is kept, and so is the flag, even if the device's clock is set back. The exceptions are a reading that's corrected in the same millisecond, and one thirty days into the bath.
+- A run is flagged, and its log entry says "outside the table", exactly when one of its readings is.
+- Once the developer is poured, every reading that's taken is kept, and so is the flag, even if the device's clock is set back. The exceptions are a reading that's corrected in the same millisecond, and one thirty days into the bath.
 
 **Each roll counts exactly once against every bottle that it used, even if it's abandoned.** Bottles have no counters, and their rolls are added up from the log. It's proved that:
 
@@ -82,40 +83,53 @@ Each table lists its own baths, and a new one starts with Develop, Stop, Fix and
 - Your choice of a bottle stands until you change it or retire that bottle. So does "One use", unless you add a bottle of a chemical that you had none of.
 - If you retire a bath's chosen bottle, the bath gets the fresh batch that you mix. Without one, it gets the only bottle of that chemical that's left, or "One use" if there are none or several. No other choice changes.
 - A fresh batch has the old bottle's label, with the next batch number and no rolls.
-- A bottle is retired only if the outcome that the page asked you about is still the one that its bath would get.
-- The press that pours from a bottle adds the run's rolls to that bottle once. Nothing else adds a logged roll, and nothing takes one away.
+- A chosen bottle is retired only if its bath will still get what the page told you it would, which another tab can change.
+- The press that pours from a bottle adds the run's rolls to that bottle once. Nothing else adds a logged roll, and nothing takes one away. You can still edit the rolls that aren't in the log.
 - Every run that got wet has one entry in the log. Once it has left the timer, the run never changes, though its note can.
-- Rolls stay with their bottle. None is removed, swapped or brought back, a new one inherits no rolls, and one can't be retired while its run is under way.
-- A press from a tab that's out of date reaches the run only if that tab showed the same rolls and bottles, at the same step.
+- Rolls stay with their bottle, and a new bottle inherits none. A retired bottle never comes back, and a bottle can't be retired while a run that uses it is under way.
+- A press in a second tab counts only if that tab was showing the same rolls and bottles, at the same step.
 
-**Times lengthen as the bottles tire.** It's proved that a run begins with your time for each bath, lengthened by the rolls that its own bottle has logged and those on its label, and that more rolls never shorten a time. The dial's figures are proved to be what's left of the bath's time.
+**Times lengthen as the bottles tire.** It's proved that:
+
+- A run begins with your time for each bath, lengthened by the rolls that its own bottle has done, in the log or not, up to ten times the fresh time.
+- More rolls never shorten a time.
+- The countdown shows what's left of the bath's time. The dial's ring and its "% done" are only tested.
 
 **A change of bottle reaches just its own bath, and only until that's poured.** It's proved that:
 
-- If the run has yet to pour a chemical, choosing one of its bottles on the shelf, or "One use", gives the run that and no other. The bath gets your time, lengthened by that bottle's wear as it stands. The choice is also kept for later runs.
-- The call to pour names the bottle whose wear times that bath, or says that it's mixed for one use, and then the time is the fresh one.
+- If you choose a bottle, or "One use", for a bath that's still to be poured, the run uses it, and so do later runs. The bath gets your time, lengthened by that bottle's wear as it stands.
+- After a change, the call to pour names the bottle whose wear times that bath. For a bottle that you chose before **Begin**, the time is proved, but the name in the call is only tested. Either way, a run keeps the old name if you rename the bottle in mid-run.
+- If the call says that a bath is mixed for one use, it gets the fresh time.
 - No other bath's bottle or time changes, and nor does the clock, a reading or any bottle's count. Nothing is poured or drained.
 - A bath that has been poured keeps its bottle and that bottle's wear.
 
-**One key gets you through.** It's proved that a press pours the bath that's called and starts its clock, and that once the key unlocks, a press drains it and calls the next. The key does nothing while a bath is being called to agitate or rest, unlocks at most ten seconds early, and is never locked once time is up. Abandoning ends a run, and otherwise only draining the last bath does. The rules can't panic on a press or a reading, or in working out the countdown or which call is due.
+**One key gets you through.** It's proved that:
 
-**A clock that's set back is flagged.** The countdown follows the device's clock, which is how it outlasts a reload or a sleeping phone. So setting that clock back lengthens a bath, and the page then tells you to time the bath by another. It says so aloud once, as soon as it's unmuted and allowed to. It's proved that each time the page reads the clock during a bath:
+- A press pours the bath that's called and starts its clock. Once the key unlocks, a press drains it and calls the next.
+- The key does nothing while the call is to agitate or rest. It unlocks at most ten seconds early, and is never locked once time is up.
+- A run ends only when you drain the last bath or abandon it.
+- The rules can't crash on a press or a reading, or in working out the countdown or which call is due.
 
-- The flag goes up if the clock has gone back five seconds or more since it was last read, as measured by the browser's steady clock, or is that far before the bath's pour or, in the developer, its latest reading. A rehearsal gets only the first of those checks.
-- Nothing else raises it, bar a step within a twentieth of a second of five. A clock that keeps time or jumps forward never does.
+**A clock that's set back is flagged.** The countdown follows the device's clock, which is how it outlasts a reload or a sleeping phone. So setting that clock back lengthens a bath, and the page then tells you to time the bath by another. It says so aloud once, as soon as it's unmuted and allowed to. The page checks the clock about once a second during a bath, and it's proved that:
+
+- The flag goes up if the clock has gone back five seconds or more since the last check.
+- Except in a rehearsal, it also goes up if the clock is five seconds or more before the bath's pour or, in the developer, its latest reading.
+- Nothing else raises it, except perhaps a step back of just under five seconds. A clock that keeps time or jumps forward never does.
 - It stays for as long as that bath is in the tank, and no longer. It isn't saved, so a page that's opened again checks afresh.
 
 ### Where the proofs stop
 
-They cover site/src/rules, and calls that return. They take on trust the moment, the temperature and the choices that the page passes in, and that it changes the darkroom only through those rules. They end at the values that it gets back.
+The proofs are about the rules in site/src/rules, and not the page around them. They take on trust that the page passes on your presses, readings and choices, changes the darkroom only through those rules, and shows their answers. Apart from the line on crashes above, they say nothing of a rule that crashes or never finishes.
+
+Every time above is by the device's clock. If that's changed during a bath, the countdown and the logged time are both wrong, and the log doesn't say so.
 
 The rest is only tested:
 
-- That wiring, and all that's drawn, including the flags. site/src/evening.tests works through random evenings in two tabs, with four lists of baths and bottles changed in mid-run, and checks the strip, the dial, the flags, the bottles and the log against a separate tally.
+- How the page is wired to the rules, and all that's drawn, including the flags. site/src/evening.tests works through random evenings in two tabs, with four lists of baths and bottles changed in mid-run, and checks the strip, the dial, the flags, the bottles and the log against a separate tally.
 - That the clock's flag shows within two seconds on any screen, and is spoken once without a call cutting it off. test/clock.mjs tries that on the built site, with a date that's moved inside Chromium.
 - The words of the question before retiring a bottle, and that it's asked again if another tab has made it untrue.
-- When to agitate and when to rest, the wording of the other calls, reading what you type, the keys and their bounce, saving and rehearsing.
-- That the countdown, the call and the key are in sight, in ten shapes of window, and beside a notice or the clock's flag. The frame of each of ten baths, and the temperature field, are checked at 390 by 800 and 740 by 360.
+- When to agitate and when to rest, the calls' other wording, reading what you type, converting to and from °F, the keys and their bounce, saving and rehearsing.
+- That the countdown, the call and the key are in sight, in ten shapes of window, and beside a notice or the clock's flag. The frame of each of ten baths, and the temperature field, are checked at 390 by 800 and 740 by 360. Those tests use short names, and long ones can push part of the call out of sight (see REVIEWS.md).
 - When **Change bottles** shows, its choices and warnings, that a change survives a reload and repeats no spoken call, and that the button and the choices fit a phone.
 - The form's list of baths and its reasons, the card's warning and line breaks, which bottles the timer offers, and opening what was saved before there were lists.
 - That a new or corrected bottle reaches the shelf, the log's temperatures, other times, bottles, "cut short" remarks and notes, and its CSV.
