@@ -29,3 +29,27 @@ Each of these looks deliberate, or is a gap that README.md names. I saw each one
 - **"Abandon it" does nothing, and says nothing,** if another tab changed a bottle while the question was open.
 - **The CSV's dates are in UTC.** A roll that the page dates Jan 8, in a Los Angeles evening, is `2027-01-09T02:44:15.269Z` there.
 - **Wear has to be a whole percentage.** 2.5 is refused with only "This isn't valid."
+
+## 2027-01-08, again, at 0091a7f
+
+I drove the built site in Chromium, and looked where the first review didn't:
+
+- Hosting: a new release in mid-bath, from a build before there were lists; a server that hangs, fails or is gone; plain http; and blocked storage.
+- Time: a three-hour stand development with drift, the longest table with the most wear, a developer that's forgotten for 41 days, a frozen tab, Back to the page, and a change of time zone.
+- Hands: second taps that land on a dialog or under it, long, sliding and two-finger touches, arrows on the lists, a held Enter, 800 readings from a held ↑, and readings that are left half typed.
+- The rest: the log's search and notes, bad tank sizes, large text, and typing a note with 1,000 runs logged and the processor four times slower.
+
+**I found no new bug.** The code hasn't changed, so the two above stand. Touches were emulated, and I too had no real phone and didn't listen to the speech.
+
+### For the owner to decide
+
+I saw each of these happen. An owner could have wanted it, but it could hurt someone.
+
+- **After you choose from a list, ↑ and ↓ change that choice, and not the temperature.** The legend still says "↑ 0.1° warmer". I chose 2 under Rolls in tank, pressed ↑ five times for 20.5 °C, and pressed the space bar twice. The run had one roll at 20.0 °C, and D-76 stock counted one. The number of rolls can't be changed after the pour. Under Change bottles, ↓ likewise put Fix on "One use".
+- **The big key misses a clumsy touch.** At 390 by 800, two fingers at once on Pouring now did nothing, and nor did one that slid 25 px. The clock didn't start, and the call wasn't repeated. That's how browsers treat a button, but this one is for wet hands, and a late press can't be backdated.
+- **Correcting a bottle's rolls after Begin doesn't change its time, even before it's poured.** At "Pour in the developer", I gave D-76 stock 4 rolls that aren't in the log. Its card said "Next time +40%", and Change bottles warned of roll 5, but Develop stayed at 7:30. Changing to "One use" and back gave 10:30. README.md gives the rule, and the timer doesn't mention it.
+- **A typed reading waits for Enter, however long that takes.** I typed 24 at 1:00 of the developer, and left it. Four minutes later the field showed 24, while the countdown was still at 20 °C's pace, and so about two minutes too long. The only sign is a small "Press Enter to use this reading."
+- **Over plain http, the screen isn't kept awake, and the page doesn't open offline.** That's how a phone would reach a computer at home. With the server stopped, a reload in mid-bath gave the browser's error page. Neither the page nor README.md says that these need https.
+- **A bare number is minutes, in the same form that takes agitation in seconds.** "30" for Stop was saved as 30:00, with no question.
+- **A first agitation of a whole interval runs on into the next.** The card said "Agitate for 60 s, then 10 s every 60 s", and the first call was for 70 seconds.
+- **A mistyped reading marks the roll for good.** I entered 12, and 21 a second later. The log says "12.0–21.0 °C" and "outside the table", and only a note can explain it.
