@@ -1,5 +1,7 @@
 import test_tabs { open_tab, wait }
-import ../hands { QuietDevice, abandon, answer, call, countdown, go_to, pour_developer }
+import ../hands {
+  QuietDevice, abandon, answer, bath_times, call, countdown, go_to, pour_developer, rolls_used,
+}
 import ./device { Device }
 
 with test_tabs, Device = QuietDevice {}
@@ -51,6 +53,25 @@ test "the space bar begins straight after she has chosen from a list" {
   tab.type("Rolls in tank", "2")
   tab.press_in("Rolls in tank", "space")
   expect call(tab).starts_with("Pour in the developer")
+}
+
+test "straight after she has chosen her rolls, the arrows change the temperature and not them" {
+  tab = open_tab("/")
+  tab.type("Rolls in tank", "2")
+  for _ in 0..5 { tab.press("up") }
+  expect tab.is_focused("Rolls in tank") and tab.value("Rolls in tank") == "2"
+  expect tab.value("Developer temperature") == "20.5" and bath_times(tab)[0] == "7:10"
+  tab.press("space")
+  wait(2s)
+  tab.press("space")
+  expect rolls_used(tab)[0] == "2 of 4"
+}
+
+test "the arrows leave a closed list of bottles alone" {
+  tab = open_tab("/")
+  for _ in 0..2 { tab.press_in("Develop in", "down") }
+  expect tab.value("Developer temperature") == "19.8" and bath_times(tab)[0] == "7:39"
+  expect tab.value("Develop in") == "0"
 }
 
 test "a space in a note is only a space" {
