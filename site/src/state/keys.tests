@@ -1,6 +1,7 @@
-import test_tabs { open_tab, wait }
+import test_tabs { BrowserTab, css, open_tab, role, wait }
 import ../hands {
   QuietDevice, abandon, answer, bath_times, call, countdown, go_to, pour_developer, rolls_used,
+  add_liter, use_baths,
 }
 import ./device { Device }
 
@@ -72,6 +73,56 @@ test "the arrows leave a closed list of bottles alone" {
   for _ in 0..2 { tab.press_in("Develop in", "down") }
   expect tab.value("Developer temperature") == "19.8" and bath_times(tab)[0] == "7:39"
   expect tab.value("Develop in") == "0"
+}
+
+fn choices(tab: BrowserTab) -> List<Text> { tab.texts(css("option:checked")) }
+
+test "wherever the focus is as she loads the tank, an arrow changes the temperature and no choice" {
+  set_time_limit(120s)
+  tab = open_tab("/")
+  add_liter(tab, "Kit bleach", "bleach", 8, 5)
+  use_baths(tab, ["Develop", "Bleach 1:00", "Fix 5:00"])
+  tab.type("Fix in", "One use")
+  before = choices(tab)
+  expect before == ["Example: HP5 Plus in D-76", "1", "D-76 stock", "Kit bleach", "One use"]
+
+  // Tab goes through every control, including any that's added later.
+  tab.focus(role(:tab, "Timer"))
+  while not tab.is_focused("Begin") {
+    for (key, degrees) in [("up", "20.1"), ("down", "20.0")] {
+      tab.press(key)
+      expect tab.value("Developer temperature") == degrees and choices(tab) == before
+    }
+
+    tab.press("tab")
+  }
+}
+
+test "a list that's open takes the arrows, and gives them back once she has chosen" {
+  tab = open_tab("/")
+  if each(true, false) {
+    tab.click("Rolls in tank")
+  } else {
+    tab.press_in("Rolls in tank", "alt+down")
+  }
+
+  for key in ["down", "enter"] { tab.press(key) }
+  expect tab.value("Rolls in tank") == "2" and tab.value("Developer temperature") == "20.0"
+  tab.press("up")
+  expect tab.value("Rolls in tank") == "2" and tab.value("Developer temperature") == "20.1"
+}
+
+test "under Change bottles, and in a form, the arrows choose from a list" {
+  tab = open_tab("/")
+  answer(tab, "Begin")
+  tab.click("Change bottles")
+  tab.press_in("Fix in", "down")
+  expect tab.value("Fix in") == "" and tab.value("Developer temperature") == "20.0"
+  tab.click("Done")
+  go_to(tab, "Bottles")
+  tab.click("Add a bottle")
+  tab.press_in("Chemical", "down")
+  expect tab.value("Chemical") == "stop"
 }
 
 test "a space in a note is only a space" {
