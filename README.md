@@ -14,7 +14,7 @@ To see it work, press **Rehearse at 10× speed**, which saves nothing.
 1. Under **Tables & tank** and **Bottles**, replace the examples with your own. Their figures are only illustrations, so take yours from the data sheets. A table's form lists its baths, which you reorder by their handles.
 2. Load the tank away from the screen, whose light would fog film. Choose your table and bottles, and enter the developer's temperature.
 3. Press the big key, or the space bar, to begin. After that, press it as you pour each bath in, and again when the tank is empty.
-4. Whenever the thermometer moves, type the reading, tap ±, or use ↑ and ↓.
+4. Whenever the thermometer moves, type the reading, tap ±, or use ↑ and ↓. On "Load the tank" those work even on a closed list, so to choose by keyboard, open the list first with Alt+↓.
 5. If the timer is on the wrong bottle, press **Change bottles** before you pour that bath.
 
 Keep the page in front, since a browser may delay a hidden tab's calls. The clock itself survives a reload or a closed tab. Everything is kept in this browser alone, and the **Log** can be downloaded as CSV.

@@ -5,6 +5,7 @@ import ../rules/run { Run }
 import ../rules/shelf { BottleId }
 import ../state/keys
 import ../state/saved
+import ../state/timer
 
 pub view LoadForm() {
   live setup = saved.room.setup
@@ -13,7 +14,7 @@ pub view LoadForm() {
     <label class="film">
       "Film and developer"
       <select
-        on.keydown={pass_on_space(event)}
+        on.keydown={pass_on_keys(event)}
         value={@setup.recipe_id}
         on.change={saved.change(room => room.setup.recipe_id = copy value)}
       >
@@ -23,7 +24,7 @@ pub view LoadForm() {
     <label>
       "Rolls in tank"
       <select
-        on.keydown={pass_on_space(event)}
+        on.keydown={pass_on_keys(event)}
         value={@setup.rolls_in_tank()}
         on.change={saved.change(room => room.setup.rolls = value)}
       >
@@ -44,7 +45,7 @@ pub view BottlePicker(bath: Bath, chosen: BottleId?, is_poured: Bool = false) {
   <label>
     "{bath.title} in"
     <select
-      on.keydown={pass_on_space(event)}
+      on.keydown={pass_on_keys(event)}
       disabled={is_poured}
       value={chosen}
       on.change={saved.change(room => room.choose_bottle(bath, value))}
@@ -56,8 +57,10 @@ pub view BottlePicker(bath: Bath, chosen: BottleId?, is_poured: Bool = false) {
 }
 
 // A list keeps the focus after she has chosen from it, and by the next press her hands are wet.
-fn pass_on_space(event: KeyEvent) {
-  if event.key == " " and event.target_is_self { keys.hear_from_field(event) }
+// Until Begin, the arrows are the thermometer's too. A list that's open hears its own keys.
+fn pass_on_keys(event: KeyEvent) {
+  is_nudge = event.key is "ArrowUp" | "ArrowDown" and timer.current is none
+  if (event.key == " " or is_nudge) and event.target_is_self { keys.hear_from_field(event) }
 }
 
 // These warn her and don't stop her, since she knows her chemicals best.
