@@ -1,5 +1,5 @@
 // Steps and questions that the page tests share.
-import test_tabs { BrowserTab, css, role, wait }
+import test_tabs { BrowserTab, css, in_row, role, wait }
 import ./state/device { Device }
 import ./state/wall_clock { ClockSetting }
 
@@ -90,6 +90,16 @@ pub fn add_liter(
   tab.type("% longer per roll", "{percent}")
   tab.type("Rolls that aren't in the log", "{used}")
   tab.click("Save")
+}
+
+// Gives a bottle a name and some rolls that aren't in the log, and goes back to the timer.
+pub fn edit_bottle(tab: BrowserTab, label: Str, name: Str, used: Int) {
+  go_to(tab, "Bottles")
+  tab.click(in_row(label, "Edit"))
+  tab.type("Name", name)
+  tab.type("Rolls that aren't in the log", "{used}")
+  tab.click("Save")
+  go_to(tab, "Timer")
 }
 
 pub fn change_bottle(tab: BrowserTab, bath: Str, bottle: Str) {

@@ -1,0 +1,37 @@
+import test_tabs { css, open_tab, wait }
+import ../hands {
+  QuietDevice, add_liter, answer, bath_times, call, countdown, edit_bottle, go_to, logged,
+  pour_developer, rolls_used,
+}
+import ../state/device { Device }
+
+with test_tabs, Device = QuietDevice {}
+
+test "a bottle that's edited before its pour names and times the bath, whoever takes its old name" {
+  tab = open_tab("/")
+  answer(tab, "Begin")
+  edit_bottle(tab, "D-76 stock", "Cloudy", 4)
+  add_liter(tab, "D-76 stock", "developer", 4, 10)
+  go_to(tab, "Timer")
+  expect call(tab) == "Pour in the developer: 600 ml from Cloudy." and bath_times(tab)[0] == "10:30"
+  tab.click("Pouring now")
+  expect rolls_used(tab)[..2] == ["5 of 4", "0 of 4"] and logged(tab)[2] == "Cloudy"
+}
+
+test "an edit renames a poured bath, retimes only one that's to come, and leaves an ended run" {
+  tab = open_tab("/")
+  pour_developer(tab)
+  wait(120s)
+  edit_bottle(tab, "D-76 stock", "Old", 3)
+  edit_bottle(tab, "Rapid fixer", "Rapid fixer", 5)
+  tab.reload()
+  expect countdown(tab) == "5:30" and bath_times(tab) == ["7:30", "1:00", "6:00", "10:00"]
+  expect tab.texts(css(".film-strip small")) == ["Old", "Citric stop", "Rapid fixer +20%", "Water"]
+  wait(320s)
+  expect call(tab) == "Pour out the developer: Drain the tank back into Old."
+  tab.click("Abandon")
+  tab.click("Abandon it")
+  expect rolls_used(tab) == ["4 of 4", "0 of 15", "5 of 24"]
+  edit_bottle(tab, "Old", "Older", 3)
+  expect logged(tab)[2] == "Old" and tab.texts(css(".film-strip small"))[0] == "Old"
+}
