@@ -59,6 +59,11 @@ pub type Darkroom {
     count_put_away(@runs, @is_busy) >= kept
       and every index in 0..kept { @runs[index] == (old @runs)[index] }
   }
+  // Nothing puts the run on the timer out of step with its bottles. It isn't claimed of every
+  // darkroom, since one that an earlier page saved out of step would then be refused.
+  claim every method {
+    if is_in_step(old @runs, old @shelf.bottles) { is_in_step(@runs, @shelf.bottles) }
+  }
   // Any other work on the shelf than choosing a bottle leaves the run on the timer alone too.
   claim every method except [begin, apply, take_reading, put_away, choose_bottle] {
     @runs == old @runs and @is_busy == old @is_busy
@@ -97,6 +102,18 @@ spec fn Darkroom.percent_added(self, choice: BottleId?) -> Int {
   id = choice else return 0
   bottle = @shelf.bottles.get(id) else return 0
   min(@tally(id) * bottle.percent_per_roll, 900)
+}
+
+// Until a run ends, it names each bottle as the shelf does, and a bath that's still to be poured
+// has its bottle's wear as it stands.
+spec fn is_in_step(runs: [Run], bottles: [Bottle]) -> Bool {
+  run = runs.last() else return true
+  run.phase == :ended or every source in run.plan.sources {
+    bottle = bottles[source.bottle]
+    rolls = bottle.earlier_rolls + rolls_through(runs, source.bottle)
+    source.label == bottle.label()
+      and (not run.awaits(source.bath) or source.wear == min(rolls * bottle.percent_per_roll, 900))
+  }
 }
 
 pub fn Darkroom.rolls_used(self, id: BottleId) -> Int {
