@@ -44,11 +44,20 @@ Each table lists its own baths, and a new one starts with Develop, Stop, Fix and
 
 **Change bottles** shows the choices for each chemical on the run's list, with any bottle that you've added since **Begin**. The clock and the calls carry on. A rehearsal has no such button, and nor has a run that has ended.
 
-- A change is saved at once, and stays your choice for later runs. That bath's calls, frame, time, rolls and log entry go by the new bottle, with its wear as it stands at the change. The old bottle can then be retired, and the new one can't until the run ends.
+- A change is saved at once, and stays your choice for later runs. That bath's calls, frame, time, rolls and log entry go by the new bottle, with its wear as it stands. The old bottle can then be retired, and the new one can't until the run ends.
 - The bottle that a call tells you to pour is the one whose wear times that bath. A change touches no other bath, and never pours or drains one.
-- **A bath that has been poured keeps its bottle,** or its "One use", so its choice is shown but can't be changed. The ticket asked for a choice for every chemical. But a roll counts against every bottle that it used, nothing takes one away, and development that has happened isn't reworked, and those rules come first. So change a bottle before you press **Pouring now**.
+- **A bath that has been poured keeps its bottle,** or its "One use", so its choice is shown but can't be changed. Change a bottle before you press **Pouring now**.
 - Beside the choices, you're warned of each bottle still to be poured that's spent or too small, as before **Begin**.
 - The choices open over the timer, with the countdown and the call at their top. **Done**, Escape or a tap outside puts them away, and gives you back the key and the thermometer. On one of the lists the space bar is still the big key, and a pour or a drain puts them away too.
+
+## Editing a bottle during a run
+
+Until a run has ended, saving an edit to one of its bottles takes effect at once, and survives a reload.
+
+- A new name reaches that bath's calls, its frame and the run's log entry, poured or not. Two bottles may share a name.
+- New rolls or a new percentage retime that bath only if it's still to be poured. A poured bath's frame goes on showing the wear that timed it.
+- A run that has ended stays as it was, even before **Next roll**. Editing a table reaches no run.
+- An edited bottle is still the same bottle, so a press or an open question in another tab still counts.
 
 ## The rules that it keeps
 
@@ -98,10 +107,15 @@ Each table lists its own baths, and a new one starts with Develop, Stop, Fix and
 **A change of bottle reaches just its own bath, and only until that's poured.** It's proved that:
 
 - If you choose a bottle, or "One use", for a bath that's still to be poured, the run uses it, and so do later runs. The bath gets your time, lengthened by that bottle's wear as it stands.
-- After a change, the call to pour names the bottle whose wear times that bath. For a bottle that you chose before **Begin**, the time is proved, but the name in the call is only tested. Either way, a run keeps the old name if you rename the bottle in mid-run.
+- The call to pour names the bottle whose wear times that bath.
 - If the call says that a bath is mixed for one use, it gets the fresh time.
 - No other bath's bottle or time changes, and nor does the clock, a reading or any bottle's count. Nothing is poured or drained.
 - A bath that has been poured keeps its bottle and that bottle's wear.
+
+**Until it ends, a run follows its bottles.** It's proved that:
+
+- The calls to pour in and to pour back name the bottle as the shelf does, and a bath that's still to be poured is timed by that bottle's wear as it stands. The names in the frames and the log are only tested.
+- An edit reaches the shelf. It never pours or drains a bath, retimes a poured one, changes a reading, moves a logged roll or touches a run that has ended.
 
 **One key gets you through.** It's proved that:
 
@@ -132,7 +146,7 @@ The rest is only tested:
 - That the countdown, the call and the key are in sight, in ten shapes of window, and beside a notice or the clock's flag. The frame of each of ten baths, and the temperature field, are checked at 390 by 800 and 740 by 360. Those tests use short names, and long ones can push part of the call out of sight (see REVIEWS.md).
 - When **Change bottles** shows, its choices and warnings, that a change survives a reload and repeats no spoken call, and that the button and the choices fit a phone.
 - The form's list of baths and its reasons, the card's warning and line breaks, which bottles the timer offers, and opening what was saved before there were lists.
-- That a new or corrected bottle reaches the shelf, the log's temperatures, other times, bottles, "cut short" remarks and notes, and its CSV.
+- That a new bottle reaches the shelf, the log's temperatures, other times, bottles, "cut short" remarks and notes, and its CSV.
 - Opening offline. test/offline.mjs begins a roll on the built site, quits Chromium, stops the server, and then carries on with the roll. It takes one visit with a network first.
 - Which words are sent to be spoken, and when the screen is asked to stay awake. test/sound.mjs measures that the built site either plays its tunes or asks for the touch that allows them. Nobody has listened to the speech or tried a real phone.
 
@@ -155,7 +169,7 @@ Saved data is checked each time that it's read. If it contradicts itself, say by
 - An abandoned run's remark doesn't name the baths that were cut short. One that's abandoned before its developer is logged with the starting temperature that stood, and is flagged if that's outside the table.
 - A bath that's added to a list starts as a Wash with no time.
 - A run is dated by the press of **Begin**, even if its first pour comes days later.
-- Wear is the bottle's percentage times its rolls so far, without compounding, up to ten times the fresh time. It's fixed as a run begins, along with the table, or when you change that bath's bottle. Rolls that a bottle did elsewhere can be entered on its label.
+- Wear is the bottle's percentage times its rolls so far, without compounding, up to ten times the fresh time. It's fixed as that bath is poured, and the table as a run begins. Rolls that a bottle did elsewhere can be entered on its label.
 - A temperature outside the table, a spent bottle or one too small for the tank gets a warning, and doesn't stop you.
 - Only the developer's time depends on the temperature, and readings stop once that time is up.
 - A bath's clock runs until you say that the tank is empty.

@@ -75,6 +75,12 @@ pub fn detail(run: Run, now: Moment) -> Text {
     }
   }
 
+  // And it's the one that she's told to pour it back into.
+  claim if call_at(run, now) is :pour_out | :overdue and not run.bath().is_water() {
+    run.plan.source(run.bath()) is not some(source)
+      or result == "Drain the tank back into {source.label}."
+  }
+
   bottle = run.plan.source(run.bath())?.label
   match (call_at(run, now), bottle) {
     (:pour_in, _) if run.bath() == :wash => "Fill the tank with running water."

@@ -5,7 +5,7 @@
 import json { Json }
 import ./bath { Bath }
 import ./development { has_taken_reading }
-import ./run { Command, Plan, Run, Source, changes_only }
+import ./run { Command, Plan, Run, Source, changes_only, is_only_relabeled, is_same_plan }
 import ./setup { Setup }
 import ./shelf {
   Bottle, BottleId, Handover, Shelf, gains_fresh_batch, keeps_choices, keeps_ids, keeps_labels,
@@ -64,10 +64,16 @@ pub type Darkroom {
   claim every method {
     if is_in_step(old @runs, old @shelf.bottles) { is_in_step(@runs, @shelf.bottles) }
   }
-  // Any other work on the shelf than choosing a bottle leaves the run on the timer alone too.
-  claim every method except [begin, apply, take_reading, put_away, choose_bottle] {
-    @runs == old @runs and @is_busy == old @is_busy
-  }
+  // Any other work on the shelf than choosing or editing a bottle leaves the runs alone.
+  claim every method except [
+    begin,
+    apply,
+    take_reading,
+    put_away,
+    choose_bottle,
+    relabel_bottle,
+    follow_shelf,
+  ] { @runs == old @runs and @is_busy == old @is_busy }
 
 pub Darkroom is Json { is_saved = true }
 
@@ -211,19 +217,20 @@ pub fn Darkroom.begin(edit self, now: Moment) {
 
 // Which call the timer is showing. A command names the one that it answers, so that a tab or a
 // question that's out of date can't answer the next. A run that never got wet gives up its place
-// in the log, so it takes the plan to tell it from the one that follows.
+// in the log, so it takes the plan to tell it from the one that follows. A bottle that has been
+// edited is still the same bottle.
 pub type Stage { runs: Size, plan: Plan? = none, pours: Int = 0, drains: Size = 0 }
 
 pub fn Darkroom.stage(self) -> Stage {
   run = @runs.last() else return Stage { runs: 0 }
-  Stage { runs: @runs.size, plan: run.plan, pours: run.pours(), drains: run.spent.size }
+  Stage { runs: @runs.size, plan: run.plan.unlabeled(), pours: run.pours(), drains: run.spent.size }
 }
 
 // However old the darkroom that a tab has drawn, its command counts just when it showed the same
 // run, with the same rolls and bottles, at the same step.
 pub proof fn answers_only_what_was_shown(drawn: Darkroom, saved: Darkroom) {
   claim if drawn.current() is some(shown) and saved.current() is some(run) {
-    is_same_run = drawn.runs.size == saved.runs.size and shown.plan == run.plan
+    is_same_run = drawn.runs.size == saved.runs.size and is_same_plan(shown.plan, run.plan)
     is_same_step = shown.spent.size == run.spent.size
       and (shown.phase is :soaking(_)) == (run.phase is :soaking(_))
     (drawn.stage() == saved.stage()) == (is_same_run and is_same_step)
@@ -303,8 +310,37 @@ pub fn Darkroom.add_bottle(edit self, bottle: Bottle) { @shelf.add(bottle) }
 
 pub fn Darkroom.relabel_bottle(edit self, id: BottleId, bottle: Bottle) {
   claim every other, kept in old @shelf.bottles { other == id or @shelf.bottles.get(other) == kept }
+  claim if @shelf.bottles.get(id) is some(now) {
+    now == Bottle { ..bottle, bath: now.bath, batch: now.batch, is_retired: now.is_retired }
+  }
+
+  claim is_in_step(@runs, @shelf.bottles) and keeps_runs(old @runs, @runs)
+  claim @is_busy == old @is_busy and @stage() == (old self).stage()
 
   @shelf.relabel(id, bottle)
+  @follow_shelf()
+}
+
+// No bath has been poured or drained, no poured one retimed, and no run that has ended touched.
+spec fn keeps_runs(before: [Run], after: [Run]) -> Bool {
+  after.size == before.size and every index, run in before {
+    if run.phase == :ended { after[index] == run } else { is_only_relabeled(run, after[index]) }
+  }
+}
+
+fn Darkroom.follow_shelf(edit self) {
+  claim is_in_step(@runs, @shelf.bottles) and keeps_runs(old @runs, @runs)
+  claim identical(self, Darkroom { ..old self, runs: @runs })
+
+  run = @current() else return
+  if run.phase == :ended { return }
+  sources = run.plan.sources.map(source => Source {
+    ..source,
+    label: @shelf.bottles[source.bottle].label(),
+    wear: if run.awaits(source.bath) { @wear_of(source.bottle) } else { source.wear },
+  })
+
+  @runs[@runs.size - 1].relabel(sources)
 }
 
 // This bottle, and no other, is named for the bath and will get its rolls, and its wear times it.

@@ -14,11 +14,11 @@ const drain_time = 10_000
 
 pub type RollCount = Int where 1 <= it <= 99, "Enter a number from 1 to 99."
 
-// The bottle that a bath comes from, as it was when the run began or she changed to it.
+// The bottle that a bath comes from. The pour settles its wear, and the run's end its label.
 pub data Source is Json { bath: Bath, bottle: BottleId, label: Text, wear: Wear }
 
-// All that's settled as a run begins. Editing a table or a bottle later doesn't change it, but a
-// bath can be given another source until it's poured.
+// All that's set out as a run begins. Editing a table later doesn't change it, but its sources
+// follow their bottles, and a bath can be given another until it's poured.
 pub data Plan is Json {
   recipe: Recipe,
   rolls: RollCount,
@@ -31,6 +31,20 @@ pub fn Plan.source(self, bath: Bath) -> Source? {
 }
 
 pub fn Plan.wear(self, bath: Bath) -> Wear { @source(bath)?.wear else 0 }
+
+// The plan without all that editing a bottle can change.
+pub fn Plan.unlabeled(self) -> Plan {
+  Plan { ..self, sources: @sources.map(source => Source { ..source, label: "", wear: 0 }) }
+}
+
+// The same table, rolls and bottles, however those bottles have been edited.
+pub spec fn is_same_plan(one: Plan, other: Plan) -> Bool {
+  other == Plan { ..one, sources: other.sources }
+    and other.sources.size == one.sources.size
+    and every place, source in one.sources {
+      other.sources[place].bath == source.bath and other.sources[place].bottle == source.bottle
+    }
+}
 
 pub type Phase = waiting | soaking(since: Moment) | ended
 pub Phase is Json
@@ -56,10 +70,19 @@ pub type Run {
   claim @development.past.is_empty()
     or @spent.size + (if @phase is :soaking(_) { 1 } else { 0 })
       > @plan.recipe.baths.develop_place()
-  // Every change to it goes through these two, and so is held to their claims.
-  claim every method except [apply, change_source] { @development == old @development }
-  // The film has met whatever was poured, so that bath keeps its bottle, its label and its wear.
+  // Every change to it goes through these three, and so is held to their claims.
+  claim every method except [apply, change_source, relabel] { @development == old @development }
+  // The film has met whatever was poured, so that bath keeps its bottle and its wear. Only its
+  // label can be corrected.
   claim every method {
+    every bath: Bath {
+      if (old self).has_poured(bath) {
+        @plan.source(bath)?.bottle == (old @plan).source(bath)?.bottle
+          and @plan.wear(bath) == (old @plan).wear(bath)
+      }
+    }
+  }
+  claim every method except [relabel] {
     every bath: Bath {
       if (old self).has_poured(bath) { @plan.source(bath) == (old @plan).source(bath) }
     }
@@ -72,8 +95,11 @@ pub fn Run.new(plan: Plan, temperature: Temperature, began: Moment) -> Run {
   claim result.plan == plan and result.began == began
   claim result.development.past.is_empty() and result.development.latest.temperature == temperature
 
-  development = Development(plan.recipe.time_table, plan.wear(:develop), temperature)
-  Run { plan, began, development }
+  Run { plan, began, development: undeveloped(plan, temperature) }
+}
+
+fn undeveloped(plan: Plan, temperature: Temperature) -> Development {
+  Development(plan.recipe.time_table, plan.wear(:develop), temperature)
 }
 
 pub fn Run.steps(self) -> [Step] { @plan.recipe.baths.steps }
@@ -340,8 +366,44 @@ pub fn Run.change_source(edit self, bath: Bath, source: Source?) {
   @plan.sources.retain(other => other.bath != bath)
   if source is some(chosen) { @plan.sources.push(chosen) }
   if bath == :develop {
-    temperature = @development.latest.temperature
-    @development = Development(@plan.recipe.time_table, @plan.wear(:develop), temperature)
+    @development = undeveloped(@plan, @development.latest.temperature)
+  }
+}
+
+// The run is where it was, with the same clock, readings and bottles. Only the bottles' labels may
+// differ, and the times of baths that are still to be poured.
+pub spec fn is_only_relabeled(before: Run, after: Run) -> Bool {
+  keeps_poured_times = every step in before.steps() {
+    before.awaits(step.bath) or after.time_for(step) == before.time_for(step)
+  }
+
+  has_same_readings = if before.awaits(:develop) {
+    after.development.past == before.development.past
+      and after.development.latest.temperature == before.development.latest.temperature
+  } else {
+    after.development == before.development
+  }
+
+  keeps_poured_times
+    and has_same_readings
+    and is_same_plan(before.plan, after.plan)
+    and after == Run { ..before, plan: after.plan, development: after.development }
+}
+
+// Takes the run's own sources again, as they stand after an edit to their bottles.
+pub fn Run.relabel(edit self, sources: [Source]) {
+  proved require @phase != :ended and is_same_plan(@plan, Plan { ..@plan, sources })
+  proved require every place, was in @plan.sources {
+    @awaits(was.bath) or sources[place].wear == was.wear
+  }
+
+  claim @plan.sources == sources and is_only_relabeled(old self, self)
+  claim every id: BottleId { @rolls_through(id) == (old self).rolls_through(id) }
+
+  awaits_developer = @awaits(:develop)
+  @plan.sources = sources
+  if awaits_developer {
+    @development = undeveloped(@plan, @development.latest.temperature)
   }
 }
 

@@ -1,7 +1,7 @@
-import test_tabs { css, open_tab, wait }
+import test_tabs { css, in_row, open_tab, wait }
 import ../hands {
-  QuietDevice, add_liter, answer, bath_times, call, countdown, edit_bottle, go_to, logged,
-  pour_developer, rolls_used,
+  QuietDevice, add_liter, answer, bath_times, call, countdown, edit_bottle, enter_reading,
+  use_baths, go_to, logged, pour_developer, rolls_used,
 }
 import ../state/device { Device }
 
@@ -34,4 +34,30 @@ test "an edit renames a poured bath, retimes only one that's to come, and leaves
   expect rolls_used(tab) == ["4 of 4", "0 of 15", "5 of 24"]
   edit_bottle(tab, "Old", "Older", 3)
   expect logged(tab)[2] == "Old" and tab.texts(css(".film-strip small"))[0] == "Old"
+}
+
+test "a developer's new percentage retimes it during the presoak, at her latest reading" {
+  tab = open_tab("/")
+  use_baths(tab, ["Presoak 1:00", "Develop"])
+  answer(tab, "Begin")
+  tab.click("Pouring now")
+  wait(20s)
+  enter_reading(tab, "24")
+  edit_bottle(tab, "D-76 stock", "D-76 stock", 2)
+  expect bath_times(tab) == ["1:00", "6:00"]
+  go_to(tab, "Bottles")
+  tab.click(in_row("D-76 stock", "Edit"))
+  tab.type("% longer per roll", "25")
+  tab.click("Save")
+  go_to(tab, "Timer")
+  expect countdown(tab) == "0:40" and bath_times(tab) == ["1:00", "7:30"]
+}
+
+test "an edit in one tab reaches the other, and doesn't void the question that's open there" {
+  (first, second) = (open_tab("/"), open_tab("/"))
+  pour_developer(first)
+  first.click("End bath early")
+  edit_bottle(second, "Citric stop", "Vinegar", 1)
+  first.click("End it now")
+  expect call(first) == "Pour in the stop bath: 600 ml from Vinegar."
 }

@@ -165,17 +165,19 @@ test "the choices are the run's own, whatever has become of its table and the sh
   expect bath_times(tab) == ["7:30", "1:06"]
 }
 
-test "a bottle's wear is taken at the change, and a later correction doesn't move it" {
+test "a bottle's wear is taken at the change, and a later correction moves it" {
   tab = open_with_spares()
   pour_developer(tab)
-  for (rolls, bath, bottle) in [("10", "Fix", "Spare fixer"), ("20", "Stop", "One use")] {
+  for (rolls, bath, bottle, time) in [
+    ("10", "Fix", "Spare fixer", "7:00"), ("20", "Stop", "One use", "9:00"),
+  ] {
     go_to(tab, "Bottles")
     tab.click(in_row("Spare fixer", "Edit"))
     tab.type("Rolls that aren't in the log", rolls)
     tab.click("Save")
     go_to(tab, "Timer")
     change_bottle(tab, bath, bottle)
-    expect bath_times(tab)[2] == "7:00"
+    expect bath_times(tab)[2] == time
   }
 }
 
