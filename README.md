@@ -58,6 +58,7 @@ Until a run has ended, saving an edit to one of its bottles takes effect at once
 - New rolls or a new percentage retime that bath only if it's still to be poured. A poured bath's frame goes on showing the wear that timed it.
 - A run that has ended stays as it was, even before **Next roll**. Editing a table reaches no run.
 - An edited bottle is still the same bottle, so a press or an open question in another tab still counts.
+- A run that an earlier page saved, and that missed an edit, catches up as it's opened.
 
 ## The rules that it keeps
 

@@ -343,6 +343,15 @@ fn Darkroom.follow_shelf(edit self) {
   @runs[@runs.size - 1].relabel(sources)
 }
 
+// An earlier page may have saved a run that missed an edit to one of its bottles.
+pub fn read_saved(text: Str) -> Darkroom? {
+  claim if result is some(room) { is_in_step(room.runs, room.shelf.bottles) }
+
+  var room = try json.try_decode<Darkroom>(text)
+  room.follow_shelf()
+  room
+}
+
 // This bottle, and no other, is named for the bath and will get its rolls, and its wear times it.
 spec fn Darkroom.is_source(self, run: Run, bath: Bath, choice: BottleId?) -> Bool {
   is_named = run.plan.source(bath)?.bottle == choice and every source in run.plan.sources {

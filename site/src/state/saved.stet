@@ -1,11 +1,11 @@
 // The darkroom, as the browser keeps it. It's one value, so the log and the shelf can't be saved
 // out of step.
 import storage
-import ../rules/darkroom { Darkroom }
+import ../rules/darkroom { Darkroom, read_saved }
 import ../rules/starter { example_darkroom }
 
 // This area outlasts a browser that's killed, as one on a phone may be in the middle of a roll.
-live slot = storage.slot("darkroom", example_darkroom(), area: :unsent)
+live slot = storage.slot("darkroom", example_darkroom(), from_text: read_saved, area: :unsent)
 
 // A rehearsal works on a copy, which is thrown away once its run has left the timer.
 var scratch: Darkroom? = none

@@ -143,3 +143,19 @@ test "what was saved before tables had lists opens with its four baths, even in 
   abandon(tab)
   expect bath_times(tab) == ["9:00", "1:00", "5:24", "10:00"]
 }
+
+test "a run that an earlier page saved without an edit to its bottles catches up as it's opened" {
+  tab = open_tab("/")
+  pour_developer(tab)
+  wait(120s)
+
+  // That page wrote an edit to the shelf alone.
+  saved = tab.stored(:unsent, "darkroom") else panic("the pour was saved")
+  edited = saved
+    .replace(`"name":"D-76 stock"`, `"name":"Old"`)
+    .replace(`"earlier_rolls":0`, `"earlier_rolls":5`)
+  tab.store(:unsent, "darkroom", edited)
+  tab.reload()
+  expect countdown(tab) == "5:30" and bath_times(tab) == ["7:30", "1:00", "6:00", "10:00"]
+  expect tab.texts(css(".film-strip small")) == ["Old", "Citric stop", "Rapid fixer +20%", "Water"]
+}
