@@ -140,7 +140,7 @@ Every time above is by the device's clock. If that's changed during a bath, the 
 
 The rest is only tested:
 
-- How the page is wired to the rules, and all that's drawn, including the flags. site/src/evening.tests works through random evenings in two tabs, with four lists of baths and bottles changed in mid-run, and checks the strip, the dial, the flags, the bottles and the log against a separate tally.
+- How the page is wired to the rules, and all that's drawn, including the flags. site/src/evening.tests works through random evenings in two tabs, with four lists of baths and bottles changed and edited in mid-run, and checks the strip, the dial, the flags, the bottles and the log against a separate tally.
 - That the clock's flag shows within two seconds on any screen, and is spoken once without a call cutting it off. test/clock.mjs tries that on the built site, with a date that's moved inside Chromium.
 - The words of the question before retiring a bottle, and that it's asked again if another tab has made it untrue.
 - When to agitate and when to rest, the calls' other wording, reading what you type, converting to and from °F, the keys and their bounce, saving and rehearsing.

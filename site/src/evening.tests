@@ -3,7 +3,7 @@
 import random
 import test_tabs { BrowserTab, css, open_tab, wait }
 import ./hands {
-  QuietDevice, abandon, add_liter, answer, countdown, enter_reading, go_to, use_baths,
+  QuietDevice, abandon, add_liter, answer, countdown, edit_bottle, enter_reading, go_to, use_baths,
 }
 import ./state/device { Device }
 
@@ -33,13 +33,14 @@ type Move =
   | change_rolls
   | change_list(Int)
   | change_bottle(Int)
+  | edit_bottle(bottle: Int, unlogged: Int)
   | mix_fresh
   | rehearse
   | reload
 
 // Most moves carry on with the run, or few runs would get as far as the fixer.
 fn random_move(edit dice: random.Rng) -> Move {
-  match dice.below(32) {
+  match dice.below(36) {
     0 => :abandon
     1 => :change_rolls
     2 => :mix_fresh
@@ -47,6 +48,7 @@ fn random_move(edit dice: random.Rng) -> Move {
     4 | 5 => :reload
     24 | 25 => :change_list(dice.below(lists.size))
     26..=31 => :change_bottle(dice.below(bottles.size))
+    32..=35 => :edit_bottle(dice.below(bottles.size), dice.below(5))
     6..=13 => :go_on(1 + dice.below(3))
     else => :wait_and_read(dice.below(200), 17 + dice.below(9))
   }
@@ -79,7 +81,9 @@ data Notebook {
   tankful: Tankful? = none,
   degrees: Degrees = 20,
   rolls: Int = 1,
+  names: List<Text> = ["D-76 stock", "Citric stop", "Kit bleach", "Rapid fixer", "Spare fixer"],
   used: List<Int> = [0, 0, 0, 0, 0],
+  unlogged: List<Int> = [0, 0, 0, 0, 0],
   is_chosen: List<Bool> = [true, true, true, true, false],
   batch: Int = 1,
   logged: Int = 0,
@@ -171,9 +175,23 @@ fn change_bottle(edit book: Notebook, tab: BrowserTab, bottle: Int) {
   tab.click("Done")
 }
 
+// She renames a bottle, and corrects the rolls that aren't in the log.
+fn correct_bottle(edit book: Notebook, tab: BrowserTab, bottle: Int, unlogged: Int) {
+  name = "{book.names[bottle]} {unlogged}"
+  edit_bottle(tab, label(book, bottle), name, unlogged)
+  book.names[bottle] = name
+  book.used[bottle] += unlogged - book.unlogged[bottle]
+  book.unlogged[bottle] = unlogged
+  var tankful = book.tankful else return
+  place = lists[tankful.list].find_where(bath => bath.0 == bottles[bottle]) else return
+  if tankful.presses > 2 * place { return }
+  tankful.percent_added[bottle] = book.used[bottle] * percent_per_roll[bottle]
+  book.tankful = tankful
+}
+
 fn label(book: Notebook, bottle: Int) -> Text {
-  if bottle == 0 and book.batch > 1 { return "D-76 stock (batch {book.batch})" }
-  ["D-76 stock", "Citric stop", "Kit bleach", "Rapid fixer", "Spare fixer"][bottle]
+  name = book.names[bottle]
+  if bottle == 0 and book.batch > 1 { "{name} (batch {book.batch})" } else { name }
 }
 
 fn make_move(edit book: Notebook, tab: BrowserTab, move: Move) {
@@ -201,12 +219,13 @@ fn make_move(edit book: Notebook, tab: BrowserTab, move: Move) {
       book.list = list
     }
     :change_bottle(bottle) => change_bottle(edit book, tab, bottle)
+    :edit_bottle(bottle, unlogged) => correct_bottle(edit book, tab, bottle, unlogged)
     :mix_fresh => {
       go_to(tab, "Bottles")
       tab.click(css(".develop button", text: "Mix fresh"))
       tab.click("Replace it")
       go_to(tab, "Timer")
-      book.used[0] = 0
+      (book.used[0], book.unlogged[0]) = (0, 0)
       book.batch += 1
     }
     :rehearse => {
