@@ -1,7 +1,8 @@
 // These tests use the real speaker and wake lock, in Chromium.
 import test_tabs { BrowserTab, css, open_tab, wait }
 import ./hands {
-  SettableClock, add_liter, answer, end_bath_early, enter_reading, go_to, pour_developer, use_baths,
+  SettableClock, add_liter, answer, call, countdown, edit_bottle, rename_table, end_bath_early,
+  enter_reading, go_to, pour_developer, use_baths,
 }
 
 with test_tabs
@@ -237,6 +238,21 @@ test "on a phone, six choices have the call and a warning in sight, and then lea
   tab.click("Done")
   expect_bath_in_sight(tab, width, height)
   expect_in_sight(tab, width, height, "#temperature")
+}
+
+test "on a phone, long names leave the whole call and the small buttons in sight" {
+  set_time_limit(120s)
+  (width, height) = each((390, 800), (740, 360))
+  tab = open_tab("/")
+  tab.resize(width, height)
+  edit_bottle(tab, "D-76 stock", "Kodak D-76 stock, mixed 3 January", 1)
+  rename_table(tab, "Ilford HP5 Plus at 1600 in Kodak D-76 stock")
+  answer(tab, "Begin")
+  expect call(tab) == "Pour in the developer: 600 ml from Kodak D-76 stock, mixed 3 January."
+  expect countdown(tab) == "8:15"
+    and tab.texts(css(".call button")) == ["Go back", "Change bottles"]
+  expect_bath_in_sight(tab, width, height)
+  expect_in_sight(tab, width, height, ".call button")
 }
 
 type Mishap = full_disk | bad_tank_size | unfinished_reading

@@ -73,6 +73,15 @@ pub fn use_baths(tab: BrowserTab, baths: [Str]) {
   go_to(tab, "Timer")
 }
 
+// Renames the only table, and goes back to the timer.
+pub fn rename_table(tab: BrowserTab, name: Str) {
+  go_to(tab, "Tables & tank")
+  tab.click("Edit")
+  tab.type("Name", name)
+  tab.click("Save")
+  go_to(tab, "Timer")
+}
+
 // Adds a liter of a chemical to the shelf.
 pub fn add_liter(
   tab: BrowserTab,
