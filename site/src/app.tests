@@ -1,5 +1,5 @@
 // These tests use the real speaker and wake lock, in Chromium.
-import test_tabs { BrowserTab, css, open_tab, wait }
+import test_tabs { BrowserTab, css, in_row, open_tab, wait }
 import ./hands {
   SettableClock, add_liter, answer, call, countdown, edit_bottle, rename_table, end_bath_early,
   enter_reading, go_to, pour_developer, use_baths,
@@ -253,6 +253,109 @@ test "on a phone, long names leave the whole call and the small buttons in sight
     and tab.texts(css(".call button")) == ["Go back", "Change bottles"]
   expect_bath_in_sight(tab, width, height)
   expect_in_sight(tab, width, height, ".call button")
+}
+
+// Each has 39 characters. One is the widest letter with no break, and the other is in capitals.
+const widest_names: List<Str> = [
+  "WWWWWWWWWWWWWWWWWWWWWWWWWWWWWWWWWWWWWWW",
+  "KODAK HC-110 DILUTION B, MIXED 3 MARCH ",
+]
+
+// Six worn bottles have this name and a digit. Three are spent, and one is a second batch.
+fn open_with_long_names(name: Str) -> BrowserTab {
+  tab = open_tab("/")
+  go_to(tab, "Bottles")
+  tab.click(in_row("D-76 stock", "Mix fresh"))
+  tab.click("Replace it")
+  for index, label in ["D-76 stock (batch 2)", "Citric stop", "Rapid fixer"] {
+    edit_bottle(tab, label, "{name}{index}", 1)
+  }
+
+  for index, chemical in ["bleach", "wash aid", "final rinse"] {
+    add_liter(tab, "{name}{index + 3}", chemical, 2, 5, used: 2)
+  }
+
+  rename_table(tab, name.repeat(3))
+  brief =
+    ten_baths.map(bath => if bath.has(':') { "{bath.cut_last(' ').0} 0:10" } else { Text(bath) })
+  use_baths(tab, brief.map(bath => bath[..]))
+  tab
+}
+
+fn expect_whole_call_in_sight(tab: BrowserTab, width: Int, height: Int) {
+  expect_bath_in_sight(tab, width, height)
+  expect_in_sight(tab, width, height, ".call button")
+  expect not tab.overflows_horizontally(css(".call > p"))
+  if tab.is_visible("Developer temperature") and width < height {
+    expect_in_sight(tab, width, height, "#temperature")
+  }
+}
+
+test "with the longest names, every call of ten baths is wholly in sight on a phone" {
+  set_time_limit(240s)
+  (width, height) = each((390, 800), (740, 360))
+  name = each(widest_names)
+  tab = open_with_long_names(name)
+  tab.resize(width, height)
+  flags = tab.bounding_box(css(".flags"))
+  warnings = tab.bounding_boxes(css(".flag"))
+  expect warnings.size == 3 and warnings.all(flag => flag.y + flag.height <= flags.y + flags.height)
+  expect not tab.overflows_horizontally(css(".flags"))
+  expect_in_sight(tab, width, height, ".call > h2")
+  answer(tab, "Begin")
+  expect_in_sight(tab, width, height, "#temperature, .nudges")
+  enter_reading(tab, "25")
+  for bath in ten_baths {
+    is_from_bottle = bath.cut_last(' ').0 is not "Presoak" | "Wash"
+    for (key, time) in [
+      ("Pouring now", if bath == "Develop" { 321s } else { 9s }),
+      ("Tank is empty", 0s),
+    ] {
+      expect call(tab).contains(name) == is_from_bottle
+      expect_whole_call_in_sight(tab, width, height)
+      answer(tab, key)
+      wait(time)
+    }
+  }
+
+  expect_in_sight(tab, width, height, ".call > h2, .call > p")
+}
+
+test "with the longest names, the call stays in sight beside each flag, and above the choices"
+    with ClockSetting = SettableClock {} {
+  set_time_limit(240s)
+  name = each(widest_names)
+  first = open_with_long_names(name)
+  enter_reading(first, "25")
+  pour_developer(first)
+  wait(10s)
+  answer(first, "Tank is empty")
+  first.click("Pouring now")
+  first.close()
+  wait(327s)
+  tab = open_tab("/")
+  for flags in [2, 3] {
+    expect tab.count(css(".flag")) == flags
+    expect call(tab) == "Pour out the developer: Drain the tank back into {name}0 (batch 2)."
+    for (width, height) in [(390, 800), (740, 360)] {
+      tab.resize(width, height)
+      expect_whole_call_in_sight(tab, width, height)
+    }
+
+    if flags == 2 { ClockSetting.ahead -= 7s }
+    wait(2s)
+  }
+
+  tab.click("Change bottles")
+  wait(1s)
+  for (width, height) in [(390, 800), (740, 360)] {
+    tab.resize(width, height)
+    box = tab.bounding_box(css("dialog"))
+    parts = tab.bounding_boxes(css("dialog :is(header, select, .flag:first-of-type)"))
+    expect parts.size == 8 and box.y >= 0.0 and box.y + box.height <= F64(height)
+    expect parts.all(part => part.y >= box.y and part.y + part.height <= box.y + box.height)
+    expect not tab.overflows_horizontally(css("dialog"))
+  }
 }
 
 type Mishap = full_disk | bad_tank_size | unfinished_reading
