@@ -39,6 +39,7 @@ Each table lists its own baths, and a new one starts with Develop, Stop, Fix and
 - A table's card keeps each bath's title and time on one line.
 - A table or a run that was saved before there were lists opens with the four baths that it had.
 - On a phone, ten baths leave the current one's frame, the countdown, the call, the key and any flag in sight. Sideways, the temperature field is in sight too, at least when no flag shows. A strip that's too long for the window scrolls, and during a run it springs back to the current frame.
+- At 390 by 800 and 740 by 360, that holds with any table name, and with **bottle names of up to 40 characters**. The timer shortens the table's name, and the names in its frames, with "…". The calls, the warnings and the log give a bottle's name whole. A longer bottle name is accepted, but may push part of the call out of sight.
 
 ## Changing bottles during a run
 
@@ -144,7 +145,7 @@ The rest is only tested:
 - That the clock's flag shows within two seconds on any screen, and is spoken once without a call cutting it off. test/clock.mjs tries that on the built site, with a date that's moved inside Chromium.
 - The words of the question before retiring a bottle, and that it's asked again if another tab has made it untrue.
 - When to agitate and when to rest, the calls' other wording, reading what you type, converting to and from °F, the keys and their bounce, saving and rehearsing.
-- That the countdown, the call and the key are in sight, in ten shapes of window, and beside a notice or the clock's flag. The frame of each of ten baths, and the temperature field, are checked at 390 by 800 and 740 by 360. Those tests use short names, and long ones can push part of the call out of sight (see REVIEWS.md).
+- That the countdown, the call and the key are in sight, in ten shapes of window, and beside a notice or the clock's flag. The frame of each of ten baths, and the temperature field, are checked at 390 by 800 and 740 by 360. At those two sizes, the calls, the small buttons, the flags and the choices are also checked with bottle names of 40 wide characters and a far longer table name.
 - When **Change bottles** shows, its choices and warnings, that a change survives a reload and repeats no spoken call, and that the button and the choices fit a phone.
 - The form's list of baths and its reasons, the card's warning and line breaks, which bottles the timer offers, and opening what was saved before there were lists.
 - That a new bottle reaches the shelf, the log's temperatures, other times, bottles, "cut short" remarks and notes, and its CSV.

@@ -75,6 +75,7 @@
   border: 1px solid var(--flag);
   border-radius: var(--radius);
   background: #3a120c;
+  overflow-wrap: anywhere;
 }
 
 .flag svg { flex: none; color: var(--flag) }
@@ -107,17 +108,28 @@ body:has(.clock-flag) { --notice-top: 0.5rem }
 .fields { display: grid; grid-auto-columns: minmax(0, 1fr); grid-auto-flow: column; gap: 0.75rem; align-items: end }
 .fields :is(input, select) { width: 100%; min-width: 0 }
 
-/* In a short window, the clock's flag takes its room from the film strip and the other flags. */
-@media (height < 50rem) {
+/* In a small window, the clock's flag takes its room from the other flags. */
+@media (height < 50rem) or (width < 36rem) {
   .clock-flag, .clock-flag ~ * .flag, .flag:has(~ .clock-flag) {
     padding-block: 0.2rem;
     font-size: 0.85rem;
     line-height: 1.25;
   }
+}
 
+/* In a short one, it takes some from the film strip too. */
+@media (height < 50rem) {
   .clock-flag ~ * .film-strip { padding-block: 0.2rem; background: none }
   .clock-flag ~ * .film-strip li { padding-block: 0.1rem }
   .clock-flag ~ * .film-strip small { display: none }
+}
+
+/* A phone on its side has to keep room for a call that has a long name in it, beside any flag. */
+@media (height < 34rem) {
+  body:has(.clock-flag) { --notice-top: 0rem }
+  .masthead { padding-block: 0.3rem 0.5rem }
+  :not(.flags) > .flag { padding-block: 0.2rem; font-size: 0.85rem; line-height: 1.25 }
+  .flag ~ * .film-strip { padding-block: 0.2rem; background: none }
 }
 
 @media (width < 36rem) {

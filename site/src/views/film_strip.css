@@ -42,6 +42,17 @@ span {
 
 strong { font-size: 1.4rem; line-height: 1.2 }
 small { width: 100%; color: var(--muted-foreground); line-height: 1.25; overflow-wrap: anywhere }
+
+/* On the timer a name gets one line, so that it can't push the call down. The log has it whole. */
+.film-strip:not(.wrapped) bdi {
+  display: inline-block;
+  max-width: 100%;
+  overflow: hidden;
+  text-overflow: ellipsis;
+  vertical-align: bottom;
+  white-space: nowrap;
+}
+
 .drained { background: #2a1812; color: var(--muted-foreground) }
 [aria-current="true"] { background: var(--safelight); color: #fff4e8 }
 [aria-current="true"] small { color: inherit }

@@ -22,7 +22,7 @@ pub view FilmStrip(run: Run, is_live: Bool = false, wraps: Bool = false) {
           if spent is none and run.is_abandoned {
             "Not poured"
           } else {
-            {source_of(run, step.bath)}
+            <BathSource run={run} bath={step.bath}/>
           }
         </small>
       </li>
@@ -30,7 +30,13 @@ pub view FilmStrip(run: Run, is_live: Bool = false, wraps: Bool = false) {
   </ol>
 }
 
-fn source_of(run: Run, bath: Bath) -> Text {
-  source = run.plan.source(bath) else return if bath.is_water() { "Water" } else { "One use" }
-  if source.wear == 0 { source.label } else { "{source.label} +{source.wear}%" }
+view BathSource(run: Run, bath: Bath) {
+  match run.plan.source(bath) {
+    some(source) => {
+      <bdi>{source.label}</bdi>
+      if source.wear > 0 { " +{source.wear}%" }
+    }
+    none if bath.is_water() => "Water"
+    none => "One use"
+  }
 }

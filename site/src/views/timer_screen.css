@@ -23,6 +23,10 @@
 .begun .call > h2 { font-size: clamp(1.6rem, 4.4vw, 3.6rem) }
 .call > p { font-size: clamp(1rem, 2vw, 1.5rem) }
 
+/* A long table's name is cut short, and leaves the rolls on its line. */
+.tankful { display: flex; min-width: 0; white-space: pre }
+.tankful bdi { overflow: hidden; text-overflow: ellipsis }
+
 /* The key and the flags stay in sight however the page is scrolled. */
 .dock {
   position: sticky;
@@ -46,12 +50,15 @@
   .stage { gap: 0.8rem }
   .begun { min-height: 12.5rem }
   .stage:not(.begun) :global(.dial) { display: none }
-  .call { gap: 0.3rem; font-size: 0.85rem }
+  .call { font-size: 0.85rem }
   .dock { font-size: 0.85rem; line-height: 1.25 }
 }
 
-/* On a phone, the small buttons share a row, except upright, where only a short call has three. */
+/* On a phone, the call is set close, to leave room for the whole of a bottle's name. The small
+   buttons share a row, except upright, where only a short call has three. */
 @media (width < 36rem) or (height < 34rem) {
+  .call { gap: 0.3rem }
+  .call > p { line-height: 1.2 }
   .call .row { --gap: 0.3rem }
   .call .row > :global(button) { padding-inline: 0.35rem; font-size: 0.8rem }
 }
@@ -69,6 +76,7 @@
   }
 
   .stage { gap: 0.8rem; align-items: start }
+  .begun .call > h2 { font-size: clamp(1.5rem, 3.3vw, 3.6rem) }
   .stage:not(.begun) :global(.dial) { display: none }
   .dock { grid-area: 1 / 2 / 3; font-size: 0.85rem; line-height: 1.25 }
 }
@@ -83,4 +91,7 @@
   .dock { grid-row-end: 4; gap: 0.3rem; font-size: 0.8rem }
   .flags :global(.flag) { padding: 0.2rem 0.4rem }
   .flags :global(svg) { display: none }
+
+  /* Up to three warnings have to fit, though each has a long name in it. */
+  .flags:has(> :global(:nth-child(2))) { gap: 0.15rem; font-size: 0.7rem; line-height: 1.1 }
 }

@@ -81,7 +81,9 @@ view Calling(run: Run) {
   if saved.is_rehearsing {
     <strong class="flag">"Rehearsal. Don't develop real film by this clock."</strong>
   } else {
-    <small>"{run.plan.recipe.name} · {run.plan.rolls.with_noun("roll", "rolls")}"</small>
+    <small class="tankful">
+      <bdi>{run.plan.recipe.name}</bdi>" · {run.plan.rolls.with_noun("roll", "rolls")}"
+    </small>
   }
   <h2 aria-live="assertive">{calls.headline(run, timer.now)}</h2>
   if run.phase != :ended {
