@@ -2,6 +2,7 @@
 import ./agitation { Spell }
 import ./development { complete }
 import ./run { Run }
+import ./temperature { Temperature }
 import ./times
 
 pub type Call = pour_in | agitate | rest | pour_out | overdue | finished | abandoned
@@ -122,6 +123,24 @@ pub fn countdown(run: Run, now: Moment) -> Text {
 
   left = run.time_for(run.step()) - run.elapsed(now)
   if left <= -1000 { "+{times.show_passed(-left)}" } else { times.show_left(max(left, 0)) }
+}
+
+// A reading that has the same table time as the one before changes no bath's time, and no countdown
+// or call, then or later.
+pub proof fn same_pace_changes_no_time(
+  run: Run,
+  temperature: Temperature,
+  now: Moment,
+  later: Moment,
+) {
+  spec rows = run.plan.recipe.time_table
+
+  require rows.look_up(temperature).time == rows.look_up(run.development.latest.temperature).time
+
+  spec after = run.after(:read(temperature), now)
+  claim every step in run.steps() { after.time_for(step) == run.time_for(step) }
+  claim countdown(after, later) == countdown(run, later)
+  claim call_at(after, later) == call_at(run, later)
 }
 
 // How long the figures stay as they are. Agitations count seconds from the pour, and the countdown

@@ -152,6 +152,15 @@ pub fn Development.read(edit self, temperature: Temperature, now: Elapsed) {
   claim @time_table == old @time_table and @wear == old @wear
   claim has_taken_reading(old self, self, temperature, now)
 
+  // A reading that leaves the pace as it was moves neither the progress, at any time, nor the end.
+  claim if @latest.full_time == old @latest.full_time {
+    every time: Elapsed { @progress_at(time) == (old self).progress_at(time) }
+  }
+
+  claim if @latest.full_time == old @latest.full_time and now <= (old self).ends_at() {
+    @ends_at() == (old self).ends_at()
+  }
+
   // A film that wasn't done yet still isn't.
   claim if now < (old self).ends_at() { now < @ends_at() }
 
