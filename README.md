@@ -79,6 +79,7 @@ Until a run has ended, saving an edit to one of its bottles takes effect at once
 
 - Until the developing time is up, every reading is taken. In the developer, it sets the pace from that very moment, or from just after the last reading if the device's clock has been set back past that one.
 - A reading leaves the progress at every earlier moment as it was, and never says that the film should already have come out.
+- A reading that has the same table time as the one before changes no bath's time, countdown or call, however often you enter it. There's one exception, under "Limits". That the graph then says nothing of drift is only tested.
 - Each moment since the developer's pour counts at just one temperature, and the developing time ends just when the progress adds up to the whole.
 
 **A temperature outside your table is flagged, and never extrapolated.** It's proved that:
@@ -162,6 +163,7 @@ Saved data is checked each time that it's read. If it contradicts itself, say by
 - A bottle that was poured by mistake can't be corrected once you've pressed **Pouring now**. You can add the roll to the right bottle's label, but not take it off the wrong one.
 - A browser has no lock on its storage, so if two tabs save within a few milliseconds, one change may be lost.
 - If the storage is full, the page says so and the timer carries on, but a reload loses what wasn't saved.
+- While the device's clock is set back past the latest reading, each new one is placed a millisecond after the last, so that it's kept. Any that then fall after the developer's end move that end with them, even at the same temperature.
 - A clock that's set forward shortens the bath with no flag, since the page can't tell that from sleep.
 - A step back of under five seconds lengthens the bath with no flag. So do several such steps, and a larger one that's made while the page is closed or the device is asleep, unless they leave the clock five seconds before the pour or the latest reading. A hidden tab may be late to notice a step.
 

@@ -126,7 +126,7 @@ pub fn countdown(run: Run, now: Moment) -> Text {
 }
 
 // A reading that has the same table time as the one before changes no bath's time, and no countdown
-// or call, then or later.
+// or call, then or later. `Run.apply` explains the second condition.
 pub proof fn same_pace_changes_no_time(
   run: Run,
   temperature: Temperature,
@@ -136,6 +136,7 @@ pub proof fn same_pace_changes_no_time(
   spec rows = run.plan.recipe.time_table
 
   require rows.look_up(temperature).time == rows.look_up(run.development.latest.temperature).time
+  require run.development.latest.at < run.development.ends_at()
 
   spec after = run.after(:read(temperature), now)
   claim every step in run.steps() { after.time_for(step) == run.time_for(step) }

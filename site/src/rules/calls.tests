@@ -34,9 +34,9 @@ test "the clock wakes for the countdown's seconds and for the agitation's" {
   run.apply(:press, second(0))
   expect until_next_second(run, second(0)) == 1s
 
-  // Development now ends at 4:00.5, and a millisecond more since progress is rounded down.
+  // Development now ends at 4:00.5.
   run.apply(:read(celsius(24)), second(1))
-  expect until_next_second(run, second(1) + 200ms) == 301ms
+  expect until_next_second(run, second(1) + 200ms) == 300ms
   expect until_next_second(run, second(1) + 600ms) == 400ms
 }
 

@@ -15,9 +15,13 @@ pub const complete = 1_000_000_000
 // `full_time` is how long the whole development would take at this temperature.
 pub data Reading is Json { at: Elapsed, temperature: Temperature, full_time: BathTime, fit: Fit }
 
-// The progress that this reading's temperature makes up to a time, if nothing replaces it.
+// The progress by a time, had this reading's temperature held ever since the pour.
+fn Reading.steady_progress(self, time: Elapsed) -> Int { time * complete / @full_time }
+
+// The progress that this reading's temperature makes up to a time, if nothing replaces it. Both
+// ends are rounded as counted from the pour, so that splitting a leg in two loses nothing.
 pub fn Reading.progress_by(self, time: Elapsed) -> Int {
-  max(time - @at, 0) * complete / @full_time
+  max(@steady_progress(time) - @steady_progress(@at), 0)
 }
 
 // A reading that another has replaced.
@@ -71,7 +75,14 @@ pub fn Development.new(time_table: TimeTable, wear: Wear, temperature: Temperatu
 
 // The part of its full time for which a reading has held.
 spec fn share(reading: Reading, until: Int) -> Int {
-  if until <= reading.at { 0 } else { complete * (until - reading.at) / reading.full_time }
+  if until <= reading.at { return 0 }
+  complete * until / reading.full_time - complete * reading.at / reading.full_time
+}
+
+// That's less than a billionth away from the exact fraction.
+pub proof fn share_is_exact_enough(reading: Reading, until: Elapsed) {
+  spec exact = max(until - reading.at, 0) * complete
+  claim (share(reading, until) * reading.full_time - exact).abs() < reading.full_time
 }
 
 // No development takes under a second, so however many legs there are, their sum fits an Int.
@@ -84,19 +95,30 @@ proof fn progress_is_bounded(development: Development, time: Elapsed, count: Siz
   if count > 0 { progress_is_bounded(development, time, count - 1) }
 }
 
+spec fn Development.shares_by(self, time: Int) -> Int {
+  @past.sum(leg => share(leg.reading, min(time, leg.until))) + share(@latest, time)
+}
+
 // How much is done at a time. Past the latest reading, that's a forecast.
 pub fn Development.progress_at(self, time: Elapsed) -> Int {
-  spec earlier = @past.sum(leg => share(leg.reading, min(time, leg.until)))
-  claim result == earlier + share(@latest, time)
+  claim result == @shares_by(time)
+  claim result >= 0
 
   proof progress_is_bounded(self, time, @past.size)
   @past.sum(leg => leg.progress_by(time)) + @latest.progress_by(time)
 }
 
-// When the film will be done, if the temperature holds.
+// When the film will be done, if the temperature holds. Like the progress, it's rounded as counted
+// from the pour.
 pub fn Development.ends_at(self) -> Int {
+  claim never panics
+  claim result >= @latest.at
+  claim @shares_by(result) >= complete
+  claim every time in @latest.at..result { @shares_by(time) < complete }
+  claim if @past.is_empty() { result == @latest.full_time }
+
   to_come = max(complete - @progress_at(@latest.at), 0)
-  @latest.at + (to_come * @latest.full_time).ceil_div(complete)
+  ((@latest.steady_progress(@latest.at) + to_come) * @latest.full_time).ceil_div(complete)
 }
 
 // The countdown ends at the very millisecond at which the legs add up to a full development.
@@ -144,8 +166,7 @@ pub fn Development.read(edit self, temperature: Temperature, now: Elapsed) {
   claim @latest.temperature == temperature and @latest.at == max(now, old @latest.at)
   claim every time: Elapsed {
     if time >= @latest.at {
-      @progress_at(time) - @progress_at(@latest.at)
-        == (time - @latest.at) * complete / @latest.full_time
+      @progress_at(time) - @progress_at(@latest.at) == share(@latest, time)
     }
   }
 
@@ -171,9 +192,18 @@ pub fn Development.read(edit self, temperature: Temperature, now: Elapsed) {
     @time_table.covers(leg.reading.temperature) or @has_left_table()
   }
 
+  spec before = self
   at = max(now, @latest.at)
   if at > @latest.at { @past.push(Leg { reading: @latest, until: at }) }
   @latest = take_reading(@time_table, @wear, temperature, at)
+  prove @shares_by(at) == before.shares_by(at)
+  prove if @latest.full_time == before.latest.full_time {
+    every time: Int { @shares_by(time) == before.shares_by(time) }
+  }
+
+  prove if @latest.full_time == before.latest.full_time {
+    @shares_by(before.ends_at()) >= complete and before.shares_by(@ends_at()) >= complete
+  }
 }
 
 // Oldest first.

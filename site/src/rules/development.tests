@@ -59,8 +59,8 @@ test "it ends when a second-by-second tally does" (first: Degrees, drift: List<(
   expect (second - 1) * 1000 <= development.ends_at() <= second * 1000 + 1
 }
 
-test "entering the same temperature every second moves the end by at most a millisecond" {
+test "entering the same temperature every second doesn't move the end" {
   var development = Development(round_table(), 0, celsius(20))
   for second in 1..480 { development.read(celsius(20), second * 1000) }
-  expect development.ends_at() - 8 * minute is 0 | 1
+  expect development.ends_at() == 8 * minute
 }

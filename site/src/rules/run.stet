@@ -307,6 +307,15 @@ pub fn Run.apply(edit self, command: Command, now: Moment) {
   // However warm it is, a reading never says that the film should already have come out.
   claim if command is :read(_) { @takes_readings(now) == (old self).takes_readings(now) }
 
+  // A reading that has the same table time as the one before leaves the end where it was. The
+  // exception takes a clock that's set back, and a reading that's already at the very end.
+  spec rows = old @plan.recipe.time_table
+  spec pace = rows.look_up(old @development.latest.temperature).time
+  claim if command is :read(temperature) and rows.look_up(temperature).time == pace {
+    @development.ends_at() == (old @development).ends_at()
+      or (old @development).ends_at() == latest_at
+  }
+
   // No command changes the development that has already happened.
   claim every time: Elapsed {
     if time <= (old self).developing_time(now) {
