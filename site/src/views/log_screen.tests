@@ -85,6 +85,16 @@ test "the log can be downloaded, with its notes" {
   expect text.contains(`"1","20.0 °C","'0:00","D-76 stock","Abandoned","Lid fell off, alas"`)
 }
 
+test "the CSV starts with UTF-8's mark, once, so that a spreadsheet reads its degree signs" {
+  tab = open_tab("/")
+  pour_developer(tab)
+  go_to(tab, "Log")
+  tab.click("Download as CSV")
+  file = tab.downloads()[0]
+  expect file.body[..3] == [0xEF, 0xBB, 0xBF] and file.body[3..].starts_with("number,began")
+  expect file.text().contains(`"20.0 °C"`)
+}
+
 test "a roll under way is logged with the day it began, its range and the bottle in the tank" {
   tab = open_tab("/")
   wait(48h)
