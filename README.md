@@ -17,7 +17,7 @@ To see it work, press **Rehearse at 10× speed**, which saves nothing.
 4. Whenever the thermometer moves, type the reading, tap ±, or use ↑ and ↓. On "Load the tank" those work even on a closed list, so to choose by keyboard, open the list first with Alt+↓.
 5. If the timer is on the wrong bottle, press **Change bottles** before you pour that bath.
 
-Keep the page in front, since a browser may delay a hidden tab's calls. The clock itself survives a reload or a closed tab. Everything is kept in this browser alone, and the **Log** can be downloaded as CSV.
+Keep the page in front, since a browser may delay a hidden tab's calls. The clock itself survives a reload or a closed tab. Everything is kept in this browser alone, and the **Log** can be downloaded as CSV, which starts with UTF-8's byte-order mark for Excel.
 
 ## The baths
 

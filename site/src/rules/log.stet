@@ -67,7 +67,9 @@ pub fn to_csv(room: Darkroom) -> Text {
   var writer = csv.Writer.for_people(',')
   writer.write_header<Entry>()
   for entry in entries(room) { writer.write_record(entry) }
-  writer.take_text()
+
+  // Without UTF-8's mark, Excel garbles every degree sign and accent.
+  "\u{feff}{writer.take_text()}"
 }
 
 fn temperature_range(run: Run, scale: Scale) -> Text {

@@ -79,7 +79,9 @@ test "the log can be downloaded, with its notes" {
   tab.click("Close")
   tab.click("Download as CSV")
   text = tab.downloads()[0].text()
-  expect text.starts_with("number,began,film,rolls,temperature,developed,bottles,remarks,note")
+  expect text.starts_with(
+    "\u{feff}number,began,film,rolls,temperature,developed,bottles,remarks,note"
+  )
 
   // The apostrophe stops a spreadsheet from reading a time of day.
   expect text.contains(`"1","20.0 °C","'0:00","D-76 stock","Abandoned","Lid fell off, alas"`)
@@ -92,7 +94,7 @@ test "the CSV starts with UTF-8's mark, once, so that a spreadsheet reads its de
   tab.click("Download as CSV")
   file = tab.downloads()[0]
   expect file.body[..3] == [0xEF, 0xBB, 0xBF] and file.body[3..].starts_with("number,began")
-  expect file.text().contains(`"20.0 °C"`)
+  expect file.text().contains(",20.0 °C,")
 }
 
 test "a roll under way is logged with the day it began, its range and the bottle in the tank" {
