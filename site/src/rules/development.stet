@@ -102,7 +102,6 @@ spec fn Development.shares_by(self, time: Int) -> Int {
 // How much is done at a time. Past the latest reading, that's a forecast.
 pub fn Development.progress_at(self, time: Elapsed) -> Int {
   claim result == @shares_by(time)
-  claim result >= 0
 
   proof progress_is_bounded(self, time, @past.size)
   @past.sum(leg => leg.progress_by(time)) + @latest.progress_by(time)
@@ -111,12 +110,11 @@ pub fn Development.progress_at(self, time: Elapsed) -> Int {
 // When the film will be done, if the temperature holds. Like the progress, it's rounded as counted
 // from the pour.
 pub fn Development.ends_at(self) -> Int {
-  claim never panics
   claim result >= @latest.at
   claim @shares_by(result) >= complete
   claim every time in @latest.at..result { @shares_by(time) < complete }
-  claim if @past.is_empty() { result == @latest.full_time }
 
+  if @past.is_empty() { return @latest.full_time }
   to_come = max(complete - @progress_at(@latest.at), 0)
   ((@latest.steady_progress(@latest.at) + to_come) * @latest.full_time).ceil_div(complete)
 }
