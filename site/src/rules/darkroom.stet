@@ -384,10 +384,25 @@ pub fn Darkroom.choose_bottle(edit self, bath: Bath, choice: BottleId?) {
 
   claim @runs.size == old @runs.size and @is_busy == old @is_busy
 
+  spec before = self
   @shelf.choose(bath, choice)
   if @shelf.chosen.get(bath) == choice and @current()?.awaits(bath) == true {
     source = @source_for(bath)
+    prove (source?.wear else 0) == before.percent_added(choice)
+    prove source is not some(found) or found.label == before.shelf.bottles[found.bottle].label()
+    prove source is not some(found)
+      or found.wear == min(
+        (
+          before.shelf.bottles[found.bottle].earlier_rolls
+            + rolls_through(before.runs, found.bottle)
+        ) * before.shelf.bottles[found.bottle].percent_per_roll,
+        900,
+      )
     @runs[@runs.size - 1].change_source(bath, source)
+    prove every id: BottleId { rolls_through(@runs, id) == rolls_through(before.runs, id) }
+    prove every other: Bath {
+      @runs[@runs.size - 1].awaits(other) == before.runs[@runs.size - 1].awaits(other)
+    }
   }
 }
 

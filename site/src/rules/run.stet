@@ -369,6 +369,11 @@ pub fn Run.change_source(edit self, bath: Bath, source: Source?) {
     if kept.bath == bath { kept == source } else { (old @plan.sources).has(kept) }
   }
 
+  claim every step in @steps() {
+    fresh = @plan.recipe.fresh_time(step, @development.latest.temperature) * 1000
+    step.bath != bath or @time_for(step) * 100 == fresh * (100 + (source?.wear else 0))
+  }
+
   claim changes_only(old self, self, bath)
   claim every id: BottleId { @rolls_through(id) == (old self).rolls_through(id) }
 
