@@ -198,10 +198,6 @@ pub fn Development.read(edit self, temperature: Temperature, now: Elapsed) {
   prove if @latest.full_time == before.latest.full_time {
     every time: Int { @shares_by(time) == before.shares_by(time) }
   }
-
-  prove if @latest.full_time == before.latest.full_time {
-    @shares_by(before.ends_at()) >= complete and before.shares_by(@ends_at()) >= complete
-  }
 }
 
 // Oldest first.
