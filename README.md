@@ -57,7 +57,7 @@ Until a run has ended, saving an edit to one of its bottles takes effect at once
 
 - A new name reaches that bath's calls, its frame and the run's log entry, poured or not. Two bottles may share a name.
 - New rolls or a new percentage retime that bath only if it's still to be poured. A poured bath's frame goes on showing the wear that timed it.
-- A run that has ended stays as it was, even before **Next roll**. Editing a table reaches no run.
+- A run that has ended stays as it was, even before **Next roll**. Editing a table reaches no run, and no edit reaches a rehearsal, which works on a copy.
 - An edited bottle is still the same bottle, so a press or an open question in another tab still counts.
 - A run that an earlier page saved, and that missed an edit, catches up as it's opened.
 
@@ -159,7 +159,7 @@ Saved data is checked each time that it's read. If it contradicts itself, say by
 
 - There's no backup. The darkroom lives in one browser, which may clear it. The CSV has only the log, and can't be read back. Saved data that can't be read is kept aside, but no screen offers it.
 - A page from before there were lists can't read what this one saves, so close any tab that still has it. It would show the examples, and at its next save put your darkroom aside.
-- Flags above the key take half of the window at most, and then scroll. Only the warnings before **Begin** get that far, from about four on a phone that's sideways.
+- Flags above the key take half of the window at most, and then scroll. Only the warnings before **Begin** get that far, from about four on a phone that's sideways. Three can, if each name is a few words of nothing but the widest letters.
 - A bottle that was poured by mistake can't be corrected once you've pressed **Pouring now**. You can add the roll to the right bottle's label, but not take it off the wrong one.
 - A browser has no lock on its storage, so if two tabs save within a few milliseconds, one change may be lost.
 - If the storage is full, the page says so and the timer carries on, but a reload loses what wasn't saved.

@@ -115,11 +115,14 @@ spec fn Darkroom.percent_added(self, choice: BottleId?) -> Int {
 spec fn is_in_step(runs: [Run], bottles: [Bottle]) -> Bool {
   run = runs.last() else return true
   run.phase == :ended or every source in run.plan.sources {
-    bottle = bottles[source.bottle]
-    rolls = bottle.earlier_rolls + rolls_through(runs, source.bottle)
-    source.label == bottle.label()
-      and (not run.awaits(source.bath) or source.wear == min(rolls * bottle.percent_per_roll, 900))
+    source.label == bottles[source.bottle].label()
+      and (not run.awaits(source.bath)
+        or source.wear == standing_wear(runs, bottles, source.bottle))
   }
+}
+
+spec fn standing_wear(runs: [Run], bottles: [Bottle], id: BottleId) -> Int {
+  min((bottles[id].earlier_rolls + rolls_through(runs, id)) * bottles[id].percent_per_roll, 900)
 }
 
 pub fn Darkroom.rolls_used(self, id: BottleId) -> Int {
@@ -389,15 +392,11 @@ pub fn Darkroom.choose_bottle(edit self, bath: Bath, choice: BottleId?) {
   if @shelf.chosen.get(bath) == choice and @current()?.awaits(bath) == true {
     source = @source_for(bath)
     prove (source?.wear else 0) == before.percent_added(choice)
-    prove source is not some(found) or found.label == before.shelf.bottles[found.bottle].label()
-    prove source is not some(found)
-      or found.wear == min(
-        (
-          before.shelf.bottles[found.bottle].earlier_rolls
-            + rolls_through(before.runs, found.bottle)
-        ) * before.shelf.bottles[found.bottle].percent_per_roll,
-        900,
-      )
+    prove if source is some(found) {
+      found.label == before.shelf.bottles[found.bottle].label()
+        and found.wear == standing_wear(before.runs, before.shelf.bottles, found.bottle)
+    }
+
     @runs[@runs.size - 1].change_source(bath, source)
     prove every id: BottleId { rolls_through(@runs, id) == rolls_through(before.runs, id) }
     prove every other: Bath {
