@@ -24,8 +24,15 @@
 .call > p { font-size: clamp(1rem, 2vw, 1.5rem) }
 
 /* A long table's name is cut short, and leaves the rolls on its line. */
-.tankful { display: flex; min-width: 0; white-space: pre }
-.tankful bdi { overflow: hidden; text-overflow: ellipsis }
+.tankful { min-width: 0; white-space: nowrap }
+
+.tankful bdi {
+  display: inline-block;
+  max-width: calc(100% - 4.5em);
+  overflow: hidden;
+  text-overflow: ellipsis;
+  vertical-align: bottom;
+}
 
 /* The key and the flags stay in sight however the page is scrolled. */
 .dock {
