@@ -157,6 +157,9 @@ Saved data is checked each time that it's read. If it contradicts itself, say by
 
 ## Limits
 
+- The big key ignores a two-finger or sliding touch.
+- Over plain http from another computer, the page neither opens offline nor keeps the screen awake.
+- A reading that changes the pace can leave the end a millisecond late, which may show as a second.
 - There's no backup. The darkroom lives in one browser, which may clear it. The CSV has only the log, and can't be read back. Saved data that can't be read is kept aside, but no screen offers it.
 - A page from before there were lists can't read what this one saves, so close any tab that still has it. It would show the examples, and at its next save put your darkroom aside.
 - Flags above the key take half of the window at most, and then scroll. Only the warnings before **Begin** get that far, from about four on a phone that's sideways. Three can, if each name is a few words of nothing but the widest letters.
@@ -169,6 +172,11 @@ Saved data is checked each time that it's read. If it contradicts itself, say by
 
 ## Where the brief was silent
 
+- A space on a closed bottle list is the big key, even while you're typing a name.
+- A typed reading waits until it's entered, and a mistyped one stays in the log.
+- "Abandon it" does nothing if another tab has changed a bottle meanwhile.
+- The CSV's dates are in UTC. Wear is a whole percentage. A bare number is minutes. Agitations that touch are joined.
+- The warning about unreadable data goes at the first save.
 - A *run* is one tankful, and may hold several rolls. A bottle counts as used at the press that pours it. A run that never got wet isn't logged, and one that did can't be deleted.
 - An abandoned run's remark doesn't name the baths that were cut short. One that's abandoned before its developer is logged with the starting temperature that stood, and is flagged if that's outside the table.
 - A bath that's added to a list starts as a Wash with no time.
