@@ -245,7 +245,7 @@ test "on a phone, long names leave the whole call and the small buttons in sight
   (width, height) = each((390, 800), (740, 360))
   tab = open_tab("/")
   tab.resize(width, height)
-  edit_bottle(tab, "D-76 stock", "Kodak D-76 stock, mixed 3 January", 1)
+  edit_bottle(tab, "D-76 stock", name: "Kodak D-76 stock, mixed 3 January", used: 1)
   rename_table(tab, "Ilford HP5 Plus at 1600 in Kodak D-76 stock")
   answer(tab, "Begin")
   expect call(tab) == "Pour in the developer: 600 ml from Kodak D-76 stock, mixed 3 January."
@@ -268,7 +268,7 @@ fn open_with_long_names(name: Str) -> BrowserTab {
   tab.click(in_row("D-76 stock", "Mix fresh"))
   tab.click("Replace it")
   for index, label in ["D-76 stock (batch 2)", "Citric stop", "Rapid fixer"] {
-    edit_bottle(tab, label, "{name}{index}", 1)
+    edit_bottle(tab, label, name: "{name}{index}", used: 1)
   }
 
   for index, chemical in ["bleach", "wash aid", "final rinse"] {

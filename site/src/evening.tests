@@ -178,7 +178,7 @@ fn change_bottle(edit book: Notebook, tab: BrowserTab, bottle: Int) {
 // She renames a bottle, and corrects the rolls that aren't in the log.
 fn correct_bottle(edit book: Notebook, tab: BrowserTab, bottle: Int, unlogged: Int) {
   name = "{book.names[bottle]} {unlogged}"
-  edit_bottle(tab, label(book, bottle), name, unlogged)
+  edit_bottle(tab, label(book, bottle), name: name, used: unlogged)
   book.names[bottle] = name
   book.used[bottle] += unlogged - book.unlogged[bottle]
   book.unlogged[bottle] = unlogged

@@ -101,14 +101,26 @@ pub fn add_liter(
   tab.click("Save")
 }
 
-// Gives a bottle a name and some rolls that aren't in the log, and goes back to the timer.
-pub fn edit_bottle(tab: BrowserTab, label: Str, name: Str, used: Int) {
+// Retypes just the fields that are given, and goes back to the screen that she was on.
+pub fn edit_bottle(
+  tab: BrowserTab,
+  label: Str,
+  name: Str? = none,
+  volume: Int? = none,
+  lasts: Int? = none,
+  percent: Int? = none,
+  used: Int? = none,
+) {
+  screen = tab.texts(css("[role=tab][aria-selected=true]"))[0]
   go_to(tab, "Bottles")
   tab.click(in_row(label, "Edit"))
-  tab.type("Name", name)
-  tab.type("Rolls that aren't in the log", "{used}")
+  if name is some(text) { tab.type("Name", text) }
+  if volume is some(number) { tab.type("Volume in ml", "{number}") }
+  if lasts is some(number) { tab.type("Rolls it lasts", "{number}") }
+  if percent is some(number) { tab.type("% longer per roll", "{number}") }
+  if used is some(number) { tab.type("Rolls that aren't in the log", "{number}") }
   tab.click("Save")
-  go_to(tab, "Timer")
+  go_to(tab, screen)
 }
 
 pub fn change_bottle(tab: BrowserTab, bath: Str, bottle: Str) {

@@ -1,4 +1,4 @@
-import test_tabs { css, in_row, open_tab, wait }
+import test_tabs { css, open_tab, wait }
 import ../hands {
   QuietDevice, add_liter, answer, bath_times, call, countdown, edit_bottle, enter_reading,
   use_baths, go_to, logged, pour_developer, rolls_used,
@@ -10,7 +10,7 @@ with test_tabs, Device = QuietDevice {}
 test "a bottle that's edited before its pour names and times the bath, whoever takes its old name" {
   tab = open_tab("/")
   answer(tab, "Begin")
-  edit_bottle(tab, "D-76 stock", "Cloudy", 4)
+  edit_bottle(tab, "D-76 stock", name: "Cloudy", used: 4)
   add_liter(tab, "D-76 stock", "developer", 4, 10)
   go_to(tab, "Timer")
   expect call(tab) == "Pour in the developer: 600 ml from Cloudy." and bath_times(tab)[0] == "10:30"
@@ -22,8 +22,8 @@ test "an edit renames a poured bath, retimes only one that's to come, and leaves
   tab = open_tab("/")
   pour_developer(tab)
   wait(120s)
-  edit_bottle(tab, "D-76 stock", "Old", 3)
-  edit_bottle(tab, "Rapid fixer", "Rapid fixer", 5)
+  edit_bottle(tab, "D-76 stock", name: "Old", used: 3)
+  edit_bottle(tab, "Rapid fixer", used: 5)
   tab.reload()
   expect countdown(tab) == "5:30" and bath_times(tab) == ["7:30", "1:00", "6:00", "10:00"]
   expect tab.texts(css(".film-strip small")) == ["Old", "Citric stop", "Rapid fixer +20%", "Water"]
@@ -32,7 +32,7 @@ test "an edit renames a poured bath, retimes only one that's to come, and leaves
   tab.click("Abandon")
   tab.click("Abandon it")
   expect rolls_used(tab) == ["4 of 4", "0 of 15", "5 of 24"]
-  edit_bottle(tab, "Old", "Older", 3)
+  edit_bottle(tab, "Old", name: "Older", used: 3)
   expect logged(tab)[2] == "Old" and tab.texts(css(".film-strip small"))[0] == "Old"
 }
 
@@ -43,13 +43,9 @@ test "a developer's new percentage retimes it during the presoak, at her latest 
   tab.click("Pouring now")
   wait(20s)
   enter_reading(tab, "24")
-  edit_bottle(tab, "D-76 stock", "D-76 stock", 2)
+  edit_bottle(tab, "D-76 stock", used: 2)
   expect bath_times(tab) == ["1:00", "6:00"]
-  go_to(tab, "Bottles")
-  tab.click(in_row("D-76 stock", "Edit"))
-  tab.type("% longer per roll", "25")
-  tab.click("Save")
-  go_to(tab, "Timer")
+  edit_bottle(tab, "D-76 stock", percent: 25)
   expect countdown(tab) == "0:40" and bath_times(tab) == ["1:00", "7:30"]
 }
 
@@ -57,7 +53,7 @@ test "an edit in one tab reaches the other, and doesn't void the question that's
   (first, second) = (open_tab("/"), open_tab("/"))
   pour_developer(first)
   first.click("End bath early")
-  edit_bottle(second, "Citric stop", "Vinegar", 1)
+  edit_bottle(second, "Citric stop", name: "Vinegar", used: 1)
   first.click("End it now")
   expect call(first) == "Pour in the stop bath: 600 ml from Vinegar."
 }

@@ -1,7 +1,7 @@
 import test_tabs { BrowserTab, css, in_row, open_tab, wait }
 import ../hands {
-  QuietDevice, abandon, add_liter, answer, bath_times, call, end_bath_early, go_to, pour_developer,
-  use_baths,
+  QuietDevice, abandon, add_liter, answer, bath_times, call, edit_bottle, end_bath_early, go_to,
+  pour_developer, use_baths,
 }
 import ../state/device { Device }
 
@@ -40,9 +40,7 @@ test "editing a bottle keeps the rolls that are in the log" {
   pour_developer(tab)
   abandon(tab)
   go_to(tab, "Bottles")
-  tab.click(in_row("D-76 stock", "Edit"))
-  tab.type("Rolls that aren't in the log", "3")
-  tab.click("Save")
+  edit_bottle(tab, "D-76 stock", used: 3)
   expect tab.texts(css(".develop p, .badge")) == ["4 of 4 rolls used", "Next time +40%", "Spent"]
 }
 
@@ -71,12 +69,8 @@ test "a bottle is added to an empty shelf once its form is complete" {
 test "a bottle keeps its count when it's renamed, or when she thinks better of replacing it" {
   tab = open_tab("/")
   go_to(tab, "Bottles")
-  for (field, text) in [("Rolls that aren't in the log", "3"), ("Name", "ID-11")] {
-    tab.click(in_row("D-76 stock", "Edit"))
-    tab.type(field, text)
-    tab.click("Save")
-  }
-
+  edit_bottle(tab, "D-76 stock", used: 3)
+  edit_bottle(tab, "D-76 stock", name: "ID-11")
   tab.click(in_row("ID-11", "Mix fresh"))
   tab.click("Cancel")
   expect tab.texts(css(".develop h3, .develop p"))
@@ -93,18 +87,6 @@ test "mixing a fresh batch doesn't put a one-use roll on that bottle" {
   pour_developer(tab)
   go_to(tab, "Bottles")
   expect tab.texts(css(".develop .used")) == ["0 of 4 rolls used"]
-}
-
-// It holds a liter and lasts 10 rolls. It has done 2, which add 5% each.
-fn add_bottle(tab: BrowserTab, name: Str, chemical: Str = "developer") {
-  go_to(tab, "Bottles")
-  tab.click("Add a bottle")
-  tab.type("Name", name)
-  tab.type("Chemical", chemical)
-  tab.type("Rolls it lasts", "10")
-  tab.type("% longer per roll", "5")
-  tab.type("Rolls that aren't in the log", "2")
-  tab.click("Save")
 }
 
 // What the open question says about the bath, after the words that it always has.
@@ -126,7 +108,7 @@ fn develop_a_roll(tab: BrowserTab) -> List<Text> {
 
 test "retiring the example puts the next roll on the one developer that's left" {
   tab = open_tab("/")
-  add_bottle(tab, "My Xtol")
+  add_liter(tab, "My Xtol", "developer", 10, 5, used: 2)
   tab.click(in_row("D-76 stock", "Retire"))
   expect news(tab) == "Develop will use My Xtol."
   tab.click("Retire it")
@@ -138,7 +120,7 @@ test "retiring the example puts the next roll on the one developer that's left" 
 
 test "the example stays chosen if she thinks better of retiring it" {
   tab = open_tab("/")
-  add_bottle(tab, "My Xtol")
+  add_liter(tab, "My Xtol", "developer", 10, 5, used: 2)
   tab.click(in_row("D-76 stock", "Retire"))
   tab.click("Cancel")
   go_to(tab, "Timer")
@@ -148,7 +130,7 @@ test "the example stays chosen if she thinks better of retiring it" {
 test "with several developers left, or none, she's told that the bath goes to one use" {
   tab = open_tab("/")
   count = each(0, 2)
-  for name in ["My Xtol", "Rodinal"][..count] { add_bottle(tab, name) }
+  for name in ["My Xtol", "Rodinal"][..count] { add_liter(tab, name, "developer", 10, 5, used: 2) }
   go_to(tab, "Bottles")
   tab.click(in_row("D-76 stock", "Retire"))
   expect news(tab) == "Develop will be mixed for one use until you choose a bottle."
@@ -161,7 +143,7 @@ test "with several developers left, or none, she's told that the bath goes to on
 test "retiring a bottle that isn't chosen changes no choice, and says nothing of one" {
   (choice, retired) = each(("One use", "D-76 stock"), ("D-76 stock", "My Xtol"))
   tab = open_tab("/")
-  add_bottle(tab, "My Xtol")
+  add_liter(tab, "My Xtol", "developer", 10, 5, used: 2)
   go_to(tab, "Timer")
   tab.type("Develop in", choice)
   go_to(tab, "Bottles")
@@ -175,7 +157,7 @@ test "retiring a bottle that isn't chosen changes no choice, and says nothing of
 
 test "the question names the bottle's own bath, and its successor's batch" {
   tab = open_tab("/")
-  add_bottle(tab, "Hypam", chemical: "fixer")
+  add_liter(tab, "Hypam", "fixer", 10, 5, used: 2)
   for name in ["Hypam", "Rapid fixer"] {
     tab.click(in_row(name, "Mix fresh"))
     expect news(tab) == ""
@@ -195,7 +177,7 @@ test "if another tab makes the question untrue, nothing is retired until she has
   go_to(tab, "Bottles")
   tab.click(in_row("D-76 stock", "Retire"))
   expect news(tab) == "Develop will be mixed for one use until you choose a bottle."
-  add_bottle(other, "My Xtol")
+  add_liter(other, "My Xtol", "developer", 10, 5, used: 2)
   tab.store(:unsent, "darkroom", other.stored(:unsent, "darkroom"), is_heard: each(true, false))
   tab.click("Retire it")
   expect news(tab) == "Develop will use My Xtol." and tab.count(css(".bottle.develop")) == 2
@@ -224,13 +206,7 @@ test "she isn't asked again about a bottle that another tab has retired, or begu
 test "a fresh batch keeps the old bottle's label, and so its warning that it can't fill the tank" {
   tab = open_tab("/")
   go_to(tab, "Bottles")
-  tab.click(in_row("D-76 stock", "Edit"))
-  tab.type("Name", "ID-11")
-  tab.type("Volume in ml", "500")
-  tab.type("Rolls it lasts", "6")
-  tab.type("% longer per roll", "7")
-  tab.type("Rolls that aren't in the log", "3")
-  tab.click("Save")
+  edit_bottle(tab, "D-76 stock", name: "ID-11", volume: 500, lasts: 6, percent: 7, used: 3)
   tab.click(in_row("ID-11", "Mix fresh"))
   tab.click("Replace it")
   expect tab.texts(css(".develop h3, .develop small, .develop .used"))

@@ -1,6 +1,6 @@
 import test_tabs { BrowserTab, css, in_row, open_tab, wait }
 import ../hands {
-  QuietDevice, abandon, add_liter, answer, bath_times, call, change_bottle, countdown,
+  QuietDevice, abandon, add_liter, answer, bath_times, call, change_bottle, countdown, edit_bottle,
   end_bath_early, enter_reading, go_to, logged, pour_developer, rolls_used, soak, use_baths,
 }
 import ../state/device { Device }
@@ -12,9 +12,7 @@ fn open_with_spares() -> BrowserTab {
   tab = open_tab("/")
   add_liter(tab, "Spare fixer", "fixer", 24, 4, used: 5)
   add_liter(tab, "Old D-76", "developer", 4, 10, used: 4)
-  tab.click(in_row("Old D-76", "Edit"))
-  tab.type("Volume in ml", "500")
-  tab.click("Save")
+  edit_bottle(tab, "Old D-76", volume: 500)
   go_to(tab, "Timer")
   tab
 }
@@ -169,13 +167,9 @@ test "a bottle's wear is taken at the change, and a later correction moves it" {
   tab = open_with_spares()
   pour_developer(tab)
   for (rolls, bath, bottle, time) in [
-    ("10", "Fix", "Spare fixer", "7:00"), ("20", "Stop", "One use", "9:00"),
+    (10, "Fix", "Spare fixer", "7:00"), (20, "Stop", "One use", "9:00"),
   ] {
-    go_to(tab, "Bottles")
-    tab.click(in_row("Spare fixer", "Edit"))
-    tab.type("Rolls that aren't in the log", rolls)
-    tab.click("Save")
-    go_to(tab, "Timer")
+    edit_bottle(tab, "Spare fixer", used: rolls)
     change_bottle(tab, bath, bottle)
     expect bath_times(tab)[2] == time
   }

@@ -1,5 +1,7 @@
-import test_tabs { css, in_row, open_tab, wait }
-import ../hands { QuietDevice, abandon, answer, bath_times, call, go_to, pour_developer, use_baths }
+import test_tabs { css, open_tab, wait }
+import ../hands {
+  QuietDevice, abandon, answer, bath_times, call, edit_bottle, go_to, pour_developer, use_baths,
+}
 import ../state/device { Device }
 
 with test_tabs, Device = QuietDevice {}
@@ -30,11 +32,7 @@ test "developer that's mixed for one use wears no bottle" {
 
 test "she's warned of a bottle that won't fill the tank" {
   tab = open_tab("/")
-  go_to(tab, "Bottles")
-  tab.click(in_row("Rapid fixer", "Edit"))
-  tab.type("Volume in ml", "599")
-  tab.click("Save")
-  go_to(tab, "Timer")
+  edit_bottle(tab, "Rapid fixer", volume: 599)
   expect tab.texts(css(".flag")) == ["Rapid fixer holds 599 ml, and your tank needs 600 ml."]
 }
 
@@ -56,10 +54,7 @@ test "fixer that's mixed for one use spares just the fixer's bottle" {
 
 test "a chemical that isn't listed has no choice and no warning, and its choice is remembered" {
   tab = open_tab("/")
-  go_to(tab, "Bottles")
-  tab.click(in_row("Citric stop", "Edit"))
-  tab.type("Volume in ml", "599")
-  tab.click("Save")
+  edit_bottle(tab, "Citric stop", volume: 599)
   use_baths(tab, ["Develop", "Wash 1:00", "Fix 5:00"])
   expect not tab.is_visible("Stop in") and tab.count(css(".flag")) == 0
   tab.type("Fix in", "One use")
