@@ -1,7 +1,7 @@
 // A table with seven baths, from its presoak to the drying line.
 import test_tabs { BrowserTab, css, in_row, open_tab, wait }
 import ./hands {
-  QuietDevice, abandon, add_liter, answer, bath_times, call, countdown, end_bath_early,
+  QuietDevice, abandon_and_clear, add_liter, answer, bath_times, call, countdown, end_bath_early,
   enter_reading, go_to, logged, rolls_used, soak, use_baths,
 }
 import ./state/device { Device }
@@ -84,13 +84,13 @@ test "an abandoned run is logged from its presoak, and counts against just what 
   tab = open_kit()
   answer(tab, "Begin")
   answer(tab, "Pouring now")
-  abandon(tab)
+  abandon_and_clear(tab)
   expect logged(tab) == ["20.0 °C", "", "", "Abandoned"]
   expect rolls_used(tab) == ["0 of 4", "0 of 15", "2 of 8", "0 of 24", "0 of 20"]
   answer(tab, "Begin")
   _ = soak(tab, [60s, 450s, 396s])
   answer(tab, "Pouring now")
-  abandon(tab)
+  abandon_and_clear(tab)
   expect rolls_used(tab) == ["1 of 4", "0 of 15", "3 of 8", "0 of 24", "0 of 20"]
 }
 

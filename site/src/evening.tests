@@ -3,7 +3,8 @@
 import random
 import test_tabs { BrowserTab, css, open_tab, wait }
 import ./hands {
-  QuietDevice, abandon, add_liter, answer, countdown, edit_bottle, enter_reading, go_to, use_baths,
+  QuietDevice, abandon_and_clear, add_liter, answer, countdown, edit_bottle, end_bath_early,
+  enter_reading, go_to, use_baths,
 }
 import ./state/device { Device }
 
@@ -116,13 +117,7 @@ fn pass_time(edit book: Notebook, seconds: Int) {
 }
 
 fn go_on(edit book: Notebook, tab: BrowserTab) {
-  if tab.is_visible("End bath early") {
-    tab.click("End bath early")
-    tab.click("End it now")
-  } else {
-    tab.click(css("#big-key"))
-  }
-
+  if tab.is_visible("End bath early") { end_bath_early(tab) } else { tab.click(css("#big-key")) }
   match book.tankful {
     none => book.tankful = book.next_tankful()
     some(tankful) if tankful.is_finished() => book.tankful = none
@@ -147,7 +142,7 @@ fn clear_timer(edit book: Notebook, tab: BrowserTab) {
       wait(1s)
     }
     _ if tankful.is_finished() => answer(tab, "Next roll")
-    else => abandon(tab)
+    else => abandon_and_clear(tab)
   }
 }
 

@@ -26,10 +26,14 @@ pub fn pour_developer(tab: BrowserTab) {
   tab.click("Pouring now")
 }
 
-// Abandons the run, and clears the timer for the next.
+// The abandoned run stays on the timer.
 pub fn abandon(tab: BrowserTab) {
   tab.click("Abandon")
   tab.click("Abandon it")
+}
+
+pub fn abandon_and_clear(tab: BrowserTab) {
+  abandon(tab)
   wait(1s)
   answer(tab, "Next roll")
 }

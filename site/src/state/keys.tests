@@ -1,7 +1,7 @@
 import test_tabs { BrowserTab, css, open_tab, role, wait }
 import ../hands {
-  QuietDevice, abandon, answer, bath_times, call, countdown, go_to, pour_developer, rolls_used,
-  add_liter, use_baths,
+  QuietDevice, abandon, abandon_and_clear, add_liter, answer, bath_times, call, countdown, go_to,
+  pour_developer, rolls_used, use_baths,
 }
 import ./device { Device }
 
@@ -128,8 +128,7 @@ test "under Change bottles, and in a form, the arrows choose from a list" {
 test "a space in a note is only a space" {
   tab = open_tab("/")
   pour_developer(tab)
-  tab.click("Abandon")
-  tab.click("Abandon it")
+  abandon(tab)
   wait(2s)
   tab.press_in("Note", "space")
   expect tab.value("Note") == " "
@@ -159,7 +158,7 @@ test "once the thermometer has gone, an arrow doesn't change the next roll's tem
   pour_developer(tab)
   wait(451s)
   tab.press("up")
-  abandon(tab)
+  abandon_and_clear(tab)
   expect tab.value("Developer temperature") == "20.0"
 }
 

@@ -1,5 +1,7 @@
 import test_tabs { css, open_tab, role, wait }
-import ../hands { QuietDevice, abandon, answer, bath_times, call, countdown, go_to, pour_developer }
+import ../hands {
+  QuietDevice, abandon_and_clear, answer, bath_times, call, countdown, go_to, pour_developer,
+}
 import ./device { Device }
 
 with test_tabs, Device = QuietDevice {}
@@ -43,7 +45,7 @@ test "a rehearsal starts from her own darkroom" {
 test "a tab that has missed a roll doesn't save over it" {
   (tab, elsewhere) = (open_tab("/"), open_tab("/", browser: "elsewhere"))
   pour_developer(elsewhere)
-  abandon(elsewhere)
+  abandon_and_clear(elsewhere)
   tab.store(:unsent, "darkroom", elsewhere.stored(:unsent, "darkroom"), is_heard: false)
   tab.type("Rolls in tank", "2")
   tab.reload()
@@ -140,7 +142,7 @@ test "what was saved before tables had lists opens with its four baths, even in 
   answer(tab, "Tank is empty")
   tab.reload()
   expect call(tab).starts_with("Start the wash")
-  abandon(tab)
+  abandon_and_clear(tab)
   expect bath_times(tab) == ["9:00", "1:00", "5:24", "10:00"]
 }
 

@@ -1,5 +1,5 @@
 import test_tabs { open_tab, wait }
-import ../hands { QuietDevice, abandon, pour_developer }
+import ../hands { QuietDevice, abandon_and_clear, pour_developer }
 
 with test_tabs, Device = QuietDevice {}
 
@@ -8,7 +8,7 @@ test "the screen is held for a run, held again after it's hidden, and let go at 
   pour_developer(tab)
   tab.hide()
   tab.show()
-  abandon(tab)
+  abandon_and_clear(tab)
   expect Device.keep_awake.calls.map(call => call.args.is_wanted) == [false, true, true, false]
 }
 

@@ -1,8 +1,8 @@
 import random
 import test_tabs { BrowserTab, css, open_tab, wait }
 import ../hands {
-  QuietDevice, SettableClock, abandon, answer, countdown, end_bath_early, go_to, pour_developer,
-  use_baths,
+  QuietDevice, SettableClock, abandon, abandon_and_clear, answer, countdown, end_bath_early, go_to,
+  pour_developer, use_baths,
 }
 import ./device { Device }
 
@@ -120,8 +120,7 @@ test "each open tab is flagged, even once the clock is put right, until either a
     expect first.is_visible(warning) and second.is_visible(warning)
   }
 
-  second.click("Abandon")
-  second.click("Abandon it")
+  abandon(second)
   expect not first.is_visible(warning) and not second.is_visible(warning)
 }
 
@@ -204,7 +203,7 @@ fn meddle(edit witness: Witness, tab: BrowserTab, edit dice: random.Rng) {
       witness.stamp = witness.stamp.map(stamp => max(stamp, read()))
     }
     else => if tab.is_visible("Abandon") {
-      abandon(tab)
+      abandon_and_clear(tab)
       witness = Witness { warnings: witness.warnings }
     }
   }

@@ -1,7 +1,7 @@
 import test_tabs { css, open_tab, wait }
 import ../hands {
-  QuietDevice, add_liter, answer, bath_times, call, countdown, edit_bottle, enter_reading,
-  use_baths, go_to, logged, pour_developer, rolls_used,
+  QuietDevice, abandon, add_liter, answer, bath_times, call, countdown, edit_bottle, enter_reading,
+  go_to, logged, pour_developer, rolls_used, use_baths,
 }
 import ../state/device { Device }
 
@@ -29,8 +29,7 @@ test "an edit renames a poured bath, retimes only one that's to come, and leaves
   expect tab.texts(css(".film-strip small")) == ["Old", "Citric stop", "Rapid fixer +20%", "Water"]
   wait(320s)
   expect call(tab) == "Pour out the developer: Drain the tank back into Old."
-  tab.click("Abandon")
-  tab.click("Abandon it")
+  abandon(tab)
   expect rolls_used(tab) == ["4 of 4", "0 of 15", "5 of 24"]
   edit_bottle(tab, "Old", name: "Older", used: 3)
   expect logged(tab)[2] == "Old" and tab.texts(css(".film-strip small"))[0] == "Old"

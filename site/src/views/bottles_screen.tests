@@ -1,7 +1,7 @@
 import test_tabs { BrowserTab, css, in_row, open_tab, wait }
 import ../hands {
-  QuietDevice, abandon, add_liter, answer, bath_times, call, edit_bottle, end_bath_early, go_to,
-  pour_developer, use_baths,
+  QuietDevice, abandon_and_clear, add_liter, answer, bath_times, call, edit_bottle, end_bath_early,
+  go_to, pour_developer, use_baths,
 }
 import ../state/device { Device }
 
@@ -25,7 +25,7 @@ test "a bottle is counted as it's poured, and can't be swapped during its run" {
 test "a fresh batch starts from nothing" {
   tab = open_tab("/")
   pour_developer(tab)
-  abandon(tab)
+  abandon_and_clear(tab)
   go_to(tab, "Bottles")
   tab.click(in_row("D-76 stock", "Mix fresh"))
   tab.click("Replace it")
@@ -38,7 +38,7 @@ test "a fresh batch starts from nothing" {
 test "editing a bottle keeps the rolls that are in the log" {
   tab = open_tab("/")
   pour_developer(tab)
-  abandon(tab)
+  abandon_and_clear(tab)
   go_to(tab, "Bottles")
   edit_bottle(tab, "D-76 stock", used: 3)
   expect tab.texts(css(".develop p, .badge")) == ["4 of 4 rolls used", "Next time +40%", "Spent"]

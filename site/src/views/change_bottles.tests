@@ -1,7 +1,8 @@
 import test_tabs { BrowserTab, css, in_row, open_tab, wait }
 import ../hands {
-  QuietDevice, abandon, add_liter, answer, bath_times, call, change_bottle, countdown, edit_bottle,
-  end_bath_early, enter_reading, go_to, logged, pour_developer, rolls_used, soak, use_baths,
+  QuietDevice, abandon_and_clear, add_liter, answer, bath_times, call, change_bottle, countdown,
+  edit_bottle, end_bath_early, enter_reading, go_to, logged, pour_developer, rolls_used, soak,
+  use_baths,
 }
 import ../state/device { Device }
 
@@ -52,7 +53,7 @@ test "a change survives a reload, leaves the clock alone, and counts nothing unt
   wait(330s)
   answer(tab, "Tank is empty")
   answer(tab, "Pouring now")
-  abandon(tab)
+  abandon_and_clear(tab)
   expect rolls_used(tab) == ["1 of 4", "4 of 4", "1 of 15", "0 of 24", "5 of 24"]
 }
 
@@ -99,7 +100,7 @@ test "a bottle that's added in mid-run is offered, and then only the old one can
   tab.click("Retire it")
   expect tab.texts(css(".bottle.fix h3")) == ["Spare fixer", "New fixer"]
   go_to(tab, "Timer")
-  abandon(tab)
+  abandon_and_clear(tab)
   go_to(tab, "Bottles")
   expect not tab.is_disabled(in_row("New fixer", "Retire"))
 }

@@ -1,6 +1,7 @@
 import test_tabs { css, open_tab, wait }
 import ../hands {
-  QuietDevice, abandon, answer, bath_times, call, edit_bottle, go_to, pour_developer, use_baths,
+  QuietDevice, abandon_and_clear, answer, bath_times, call, edit_bottle, end_bath_early, go_to,
+  pour_developer, use_baths,
 }
 import ../state/device { Device }
 
@@ -12,7 +13,7 @@ test "each roll in the tank counts, and she's warned before a bottle is overused
   for expected in ["9:00", "10:30"] {
     expect tab.count(css(".flag")) == 0
     pour_developer(tab)
-    abandon(tab)
+    abandon_and_clear(tab)
     expect bath_times(tab)[0] == expected
   }
 
@@ -25,7 +26,7 @@ test "developer that's mixed for one use wears no bottle" {
   answer(tab, "Begin")
   expect call(tab) == "Pour in the developer: 600 ml, mixed for one use."
   answer(tab, "Pouring now")
-  abandon(tab)
+  abandon_and_clear(tab)
   tab.type("Develop in", "D-76 stock")
   expect tab.texts(css(".film-strip small"))[0] == "D-76 stock"
 }
@@ -42,8 +43,7 @@ test "fixer that's mixed for one use spares just the fixer's bottle" {
   answer(tab, "Begin")
   for _ in 0..3 {
     answer(tab, "Pouring now")
-    tab.click("End bath early")
-    tab.click("End it now")
+    end_bath_early(tab)
     wait(1s)
   }
 

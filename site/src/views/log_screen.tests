@@ -1,5 +1,8 @@
 import test_tabs { css, open_tab, wait }
-import ../hands { QuietDevice, abandon, answer, bath_times, enter_reading, go_to, pour_developer }
+import ../hands {
+  QuietDevice, abandon_and_clear, answer, bath_times, end_bath_early, enter_reading, go_to,
+  pour_developer,
+}
 import ../state/device { Device }
 
 with test_tabs, Device = QuietDevice {}
@@ -21,7 +24,7 @@ test "the log says what happened to each roll, newest first" {
   wait(100s)
   enter_reading(tab, "25")
   wait(20s)
-  abandon(tab)
+  abandon_and_clear(tab)
 
   enter_reading(tab, "24")
   tab.type("Rolls in tank", "2")
@@ -33,8 +36,7 @@ test "the log says what happened to each roll, newest first" {
   }
 
   answer(tab, "Pouring now")
-  tab.click("End bath early")
-  tab.click("End it now")
+  end_bath_early(tab)
   tab.type("Note", "Lisbon trams")
   tab.reload()
   go_to(tab, "Log")
@@ -62,7 +64,7 @@ test "one second below the table marks that roll for good, and not the next" {
   tab.reload()
   tab.click("−0.1")
   expect tab.texts(css(".flag")) == ["An earlier reading was outside your table."]
-  abandon(tab)
+  abandon_and_clear(tab)
   pour_developer(tab)
   expect tab.count(css(".flag")) == 0
   go_to(tab, "Log")
@@ -72,7 +74,7 @@ test "one second below the table marks that roll for good, and not the next" {
 test "the log can be downloaded, with its notes" {
   tab = open_tab("/")
   pour_developer(tab)
-  abandon(tab)
+  abandon_and_clear(tab)
   go_to(tab, "Log")
   tab.click("Example: HP5 Plus in D-76")
   tab.type("Note", "Lid fell off, alas")
@@ -114,7 +116,7 @@ test "a roll under way is logged with the day it began, its range and the bottle
 test "a note on an earlier roll stays with that roll" {
   tab = open_tab("/")
   pour_developer(tab)
-  abandon(tab)
+  abandon_and_clear(tab)
   pour_developer(tab)
   go_to(tab, "Log")
   tab.click(css("tbody tr:last-child button"))

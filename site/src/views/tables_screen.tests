@@ -1,5 +1,7 @@
 import test_tabs { css, open_tab, wait }
-import ../hands { QuietDevice, abandon, bath_times, call, go_to, list_baths, pour_developer }
+import ../hands {
+  QuietDevice, abandon_and_clear, bath_times, call, go_to, list_baths, pour_developer,
+}
 import ../state/device { Device }
 
 with test_tabs, Device = QuietDevice {}
@@ -34,7 +36,7 @@ test "her own table is listed, drawn and followed" {
   pour_developer(tab)
   wait(32.5s)
   expect call(tab) == "Agitate: Keep going for 0:03."
-  abandon(tab)
+  abandon_and_clear(tab)
   tab.type("Film and developer", "Example: HP5 Plus in D-76")
   expect bath_times(tab)[0] == "8:15"
 }
@@ -60,7 +62,7 @@ test "a run outlasts its table, and the next can't begin without one" {
   go_to(tab, "Timer")
   tab.click("+0.5")
   expect bath_times(tab)[0] == "7:10"
-  abandon(tab)
+  abandon_and_clear(tab)
   tab.press("space")
   expect tab.is_visible("The timer needs a table of times. Add one under Tables & tank.")
 }

@@ -1,5 +1,7 @@
 import test_tabs { css, open_tab, wait }
-import ../hands { QuietDevice, abandon, answer, bath_times, call, pour_developer }
+import ../hands {
+  QuietDevice, abandon, abandon_and_clear, answer, bath_times, call, end_bath_early, pour_developer,
+}
 import ../state/device { Device }
 
 with test_tabs, Device = QuietDevice {}
@@ -58,8 +60,7 @@ test "an abandoned roll wears the bottles that were poured, and no others" {
   tab.click("Abandon")
   tab.click("Keep going")
   wait(20s)
-  tab.click("Abandon")
-  tab.click("Abandon it")
+  abandon(tab)
   expect bath_times(tab) == ["0:40", "–", "–", "–"]
   tab.reload()
   answer(tab, "Next roll")
@@ -77,8 +78,7 @@ test "a bath can be ended early" {
   tab = open_tab("/")
   pour_developer(tab)
   wait(90s)
-  tab.click("End bath early")
-  tab.click("End it now")
+  end_bath_early(tab)
   expect call(tab).starts_with("Pour in the stop bath") and bath_times(tab)[0] == "1:30"
 }
 
@@ -87,8 +87,7 @@ test "two tabs share one run, and a question that's out of date ends nothing" {
   answer(first, "Begin")
   answer(second, "Pouring now")
   first.click("End bath early")
-  second.click("End bath early")
-  second.click("End it now")
+  end_bath_early(second)
   wait(1s)
   answer(second, "Pouring now")
   first.click("End it now")
@@ -100,7 +99,7 @@ test "a question left open in one tab can't abandon the next roll" {
   (first, second) = (open_tab("/"), open_tab("/"))
   pour_developer(first)
   first.click("Abandon")
-  abandon(second)
+  abandon_and_clear(second)
   pour_developer(second)
   first.click("Abandon it")
   expect call(first).starts_with("Agitate") and bath_times(first)[0] == "8:15"
