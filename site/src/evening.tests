@@ -13,9 +13,29 @@ with test_tabs, Device = QuietDevice {}
 // These are the examples that a first visit finds. The table goes from 18 °C to 24 °C.
 const seconds_from_17 = [540, 540, 495, 450, 410, 370, 335, 300, 300]
 
+// `bath` is its bath's title. `used` counts all its rolls, including the `unlogged` ones.
+data Bottle {
+  bath: Text,
+  name: Text,
+  percent_per_roll: Int,
+  is_chosen: Bool = true,
+  batch: Int = 1,
+  used: Int = 0,
+  unlogged: Int = 0,
+}
+
+fn Bottle.label(self) -> Text {
+  if @batch > 1 { "{@name} (batch {@batch})" } else { @name }
+}
+
 // The shelf, in its order. She adds the bleach and the second fixer herself.
-const bottles: List<Str> = ["Develop", "Stop", "Bleach", "Fix", "Fix"]
-const percent_per_roll = [10, 0, 5, 4, 7]
+const first_shelf: List<Bottle> = [
+  Bottle { bath: "Develop", name: "D-76 stock", percent_per_roll: 10 },
+  Bottle { bath: "Stop", name: "Citric stop", percent_per_roll: 0 },
+  Bottle { bath: "Bleach", name: "Kit bleach", percent_per_roll: 5 },
+  Bottle { bath: "Fix", name: "Rapid fixer", percent_per_roll: 4 },
+  Bottle { bath: "Fix", name: "Spare fixer", percent_per_roll: 7, is_chosen: false },
+]
 
 // The lists that she gives the table, with each bath's minutes. It starts with the first.
 const lists: List<List<(Str, Int)>> = [
@@ -33,8 +53,8 @@ type Move =
   | abandon
   | change_rolls
   | change_list(Int)
-  | change_bottle(Int)
-  | edit_bottle(bottle: Int, unlogged: Int)
+  | change_bottle(id: Int)
+  | edit_bottle(id: Int, unlogged: Int)
   | mix_fresh
   | rehearse
   | reload
@@ -48,8 +68,8 @@ fn random_move(edit dice: random.Rng) -> Move {
     3 => :rehearse
     4 | 5 => :reload
     24 | 25 => :change_list(dice.below(lists.size))
-    26..=31 => :change_bottle(dice.below(bottles.size))
-    32..=35 => :edit_bottle(dice.below(bottles.size), dice.below(5))
+    26..=31 => :change_bottle(dice.below(first_shelf.size))
+    32..=35 => :edit_bottle(dice.below(first_shelf.size), dice.below(5))
     6..=13 => :go_on(1 + dice.below(3))
     else => :wait_and_read(dice.below(200), 17 + dice.below(9))
   }
@@ -58,9 +78,8 @@ fn random_move(edit dice: random.Rng) -> Move {
 // One tankful. After an odd number of presses it has a bath in it, and two for each finish it.
 data Tankful {
   list: Int,
-  is_chosen: List<Bool>,
-  percent_added: List<Int>,
   presses: Int = 0,
+  percent_at_pour: Int = 0,
   done: F64 = 0.0,
   has_been_outside: Bool = false,
 }
@@ -70,38 +89,31 @@ fn Tankful.is_finished(self) -> Bool { @presses == 2 * lists[@list].size }
 // The title and the minutes of the bath that's in the tank, or is next.
 fn Tankful.bath(self) -> (Str, Int) { lists[@list][@presses / 2] }
 
-// It's none for water, and for a bath that's mixed for one use.
-fn Tankful.bottle(self) -> Int? {
-  List
-    .filled_by(bottles.size, bottle => bottle)
-    .first_where(bottle => @is_chosen[bottle] and bottles[bottle] == @bath().0)
-}
-
 data Notebook {
   list: Int = 0,
   tankful: Tankful? = none,
   degrees: Degrees = 20,
   rolls: Int = 1,
-  names: List<Text> = ["D-76 stock", "Citric stop", "Kit bleach", "Rapid fixer", "Spare fixer"],
-  used: List<Int> = [0, 0, 0, 0, 0],
-  unlogged: List<Int> = [0, 0, 0, 0, 0],
-  is_chosen: List<Bool> = [true, true, true, true, false],
-  batch: Int = 1,
+  shelf: List<Bottle> = first_shelf,
   logged: Int = 0,
 }
 
-fn Notebook.next_tankful(self) -> Tankful {
-  Tankful {
-    list: @list,
-    is_chosen: @is_chosen,
-    percent_added: List.filled_by(bottles.size, bottle => @used[bottle] * percent_per_roll[bottle]),
-  }
+fn Notebook.next_tankful(self) -> Tankful { Tankful { list: @list } }
+
+// The bottle's place on the shelf. It's none for water, and for a bath that's mixed for one use.
+fn Notebook.chosen_for(self, title: Str) -> Int? {
+  @shelf.find_where(bottle => bottle.is_chosen and bottle.bath == title)
+}
+
+fn Notebook.percent_added(self, title: Str) -> Int {
+  id = @chosen_for(title) else return 0
+  @shelf[id].used * @shelf[id].percent_per_roll
 }
 
 fn Notebook.full_time(self, tankful: Tankful) -> F64 {
   (title, minutes) = tankful.bath()
   fresh = if title == "Develop" { seconds_from_17[@degrees - 17] } else { minutes * 60 }
-  added = tankful.bottle().map(bottle => tankful.percent_added[bottle]) else 0
+  added = if tankful.presses % 2 == 1 { tankful.percent_at_pour } else { @percent_added(title) }
   F64(fresh * (100 + added)) / 100.0
 }
 
@@ -122,12 +134,14 @@ fn go_on(edit book: Notebook, tab: BrowserTab) {
     none => book.tankful = book.next_tankful()
     some(tankful) if tankful.is_finished() => book.tankful = none
     some(tankful) => {
+      title = tankful.bath().0
+      percent_at_pour = book.percent_added(title)
       if tankful.presses == 0 { book.logged += book.rolls }
-      if tankful.presses % 2 == 0 and tankful.bottle() is some(bottle) {
-        book.used[bottle] += book.rolls
+      if tankful.presses % 2 == 0 and book.chosen_for(title) is some(id) {
+        book.shelf[id].used += book.rolls
       }
 
-      book.tankful = Tankful { ..tankful, presses: tankful.presses + 1, done: 0.0 }
+      book.tankful = Tankful { ..tankful, presses: tankful.presses + 1, percent_at_pour, done: 0.0 }
     }
   }
 
@@ -147,46 +161,32 @@ fn clear_timer(edit book: Notebook, tab: BrowserTab) {
 }
 
 // She changes to this bottle, or to "One use" if the run has it already.
-fn change_bottle(edit book: Notebook, tab: BrowserTab, bottle: Int) {
-  var tankful = book.tankful else return
-  title = bottles[bottle]
+fn change_bottle(edit book: Notebook, tab: BrowserTab, id: Int) {
+  tankful = book.tankful else return
+  title = book.shelf[id].bath
   place = lists[tankful.list].find_where(bath => bath.0 == title) else return
   if tankful.is_finished() { return }
   tab.click("Change bottles")
   is_poured = tankful.presses > 2 * place
   expect tab.is_disabled("{title} in") == is_poured
   if not is_poured {
-    is_one_use = tankful.is_chosen[bottle]
-    tab.type("{title} in", if is_one_use { "One use" } else { label(book, bottle) })
-    for other, chemical in bottles {
-      if chemical == title { book.is_chosen[other] = other == bottle and not is_one_use }
+    is_one_use = book.shelf[id].is_chosen
+    tab.type("{title} in", if is_one_use { "One use" } else { book.shelf[id].label() })
+    for other, edit bottle in book.shelf {
+      if bottle.bath == title { bottle.is_chosen = other == id and not is_one_use }
     }
-
-    tankful.is_chosen = book.is_chosen
-    tankful.percent_added[bottle] = book.used[bottle] * percent_per_roll[bottle]
-    book.tankful = tankful
   }
 
   tab.click("Done")
 }
 
 // She renames a bottle, and corrects the rolls that aren't in the log.
-fn correct_bottle(edit book: Notebook, tab: BrowserTab, bottle: Int, unlogged: Int) {
-  name = "{book.names[bottle]} {unlogged}"
-  edit_bottle(tab, label(book, bottle), name: name, used: unlogged)
-  book.names[bottle] = name
-  book.used[bottle] += unlogged - book.unlogged[bottle]
-  book.unlogged[bottle] = unlogged
-  var tankful = book.tankful else return
-  place = lists[tankful.list].find_where(bath => bath.0 == bottles[bottle]) else return
-  if tankful.presses > 2 * place { return }
-  tankful.percent_added[bottle] = book.used[bottle] * percent_per_roll[bottle]
-  book.tankful = tankful
-}
-
-fn label(book: Notebook, bottle: Int) -> Text {
-  name = book.names[bottle]
-  if bottle == 0 and book.batch > 1 { "{name} (batch {book.batch})" } else { name }
+fn correct_bottle(edit bottle: Bottle, tab: BrowserTab, unlogged: Int) {
+  name = "{bottle.name} {unlogged}"
+  edit_bottle(tab, bottle.label(), name: name, used: unlogged)
+  bottle.name = name
+  bottle.used += unlogged - bottle.unlogged
+  bottle.unlogged = unlogged
 }
 
 fn make_move(edit book: Notebook, tab: BrowserTab, move: Move) {
@@ -213,15 +213,15 @@ fn make_move(edit book: Notebook, tab: BrowserTab, move: Move) {
       use_baths(tab, typed.map(text => text[..]))
       book.list = list
     }
-    :change_bottle(bottle) => change_bottle(edit book, tab, bottle)
-    :edit_bottle(bottle, unlogged) => correct_bottle(edit book, tab, bottle, unlogged)
+    :change_bottle(id) => change_bottle(edit book, tab, id)
+    :edit_bottle(id, unlogged) => correct_bottle(edit book.shelf[id], tab, unlogged)
     :mix_fresh => {
       go_to(tab, "Bottles")
       tab.click(css(".develop button", text: "Mix fresh"))
       tab.click("Replace it")
       go_to(tab, "Timer")
-      (book.used[0], book.unlogged[0]) = (0, 0)
-      book.batch += 1
+      spent = book.shelf[0]
+      book.shelf[0] = Bottle { ..spent, batch: spent.batch + 1, used: 0, unlogged: 0 }
     }
     :rehearse => {
       tab.click("Rehearse at 10× speed")
@@ -250,9 +250,10 @@ fn check_timer(book: Notebook, tab: BrowserTab) {
   if tankful.is_finished() { return }
   title = tankful.bath().0
   if book.tankful is not none { expect tab.texts(css("[aria-current=true] span")) == [title] }
-  if book.tankful is not none and tankful.presses % 2 == 0 and bottles.has(title) {
-    source = if tankful.bottle() is some(bottle) {
-      " from {label(book, bottle)}"
+  is_on_shelf = book.shelf.any(bottle => bottle.bath == title)
+  if book.tankful is not none and tankful.presses % 2 == 0 and is_on_shelf {
+    source = if book.chosen_for(title) is some(id) {
+      " from {book.shelf[id].label()}"
     } else {
       ", mixed for one use"
     }
@@ -269,7 +270,8 @@ fn check_timer(book: Notebook, tab: BrowserTab) {
 
 fn check_counts(book: Notebook, tab: BrowserTab) {
   go_to(tab, "Bottles")
-  expect tab.texts(css(".used")).filter_map(text => text.cut(' ').0.to_int()) == book.used
+  expect tab.texts(css(".used")).filter_map(text => text.cut(' ').0.to_int())
+    == book.shelf.map(bottle => bottle.used)
   go_to(tab, "Log")
   expect tab.is_visible("{book.logged.with_noun("roll", "rolls")} so far")
   go_to(tab, "Timer")
