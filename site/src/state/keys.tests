@@ -75,6 +75,15 @@ test "the arrows leave a closed list of bottles alone" {
   expect tab.value("Develop in") == "0"
 }
 
+test "on a closed list of tables, the arrows step by a tenth of a degree Fahrenheit" {
+  tab = open_tab("/")
+  go_to(tab, "Tables & tank")
+  tab.type("Thermometer", "°F")
+  go_to(tab, "Timer")
+  for _ in 0..9 { tab.press_in("Film and developer", "up") }
+  expect tab.value("Developer temperature") == "68.9" and bath_times(tab)[0] == "7:10"
+}
+
 fn choices(tab: BrowserTab) -> List<Text> { tab.texts(css("option:checked")) }
 
 test "wherever the focus is as she loads the tank, an arrow changes the temperature and no choice" {

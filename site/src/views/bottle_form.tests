@@ -1,4 +1,4 @@
-import test_tabs { css, open_tab, wait }
+import test_tabs { css, in_row, open_tab, wait }
 import ../hands {
   QuietDevice, abandon, add_liter, answer, bath_times, call, countdown, edit_bottle, enter_reading,
   go_to, logged, pour_developer, rolls_used, use_baths,
@@ -55,4 +55,31 @@ test "an edit in one tab reaches the other, and doesn't void the question that's
   edit_bottle(second, "Citric stop", name: "Vinegar", used: 1)
   first.click("End it now")
   expect call(first) == "Pour in the stop bath: 600 ml from Vinegar."
+}
+
+test "a renamed second batch keeps its number, and once poured, the wear that timed it" {
+  tab = open_tab("/")
+  go_to(tab, "Bottles")
+  tab.click(in_row("D-76 stock", "Mix fresh"))
+  tab.click("Replace it")
+  go_to(tab, "Timer")
+  answer(tab, "Begin")
+  edit_bottle(tab, "D-76 stock (batch 2)", name: "Xtol", used: 2)
+  expect call(tab) == "Pour in the developer: 600 ml from Xtol (batch 2)."
+  expect bath_times(tab)[0] == "9:00"
+  tab.click("Pouring now")
+  wait(60s)
+  edit_bottle(tab, "Xtol (batch 2)", used: 0)
+  expect countdown(tab) == "8:00" and rolls_used(tab)[0] == "1 of 4"
+  expect tab.texts(css(".film-strip small"))[0] == "Xtol (batch 2) +20%"
+}
+
+test "an edit lengthens a bath that's still to come to ten times its fresh time, and no further" {
+  tab = open_tab("/")
+  answer(tab, "Begin")
+  edit_bottle(tab, "D-76 stock", used: 89)
+  expect bath_times(tab)[0] == "74:15"
+  edit_bottle(tab, "D-76 stock", used: 91)
+  expect bath_times(tab)[0] == "75:00"
+  expect tab.texts(css(".film-strip small"))[0] == "D-76 stock +900%"
 }

@@ -219,3 +219,35 @@ test "a tab that has missed the pour can't move the roll to another bottle" {
   tab.type("Develop in", "Old D-76")
   expect countdown(tab) == "7:30" and rolls_used(tab)[..2] == ["1 of 4", "4 of 4"]
 }
+
+test "an edit to the bottle that she changed from reaches the run only if she changes back" {
+  tab = open_tab("/")
+  add_liter(tab, "Spare fixer", "fixer", 24, 4)
+  go_to(tab, "Timer")
+  pour_developer(tab)
+  change_bottle(tab, "Fix", "Spare fixer")
+  edit_bottle(tab, "Rapid fixer", name: "Old fixer", used: 10)
+  expect bath_times(tab)[2] == "5:00" and tab.texts(css(".film-strip small"))[2] == "Spare fixer"
+  change_bottle(tab, "Fix", "Old fixer")
+  expect bath_times(tab)[2] == "7:00"
+}
+
+test "a volume that's corrected in mid-run is warned of, and changes no time" {
+  tab = open_tab("/")
+  pour_developer(tab)
+  edit_bottle(tab, "Rapid fixer", volume: 500)
+  expect bath_times(tab) == ["7:30", "1:00", "5:00", "10:00"]
+  tab.click("Change bottles")
+  expect warnings(tab) == ["Rapid fixer holds 500 ml, and your tank needs 600 ml."]
+}
+
+test "a change of bottle in one tab voids the question about abandoning in the other" {
+  (first, second) = (open_tab("/"), open_tab("/"))
+  pour_developer(first)
+  wait(5s)
+  first.click("Abandon")
+  change_bottle(second, "Fix", "One use")
+  first.click("Abandon it")
+  expect first.texts(css(".call > h2")) == ["Agitate"]
+  expect first.texts(css(".film-strip small"))[2] == "One use" and logged(first)[3] == "In progress"
+}

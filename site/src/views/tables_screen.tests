@@ -146,3 +146,18 @@ test "a card keeps each bath's title and time on one line" {
     expect not tab.overflows_horizontally(css(".recipe"))
   }
 }
+
+test "a bare number is minutes, and agitations that touch are joined" {
+  tab = open_tab("/")
+  go_to(tab, "Tables & tank")
+  tab.click("Edit")
+  tab.type("Time of bath 2", "30")
+  tab.type("Agitate first (s)", "60")
+  tab.click("Save")
+  go_to(tab, "Timer")
+  expect bath_times(tab)[1] == "30:00"
+  pour_developer(tab)
+  expect call(tab) == "Agitate: Keep going for 1:10."
+  wait(70s)
+  expect call(tab) == "Let it rest: Agitate in 0:50."
+}

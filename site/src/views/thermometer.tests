@@ -1,5 +1,7 @@
 import test_tabs { css, open_tab, wait }
-import ../hands { QuietDevice, answer, bath_times, countdown, enter_reading, pour_developer }
+import ../hands {
+  QuietDevice, answer, bath_times, countdown, enter_reading, logged, pour_developer,
+}
 import ../state/device { Device }
 
 with test_tabs, Device = QuietDevice {}
@@ -74,4 +76,19 @@ test "a reading that's typed just before the key is tapped is used" {
   tab.type("Developer temperature", "22")
   tab.click("Pouring now")
   expect countdown(tab) == "6:10" and tab.is_visible("Wait for the call")
+}
+
+test "a typed reading waits until it's entered, and a mistyped one stays in the log" {
+  tab = open_tab("/")
+  pour_developer(tab)
+  wait(60s)
+  tab.type("Developer temperature", "12")
+  wait(30s)
+  expect countdown(tab) == "6:00" and tab.is_visible("Press Enter to use this reading.")
+  tab.press("enter")
+  expect countdown(tab) == "7:12"
+  wait(1s)
+  enter_reading(tab, "21")
+  expect tab.texts(css(".flag")) == ["An earlier reading was outside your table."]
+  expect logged(tab) == ["12.0–21.0 °C", "", "D-76 stock", "In progress, outside the table"]
 }
