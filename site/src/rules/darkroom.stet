@@ -5,10 +5,10 @@
 import json { Json }
 import ./bath { Bath }
 import ./development { has_taken_reading }
-import ./run { Command, Plan, Run, Source, changes_only, is_only_relabeled, is_same_plan }
+import ./run { Command, Plan, Run, Source, changes_only, is_only_renamed_or_retimed, is_same_plan }
 import ./setup { Setup }
 import ./shelf {
-  Bottle, BottleId, Handover, Shelf, gains_fresh_batch, keeps_choices, keeps_ids, keeps_labels,
+  Bottle, BottleId, Handover, Shelf, gains_fresh_batch, keeps_choices, keeps_details, keeps_ids,
   strands_no_bottle,
 }
 import ./temperature { Temperature }
@@ -36,8 +36,8 @@ pub type Darkroom {
   }
   // An id goes on meaning the same bottle, and a run changes nothing on the shelf.
   claim every method { keeps_ids(old @shelf.bottles, @shelf.bottles) }
-  claim every method except [relabel_bottle] { keeps_labels(old @shelf.bottles, @shelf.bottles) }
-  claim every method except [add_bottle, relabel_bottle, choose_bottle, retire_bottle] {
+  claim every method except [edit_bottle] { keeps_details(old @shelf.bottles, @shelf.bottles) }
+  claim every method except [add_bottle, edit_bottle, choose_bottle, retire_bottle] {
     identical(@shelf, old @shelf)
   }
   // A roll counts against the bottle that she chose, until she chooses another or retires it.
@@ -71,7 +71,7 @@ pub type Darkroom {
     take_reading,
     put_away,
     choose_bottle,
-    relabel_bottle,
+    edit_bottle,
     follow_shelf,
   ] { @runs == old @runs and @is_busy == old @is_busy }
 
@@ -97,7 +97,7 @@ spec fn has_met(run: Run, id: BottleId) -> Bool {
   }
 }
 
-// The rolls on a bottle's label, and those of each run that met it, however that run ended.
+// A bottle's earlier rolls, and those of each run that met it, however that run ended.
 spec fn Darkroom.tally(self, id: BottleId) -> Int {
   earlier = @shelf.bottles.get(id)?.earlier_rolls else 0
   earlier + @runs.sum(run => if has_met(run, id) { Int(run.plan.rolls) } else { 0 })
@@ -226,7 +226,12 @@ pub type Stage { runs: Size, plan: Plan? = none, pours: Int = 0, drains: Size = 
 
 pub fn Darkroom.stage(self) -> Stage {
   run = @runs.last() else return Stage { runs: 0 }
-  Stage { runs: @runs.size, plan: run.plan.unlabeled(), pours: run.pours(), drains: run.spent.size }
+  Stage {
+    runs: @runs.size,
+    plan: run.plan.without_labels_or_wear(),
+    pours: run.pours(),
+    drains: run.spent.size,
+  }
 }
 
 // However old the darkroom that a tab has drawn, its command counts just when it showed the same
@@ -311,7 +316,7 @@ pub fn Darkroom.is_in_use(self, id: BottleId) -> Bool {
 
 pub fn Darkroom.add_bottle(edit self, bottle: Bottle) { @shelf.add(bottle) }
 
-pub fn Darkroom.relabel_bottle(edit self, id: BottleId, bottle: Bottle) {
+pub fn Darkroom.edit_bottle(edit self, id: BottleId, bottle: Bottle) {
   claim every other, kept in old @shelf.bottles { other == id or @shelf.bottles.get(other) == kept }
   claim if @shelf.bottles.get(id) is some(now) {
     now == Bottle { ..bottle, bath: now.bath, batch: now.batch, is_retired: now.is_retired }
@@ -320,14 +325,18 @@ pub fn Darkroom.relabel_bottle(edit self, id: BottleId, bottle: Bottle) {
   claim is_in_step(@runs, @shelf.bottles) and keeps_runs(old @runs, @runs)
   claim @is_busy == old @is_busy and @stage() == (old self).stage()
 
-  @shelf.relabel(id, bottle)
+  @shelf.edit_bottle(id, bottle)
   @follow_shelf()
 }
 
 // No bath has been poured or drained, no poured one retimed, and no run that has ended touched.
 spec fn keeps_runs(before: [Run], after: [Run]) -> Bool {
   after.size == before.size and every index, run in before {
-    if run.phase == :ended { after[index] == run } else { is_only_relabeled(run, after[index]) }
+    if run.phase == :ended {
+      after[index] == run
+    } else {
+      is_only_renamed_or_retimed(run, after[index])
+    }
   }
 }
 
@@ -343,7 +352,7 @@ fn Darkroom.follow_shelf(edit self) {
     wear: if run.awaits(source.bath) { @wear_of(source.bottle) } else { source.wear },
   })
 
-  @runs[@runs.size - 1].relabel(sources)
+  @runs[@runs.size - 1].rename_and_retime(sources)
 }
 
 // An earlier page may have saved a run that missed an edit to one of its bottles.

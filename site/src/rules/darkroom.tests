@@ -74,8 +74,8 @@ test "retiring a bottle moves no rolls to its twin, or to the next one that's ad
 
 test "each bath's time follows its own bottle, up to ten times the fresh one" {
   var room = stocked()
-  room.relabel_bottle(1, Bottle { ..bottle_of(:stop), earlier_rolls: 9999, percent_per_roll: 100 })
-  room.relabel_bottle(2, Bottle { ..bottle_of(:fix), earlier_rolls: 3, percent_per_roll: 7 })
+  room.edit_bottle(1, Bottle { ..bottle_of(:stop), earlier_rolls: 9999, percent_per_roll: 100 })
+  room.edit_bottle(2, Bottle { ..bottle_of(:fix), earlier_rolls: 3, percent_per_roll: 7 })
   room.add_bottle(Bottle { ..bottle_of(:develop), earlier_rolls: 5 })
   room.choose_bottle(:develop, 3)
   room.take_reading(celsius(19), second(0))

@@ -32,8 +32,8 @@ pub fn Plan.source(self, bath: Bath) -> Source? {
 
 pub fn Plan.wear(self, bath: Bath) -> Wear { @source(bath)?.wear else 0 }
 
-// The plan without all that editing a bottle can change.
-pub fn Plan.unlabeled(self) -> Plan {
+// Those two are all that editing a bottle can change in a plan.
+pub fn Plan.without_labels_or_wear(self) -> Plan {
   Plan { ..self, sources: @sources.map(source => Source { ..source, label: "", wear: 0 }) }
 }
 
@@ -71,7 +71,9 @@ pub type Run {
     or @spent.size + (if @phase is :soaking(_) { 1 } else { 0 })
       > @plan.recipe.baths.develop_place()
   // Every change to it goes through these three, and so is held to their claims.
-  claim every method except [apply, change_source, relabel] { @development == old @development }
+  claim every method except [apply, change_source, rename_and_retime] {
+    @development == old @development
+  }
   // The film has met whatever was poured, so that bath keeps its bottle and its wear. Only its
   // label can be corrected.
   claim every method {
@@ -82,7 +84,7 @@ pub type Run {
       }
     }
   }
-  claim every method except [relabel] {
+  claim every method except [rename_and_retime] {
     every bath: Bath {
       if (old self).has_poured(bath) { @plan.source(bath) == (old @plan).source(bath) }
     }
@@ -245,7 +247,7 @@ pub spec fn Run.after(self, command: Command, now: Moment) -> Run {
 }
 
 // The bath that was in the tank has been logged, with the time from its pour until now.
-spec fn has_drained(before: Run, after: Run, now: Moment) -> Bool {
+spec fn has_logged_bath(before: Run, after: Run, now: Moment) -> Bool {
   after.spent == before.spent + [before.elapsed(now)]
 }
 
@@ -264,7 +266,7 @@ pub fn Run.apply(edit self, command: Command, now: Moment) {
   spec was_soaking = old @phase is :soaking(_)
   spec ends_bath = command == :cut_short or (command == :press and not (old self).is_locked(now))
   claim if was_soaking and ends_bath {
-    has_drained(old self, self, now)
+    has_logged_bath(old self, self, now)
       and @phase == if @spent.size == @steps().size { Phase.ended } else { Phase.waiting }
   }
 
@@ -273,7 +275,7 @@ pub fn Run.apply(edit self, command: Command, now: Moment) {
   // Abandoning ends a run, nothing else marks it as abandoned, and a run that has ended is final.
   claim if command == :abandon { @phase == :ended }
   claim if command == :abandon {
-    if was_soaking { has_drained(old self, self, now) } else { @spent == old @spent }
+    if was_soaking { has_logged_bath(old self, self, now) } else { @spent == old @spent }
   }
 
   claim @is_abandoned == (old @is_abandoned or (command == :abandon and old @phase != :ended))
@@ -386,7 +388,7 @@ pub fn Run.change_source(edit self, bath: Bath, source: Source?) {
 
 // The run is where it was, with the same clock, readings and bottles. Only the bottles' labels may
 // differ, and the times of baths that are still to be poured.
-pub spec fn is_only_relabeled(before: Run, after: Run) -> Bool {
+pub spec fn is_only_renamed_or_retimed(before: Run, after: Run) -> Bool {
   keeps_poured_times = every step in before.steps() {
     before.awaits(step.bath) or after.time_for(step) == before.time_for(step)
   }
@@ -405,13 +407,13 @@ pub spec fn is_only_relabeled(before: Run, after: Run) -> Bool {
 }
 
 // Takes the run's own sources again, as they stand after an edit to their bottles.
-pub fn Run.relabel(edit self, sources: [Source]) {
+pub fn Run.rename_and_retime(edit self, sources: [Source]) {
   proved require @phase != :ended and is_same_plan(@plan, Plan { ..@plan, sources })
   proved require every place, was in @plan.sources {
     @awaits(was.bath) or sources[place].wear == was.wear
   }
 
-  claim @plan.sources == sources and is_only_relabeled(old self, self)
+  claim @plan.sources == sources and is_only_renamed_or_retimed(old self, self)
   claim every id: BottleId { @rolls_through(id) == (old self).rolls_through(id) }
 
   awaits_developer = @awaits(:develop)

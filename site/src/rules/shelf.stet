@@ -21,6 +21,7 @@ pub data Bottle is Json {
   is_retired: Bool = false,
 }
 
+// What the page calls the bottle.
 pub fn Bottle.label(self) -> Text {
   if @batch == 1 { @name } else { "{@name} (batch {@batch})" }
 }
@@ -36,7 +37,7 @@ pub type Shelf {
   // Fixer is never chosen as the developer, and nor is a bottle that's been poured away.
   claim every bath, id in @chosen { offers(@bottles, bath, id) }
   claim every method { keeps_ids(old @bottles, @bottles) }
-  claim every method except [relabel] { keeps_labels(old @bottles, @bottles) }
+  claim every method except [edit_bottle] { keeps_details(old @bottles, @bottles) }
   claim every method except [choose] { keeps_choices(old self, self) }
   claim every method except [choose] { strands_no_bottle(old self, self) }
 
@@ -51,8 +52,8 @@ pub spec fn keeps_ids(before: [Bottle], after: [Bottle]) -> Bool {
   }
 }
 
-// Two bottles may differ only in their labels, so this is what stops them from trading places.
-pub spec fn keeps_labels(before: [Bottle], after: [Bottle]) -> Bool {
+// Two bottles may differ only in what she typed, so this is what stops them from trading places.
+pub spec fn keeps_details(before: [Bottle], after: [Bottle]) -> Bool {
   every id, was in before {
     after.get(id) is some(bottle) and bottle == Bottle { ..was, is_retired: bottle.is_retired }
   }
@@ -128,8 +129,8 @@ pub fn Shelf.add(edit self, bottle: Bottle) {
   if is_only_one { @choose(bottle.bath, id) }
 }
 
-// Corrects what's written on a bottle. It can't become another chemical, or another batch.
-pub fn Shelf.relabel(edit self, id: BottleId, bottle: Bottle) {
+// Corrects what she typed for a bottle. It can't become another chemical, or another batch.
+pub fn Shelf.edit_bottle(edit self, id: BottleId, bottle: Bottle) {
   claim @bottles.size == old @bottles.size and identical(@chosen, old @chosen)
   claim every other, kept in old @bottles { other == id or @bottles.get(other) == kept }
   claim if @bottles.get(id) is some(now) {
@@ -171,7 +172,7 @@ spec fn is_only_other(bottles: [Bottle], bath: Bath, id: BottleId, other: Bottle
 }
 
 // A fresh batch gets an id of its own, the next batch number, and none of the old one's rolls. All
-// else on its label is the same, including any field that's added later.
+// else about it is the same, including any field that's added later.
 pub spec fn gains_fresh_batch(before: [Bottle], after: [Bottle], spent: Bottle) -> Bool {
   after.size == before.size + 1
     and after.last() is some(fresh)

@@ -22,10 +22,10 @@ test "a fresh batch takes the old one's place, once" {
   expect shelf.bottles[3].label() == "Develop (batch 2)" and shelf.bottles[3].earlier_rolls == 0
 }
 
-test "a retired bottle can't be chosen, even after it's relabeled" {
+test "a retired bottle can't be chosen, even after it's edited" {
   var shelf = two_developers_and_a_fixer()
   shelf.retire(2, mixes_fresh: false)
-  shelf.relabel(2, bottle_of(:fix))
+  shelf.edit_bottle(2, bottle_of(:fix))
   shelf.choose(:fix, 2)
   expect shelf.chosen.get(:fix) is none
 }

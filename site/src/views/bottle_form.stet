@@ -1,4 +1,4 @@
-// The dialog in which a bottle is added, or its label corrected.
+// The dialog in which a bottle is added or edited.
 import widgets/dialog
 import ../rules/bath { Bath, chemicals }
 import ../rules/shelf { Bottle, BottleId, Capacity, EarlierRolls, Milliliters }
@@ -28,7 +28,7 @@ pub view BottleForm(id: BottleId?, on.close) {
     }
 
     match id {
-      some(known) => saved.change(room => room.relabel_bottle(known, bottle))
+      some(known) => saved.change(room => room.edit_bottle(known, bottle))
       none => saved.change(room => room.add_bottle(bottle))
     }
 

@@ -203,7 +203,7 @@ test "she isn't asked again about a bottle that another tab has retired, or begu
   expect not tab.is_visible("Retire it") and tab.is_visible("D-76 stock") == is_in_use
 }
 
-test "a fresh batch keeps the old bottle's label, and so its warning that it can't fill the tank" {
+test "a fresh batch keeps the old bottle's details, and so its warning that it's too small" {
   tab = open_tab("/")
   go_to(tab, "Bottles")
   edit_bottle(tab, "D-76 stock", name: "ID-11", volume: 500, lasts: 6, percent: 7, used: 3)
