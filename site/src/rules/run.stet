@@ -337,16 +337,15 @@ pub fn Run.apply(edit self, command: Command, now: Moment) {
   }
 }
 
+// A developer that's retimed keeps its readings, though not their times. Any other is untouched.
+spec fn has_same_readings(before: Development, after: Development, is_retimed: Bool) -> Bool {
+  if not is_retimed { return after == before }
+  after.past == before.past and after.latest.temperature == before.latest.temperature
+}
+
 // The run is where it was, with the same clock, and only this bath's bottle and time may differ.
 pub spec fn changes_only(before: Run, after: Run, bath: Bath) -> Bool {
   is_at_same_step = after.phase == before.phase and after.spent == before.spent
-  has_same_readings = if bath == :develop {
-    after.development.past == before.development.past
-      and after.development.latest.temperature == before.development.latest.temperature
-  } else {
-    after.development == before.development
-  }
-
   keeps_other_bottles = every other: Bath {
     other == bath or after.plan.source(other) == before.plan.source(other)
   }
@@ -356,7 +355,7 @@ pub spec fn changes_only(before: Run, after: Run, bath: Bath) -> Bool {
   }
 
   is_at_same_step
-    and has_same_readings
+    and has_same_readings(before.development, after.development, bath == :develop)
     and keeps_other_bottles
     and keeps_other_times
     and after.began == before.began
@@ -381,9 +380,7 @@ pub fn Run.change_source(edit self, bath: Bath, source: Source?) {
 
   @plan.sources.retain(other => other.bath != bath)
   if source is some(chosen) { @plan.sources.push(chosen) }
-  if bath == :develop {
-    @development = undeveloped(@plan, @development.latest.temperature)
-  }
+  retime_developer(edit @development, @plan)
 }
 
 // The run is where it was, with the same clock, readings and bottles. Only the bottles' labels may
@@ -393,15 +390,8 @@ pub spec fn is_only_renamed_or_retimed(before: Run, after: Run) -> Bool {
     before.awaits(step.bath) or after.time_for(step) == before.time_for(step)
   }
 
-  has_same_readings = if before.awaits(:develop) {
-    after.development.past == before.development.past
-      and after.development.latest.temperature == before.development.latest.temperature
-  } else {
-    after.development == before.development
-  }
-
   keeps_poured_times
-    and has_same_readings
+    and has_same_readings(before.development, after.development, before.awaits(:develop))
     and is_same_plan(before.plan, after.plan)
     and after == Run { ..before, plan: after.plan, development: after.development }
 }
@@ -416,10 +406,14 @@ pub fn Run.rename_and_retime(edit self, sources: [Source]) {
   claim @plan.sources == sources and is_only_renamed_or_retimed(old self, self)
   claim every id: BottleId { @rolls_through(id) == (old self).rolls_through(id) }
 
-  awaits_developer = @awaits(:develop)
   @plan.sources = sources
-  if awaits_developer {
-    @development = undeveloped(@plan, @development.latest.temperature)
+  retime_developer(edit @development, @plan)
+}
+
+// A developer's wear can change only before its pour, so starting it over loses nothing.
+fn retime_developer(edit development: Development, plan: Plan) {
+  if development.wear != plan.wear(:develop) {
+    development = undeveloped(plan, development.latest.temperature)
   }
 }
 
