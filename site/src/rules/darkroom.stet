@@ -83,7 +83,11 @@ spec fn count_put_away(runs: [Run], is_busy: Bool) -> Int {
   runs.size - if is_busy { 1 } else { 0 }
 }
 
-fn rolls_through(runs: [Run], id: BottleId) -> Int { runs.sum(run => run.rolls_through(id)) }
+fn rolls_through(runs: [Run], id: BottleId) -> Int {
+  claim result == rolls_met(runs, id)
+
+  runs.sum(run => run.rolls_through(id))
+}
 
 spec fn has_drained(run: Run, bath: Bath) -> Bool {
   any place in 0..run.spent.size { run.steps()[place].bath == bath }
@@ -97,17 +101,17 @@ spec fn has_met(run: Run, id: BottleId) -> Bool {
   }
 }
 
-// A bottle's earlier rolls, and those of each run that met it, however that run ended.
-spec fn Darkroom.tally(self, id: BottleId) -> Int {
-  earlier = @shelf.bottles.get(id)?.earlier_rolls else 0
-  earlier + @runs.sum(run => if has_met(run, id) { Int(run.plan.rolls) } else { 0 })
+// The rolls of each run that met a bottle, however that run ended.
+spec fn rolls_met(runs: [Run], id: BottleId) -> Int {
+  runs.sum(run => if has_met(run, id) { Int(run.plan.rolls) } else { 0 })
 }
 
 // The percentage that a bottle adds to a time. A bath that's mixed for one use gets none.
-spec fn Darkroom.percent_added(self, choice: BottleId?) -> Int {
+// It takes fields, since Darkroom's own claims need it, and can't call its methods.
+spec fn percent_added(runs: [Run], bottles: [Bottle], choice: BottleId?) -> Int {
   id = choice else return 0
-  bottle = @shelf.bottles.get(id) else return 0
-  min(@tally(id) * bottle.percent_per_roll, 900)
+  bottle = bottles.get(id) else return 0
+  min((bottle.earlier_rolls + rolls_met(runs, id)) * bottle.percent_per_roll, 900)
 }
 
 // Until a run ends, it names each bottle as the shelf does, and a bath that's still to be poured
@@ -117,22 +121,18 @@ spec fn is_in_step(runs: [Run], bottles: [Bottle]) -> Bool {
   run.phase == :ended or every source in run.plan.sources {
     source.label == bottles[source.bottle].label()
       and (not run.awaits(source.bath)
-        or source.wear == standing_wear(runs, bottles, source.bottle))
+        or source.wear == percent_added(runs, bottles, source.bottle))
   }
 }
 
-spec fn standing_wear(runs: [Run], bottles: [Bottle], id: BottleId) -> Int {
-  min((bottles[id].earlier_rolls + rolls_through(runs, id)) * bottles[id].percent_per_roll, 900)
-}
-
 pub fn Darkroom.rolls_used(self, id: BottleId) -> Int {
-  claim result == @tally(id)
+  claim result == @shelf.bottles[id].earlier_rolls + rolls_met(@runs, id)
 
   @shelf.bottles[id].earlier_rolls + rolls_through(@runs, id)
 }
 
 pub fn Darkroom.wear_of(self, id: BottleId) -> Wear {
-  claim result == @percent_added(id)
+  claim result == percent_added(@runs, @shelf.bottles, id)
 
   wear.after(@rolls_used(id), @shelf.bottles[id].percent_per_roll)
 }
@@ -177,7 +177,8 @@ pub fn Darkroom.next_run(self, now: Moment) -> Run? {
   claim if result is some(run) {
     every step in run.steps() {
       fresh = run.plan.recipe.fresh_time(step, @setup.temperature) * 1000
-      added = if step.bath.is_water() { 0 } else { @percent_added(@shelf.chosen.get(step.bath)) }
+      choice = @shelf.chosen.get(step.bath)
+      added = if step.bath.is_water() { 0 } else { percent_added(@runs, @shelf.bottles, choice) }
       run.time_for(step) * 100 == fresh * (100 + added)
     }
   }
@@ -196,7 +197,7 @@ pub fn Darkroom.next_run(self, now: Moment) -> Run? {
 fn Darkroom.source_for(self, bath: Bath) -> Source? {
   claim result?.bottle == @shelf.chosen.get(bath)
   claim if result is some(source) {
-    source.bath == bath and source.wear == @percent_added(source.bottle)
+    source.bath == bath and source.wear == percent_added(@runs, @shelf.bottles, source.bottle)
   }
 
   id = try @shelf.chosen.get(bath)
@@ -371,9 +372,10 @@ spec fn Darkroom.is_source(self, run: Run, bath: Bath, choice: BottleId?) -> Boo
       or (source.bottle == choice and source.label == @shelf.bottles.get(source.bottle)?.label())
   }
 
+  added = percent_added(@runs, @shelf.bottles, choice)
   is_named and every step in run.steps() {
     fresh = run.plan.recipe.fresh_time(step, run.development.latest.temperature) * 1000
-    step.bath != bath or run.time_for(step) * 100 == fresh * (100 + @percent_added(choice))
+    step.bath != bath or run.time_for(step) * 100 == fresh * (100 + added)
   }
 }
 
@@ -400,13 +402,14 @@ pub fn Darkroom.choose_bottle(edit self, bath: Bath, choice: BottleId?) {
   @shelf.choose(bath, choice)
   if @shelf.chosen.get(bath) == choice and @current()?.awaits(bath) == true {
     source = @source_for(bath)
-    prove (source?.wear else 0) == before.percent_added(choice)
-    prove if source is some(found) {
-      found.label == before.shelf.bottles[found.bottle].label()
-        and found.wear == standing_wear(before.runs, before.shelf.bottles, found.bottle)
-    }
 
+    // The claims judge the new source by the shelf as it was on entry, which had the same bottles.
+    prove (source?.wear else 0) == percent_added(before.runs, before.shelf.bottles, choice)
+    prove if source is some(found) { found.label == before.shelf.bottles[found.bottle].label() }
     @runs[@runs.size - 1].change_source(bath, source)
+
+    // The other baths stay in step, since no bottle's count has moved and the same baths are to
+    // come. Without these steps, the prover finds that on some searches and not on others.
     prove every id: BottleId { rolls_through(@runs, id) == rolls_through(before.runs, id) }
     prove every other: Bath {
       @runs[@runs.size - 1].awaits(other) == before.runs[@runs.size - 1].awaits(other)
