@@ -114,7 +114,10 @@ pub fn Development.ends_at(self) -> Int {
   claim @shares_by(result) >= complete
   claim every time in @latest.at..result { @shares_by(time) < complete }
 
+  // The sum below would give the same answer. This keeps its rounding out of the proofs about a
+  // bath's time before its pour, which otherwise pass on some searches and not on others.
   if @past.is_empty() { return @latest.full_time }
+
   to_come = max(complete - @progress_at(@latest.at), 0)
   ((@latest.steady_progress(@latest.at) + to_come) * @latest.full_time).ceil_div(complete)
 }
@@ -194,7 +197,12 @@ pub fn Development.read(edit self, temperature: Temperature, now: Elapsed) {
   at = max(now, @latest.at)
   if at > @latest.at { @past.push(Leg { reading: @latest, until: at }) }
   @latest = take_reading(@time_table, @wear, temperature, at)
+
+  // `ends_at` starts from the progress at the latest reading, which the new leg leaves as it was.
   prove @shares_by(at) == before.shares_by(at)
+
+  // To see that the end stays put, the prover needs the same progress at every Int. The claim above
+  // covers only an Elapsed, and `ends_at` makes its promises about any time.
   prove if @latest.full_time == before.latest.full_time {
     every time: Int { @shares_by(time) == before.shares_by(time) }
   }
