@@ -1,4 +1,5 @@
-// The keyboard, on which the space bar is the big key.
+// The keyboard, on which the space bar is the big key. The page sends its keys here while the timer
+// is the screen that shows. A dialog keeps its own, and so does any field that isn't a `Field`.
 import widgets/shortcuts { Command }
 import ./timer
 
@@ -23,6 +24,26 @@ pub fn hear(event: KeyEvent) {
   }
 }
 
-// For a field that has no use for the timer's keys, so that they go on working while it has the
-// focus.
-pub fn hear_from_field(event: KeyEvent) { hear(KeyEvent { ..event, in_text_field: false }) }
+// The fields from which the timer's keys go on working, since a field keeps the focus after she has
+// used it, and by the next press her hands are wet.
+pub type Field = loading_list | change_bottles_list | thermometer(is_mistyped: Bool)
+
+pub fn is_timer_key(event: KeyEvent) -> Bool { event.key is " " | "ArrowUp" | "ArrowDown" }
+
+fn passes_on(field: Field, event: KeyEvent) -> Bool {
+  match field {
+    // A list that's open keeps all its keys, and their target is then one of its options.
+    :loading_list => event.target_is_self and is_timer_key(event)
+    :change_bottles_list => event.target_is_self and event.key == " "
+
+    // A mistyped reading holds up the keys only while the film is still dry.
+    :thermometer(is_mistyped) => {
+      is_wet = timer.current is some(run) and run.pours() > 0
+      is_timer_key(event) and (is_wet or not is_mistyped)
+    }
+  }
+}
+
+pub fn hear_from(field: Field, event: KeyEvent) {
+  if passes_on(field, event) { hear(KeyEvent { ..event, in_text_field: false }) }
+}

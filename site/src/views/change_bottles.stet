@@ -34,6 +34,7 @@ view Choices(run: Run, on.close) {
         // The run's bottle may not be the shelf's choice, which adding a bottle can change.
         for bath in run.plan.recipe.baths.chemicals() {
           <BottlePicker
+            field={:change_bottles_list}
             bath={bath}
             chosen={run.plan.source(bath)?.bottle}
             is_poured={not run.awaits(bath)}

@@ -5,7 +5,6 @@ import ../rules/run { Run }
 import ../rules/shelf { BottleId }
 import ../state/keys
 import ../state/saved
-import ../state/timer
 
 pub view LoadForm() {
   live setup = saved.room.setup
@@ -14,7 +13,7 @@ pub view LoadForm() {
     <label class="film">
       "Film and developer"
       <select
-        on.keydown={pass_on_keys(event)}
+        on.keydown={keys.hear_from(:loading_list, event)}
         value={@setup.recipe_id}
         on.change={saved.change(room => room.setup.recipe_id = copy value)}
       >
@@ -24,7 +23,7 @@ pub view LoadForm() {
     <label>
       "Rolls in tank"
       <select
-        on.keydown={pass_on_keys(event)}
+        on.keydown={keys.hear_from(:loading_list, event)}
         value={@setup.rolls_in_tank()}
         on.change={saved.change(room => room.setup.rolls = value)}
       >
@@ -33,19 +32,19 @@ pub view LoadForm() {
     </label>
     if @setup.recipe() is some(recipe) {
       for bath in recipe.baths.chemicals() {
-        <BottlePicker bath={bath} chosen={saved.room.shelf.chosen.get(bath)}/>
+        <BottlePicker field={:loading_list} bath={bath} chosen={saved.room.shelf.chosen.get(bath)}/>
       }
     }
   </div>
 }
 
-pub view BottlePicker(bath: Bath, chosen: BottleId?, is_poured: Bool = false) {
+pub view BottlePicker(field: keys.Field, bath: Bath, chosen: BottleId?, is_poured: Bool = false) {
   live shelf = saved.room.shelf
 
   <label>
     "{bath.title} in"
     <select
-      on.keydown={pass_on_keys(event)}
+      on.keydown={keys.hear_from(field, event)}
       disabled={is_poured}
       value={chosen}
       on.change={saved.change(room => room.choose_bottle(bath, value))}
@@ -54,13 +53,6 @@ pub view BottlePicker(bath: Bath, chosen: BottleId?, is_poured: Bool = false) {
       <option value="">"One use"</option>
     </select>
   </label>
-}
-
-// A list keeps the focus after she has chosen from it, and by the next press her hands are wet.
-// Until Begin, the arrows are the thermometer's too. A list that's open hears its own keys.
-fn pass_on_keys(event: KeyEvent) {
-  is_nudge = event.key is "ArrowUp" | "ArrowDown" and timer.current is none
-  if (event.key == " " or is_nudge) and event.target_is_self { keys.hear_from_field(event) }
 }
 
 // These warn her and don't stop her, since she knows her chemicals best.

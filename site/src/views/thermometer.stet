@@ -21,12 +21,10 @@ pub view Thermometer() {
     @typed = none
   }
 
-  // A mistyped reading holds up the space bar only while the film is still dry, and never a tap.
+  // What she has typed is entered first, so that the timer's key acts on it.
   fn hear(event: KeyEvent) {
-    if event.key is not "Enter" | " " | "ArrowUp" | "ArrowDown" { return }
-    enter()
-    is_wet = timer.current is some(run) and run.pours() > 0
-    if is_wet or not @is_refused { keys.hear_from_field(event) }
+    if event.key == "Enter" or keys.is_timer_key(event) { enter() }
+    keys.hear_from(:thermometer(@is_refused), event)
   }
 
   task show_newer_reading {
