@@ -3,7 +3,8 @@ import widgets/dialog
 import ../rules/calls
 import ../rules/run { Run }
 import ../state/timer
-import ./load_form { BottlePicker, BottleWarnings }
+import ./bottle_warnings { BottleWarnings }
+import ./picker { BottlePicker }
 
 pub view ChangeBottles(run: Run) {
   var is_open = false

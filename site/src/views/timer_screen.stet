@@ -4,11 +4,12 @@ import ../rules/run { Run }
 import ../state/saved
 import ../state/timer
 import ./big_key { BigKey }
+import ./bottle_warnings { BottleWarnings }
 import ./change_bottles { ChangeBottles }
 import ./dial { Dial }
 import ./drift_graph { DriftGraph }
 import ./film_strip { FilmStrip }
-import ./load_form { BottleWarnings, LoadForm }
+import ./load_form { LoadForm }
 import ./negatives { Negatives }
 import ./note_field { NoteField }
 import ./thermometer { TableFlag, Thermometer }
