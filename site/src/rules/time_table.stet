@@ -9,6 +9,13 @@ pub data Row is Json { temperature: Temperature, time: Seconds }
 pub type Fit = inside | too_cold | too_warm
 pub Fit is Json
 
+// As in "below your table".
+pub table side(fit: Fit) -> Str {
+  :inside   => "within"
+  :too_cold => "below"
+  :too_warm => "above"
+}
+
 // A time never leaves the table without its fit.
 pub data Lookup { time: Seconds, fit: Fit }
 

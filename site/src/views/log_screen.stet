@@ -4,13 +4,13 @@ import locale
 import extra/data_table { DataTable, column }
 import widgets/dialog
 import ../rules/log
+import ../rules/time_table { side }
 import ../rules/times
 import ../state/saved
 import ../state/timer
 import ./drift_graph { DriftGraph }
 import ./film_strip { FilmStrip }
 import ./note_field { NoteField }
-import ./thermometer { side }
 
 pub view LogScreen() {
   var opened: Size? = none

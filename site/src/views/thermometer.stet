@@ -1,7 +1,7 @@
 // Where she enters the developer's temperature, and is told if her table doesn't cover it.
 import icons { Icon }
 import ../rules/development { Development }
-import ../rules/time_table { Fit }
+import ../rules/time_table { side }
 import ../state/keys
 import ../state/saved
 import ../state/timer
@@ -84,10 +84,4 @@ pub view TableFlag(development: Development) {
       <Icon name={icons.triangle_alert}/>"An earlier reading was outside your table."
     </p>
   }
-}
-
-pub table side(fit: Fit) -> Str {
-  :inside   => "within"
-  :too_cold => "below"
-  :too_warm => "above"
 }
