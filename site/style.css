@@ -1,4 +1,5 @@
 @import "stet/look";
+@import "./flags.css";
 
 @palette { color: #f59a3e; gray: warm }
 
@@ -66,24 +67,6 @@
   box-shadow: 0 0 1.1rem 0.3rem #ff3c1a99;
 }
 
-.flag {
-  display: flex;
-  gap: 0.6rem;
-  align-items: center;
-  margin: 0;
-  padding: 0.5rem 0.9rem;
-  border: 1px solid var(--flag);
-  border-radius: var(--radius);
-  background: #3a120c;
-  overflow-wrap: anywhere;
-}
-
-.flag svg { flex: none; color: var(--flag) }
-
-/* The dock has no room for a second flag, so this one stays in sight at the top. */
-.clock-flag { position: sticky; top: 0; z-index: 1; margin-bottom: 0.4rem }
-.flag + .clock-flag { margin-top: 0.2rem }
-
 /* Stet's notices go just below the tabs, since at the foot they'd cover the big key. */
 #notices { inset-block: var(--notice-top, 3.5rem) auto }
 
@@ -108,16 +91,7 @@ body:has(.clock-flag) { --notice-top: 0.5rem }
 .fields { display: grid; grid-auto-columns: minmax(0, 1fr); grid-auto-flow: column; gap: 0.75rem; align-items: end }
 .fields :is(input, select) { width: 100%; min-width: 0 }
 
-/* In a small window, the clock's flag takes its room from the other flags. */
-@media (height < 50rem) or (width < 36rem) {
-  .clock-flag, .clock-flag ~ * .flag, .flag:has(~ .clock-flag) {
-    padding-block: 0.2rem;
-    font-size: 0.85rem;
-    line-height: 1.25;
-  }
-}
-
-/* In a short one, it takes some from the film strip too. */
+/* In a short window, the clock's flag takes some room from the film strip. */
 @media (height < 50rem) {
   .clock-flag ~ * .film-strip { padding-block: 0.2rem; background: none }
   .clock-flag ~ * .film-strip li { padding-block: 0.1rem }
@@ -128,7 +102,6 @@ body:has(.clock-flag) { --notice-top: 0.5rem }
 @media (height < 34rem) {
   body:has(.clock-flag) { --notice-top: 0rem }
   .masthead { padding-block: 0.3rem 0.5rem }
-  :not(.flags) > .flag { padding-block: 0.2rem; font-size: 0.85rem; line-height: 1.25 }
   .flag ~ * .film-strip { padding-block: 0.2rem; background: none }
 }
 

@@ -5,9 +5,7 @@ import ../state/keys
 import ../state/saved
 
 // Gives the `select` in it a title, and the look that all these lists share.
-pub view Picker(title: Str, children: view(), ...label) {
-  <label ...>{title} children()</label>
-}
+pub view Picker(title: Str, children: view(), ...label) {<label ...>{title} children()</label>}
 
 pub view BottlePicker(field: keys.Field, bath: Bath, chosen: BottleId?, is_poured: Bool = false) {
   live shelf = saved.room.shelf

@@ -45,10 +45,6 @@
   background: var(--background);
 }
 
-/* Six bottles can raise twelve warnings, which mustn't push the key out of the window. */
-.flags { display: grid; gap: inherit; max-height: 50dvh; overflow-y: auto }
-.flags:empty { display: none }
-
 @media (width < 62rem) {
   .bench { grid-template-columns: minmax(0, 1fr); padding-top: 0 }
 }
@@ -58,7 +54,6 @@
   .begun { min-height: 12.5rem }
   .stage:not(.begun) :global(.dial) { display: none }
   .call { font-size: 0.85rem }
-  .dock { font-size: 0.85rem; line-height: 1.25 }
 }
 
 /* On a phone, the call is set close, to leave room for the whole of a bottle's name. The small
@@ -85,7 +80,7 @@
   .stage { gap: 0.8rem; align-items: start }
   .begun .call > h2 { font-size: clamp(1.5rem, 3.3vw, 3.6rem) }
   .stage:not(.begun) :global(.dial) { display: none }
-  .dock { grid-area: 1 / 2 / 3; font-size: 0.85rem; line-height: 1.25 }
+  .dock { grid-area: 1 / 2 / 3 }
 }
 
 /* Nor has it room for the thermometer there, so that goes above the key. */
@@ -95,10 +90,5 @@
   .stage { grid-area: 2 / 1 }
   .card :global(.thermometer) { grid-area: 1 / 2 / 3; align-self: start }
   .card :global(.drift) { grid-area: 3 / 1 }
-  .dock { grid-row-end: 4; gap: 0.3rem; font-size: 0.8rem }
-  .flags :global(.flag) { padding: 0.2rem 0.4rem }
-  .flags :global(svg) { display: none }
-
-  /* Up to three warnings have to fit, though each has a long name in it. */
-  .flags:has(> :global(:nth-child(2))) { gap: 0.15rem; font-size: 0.7rem; line-height: 1.1 }
+  .dock { grid-row-end: 4; gap: 0.3rem }
 }
