@@ -73,6 +73,16 @@
 /* The clock's flag needs that place, so they go above it, or on a phone, below it. */
 body:has(.clock-flag) { --notice-top: 0.5rem }
 
+/* A name that's kept to one line with "…", so that it can't push the call down. */
+.shortened {
+  display: inline-block;
+  max-width: 100%;
+  overflow: hidden;
+  text-overflow: ellipsis;
+  vertical-align: bottom;
+  white-space: nowrap;
+}
+
 .reminder {
   display: flex;
   flex-wrap: wrap;
@@ -91,18 +101,10 @@ body:has(.clock-flag) { --notice-top: 0.5rem }
 .fields { display: grid; grid-auto-columns: minmax(0, 1fr); grid-auto-flow: column; gap: 0.75rem; align-items: end }
 .fields :is(input, select) { width: 100%; min-width: 0 }
 
-/* In a short window, the clock's flag takes some room from the film strip. */
-@media (height < 50rem) {
-  .clock-flag ~ * .film-strip { padding-block: 0.2rem; background: none }
-  .clock-flag ~ * .film-strip li { padding-block: 0.1rem }
-  .clock-flag ~ * .film-strip small { display: none }
-}
-
-/* A phone on its side has to keep room for a call that has a long name in it, beside any flag. */
+/* A phone on its side has to keep room for a call that has a long name in it. */
 @media (height < 34rem) {
   body:has(.clock-flag) { --notice-top: 0rem }
   .masthead { padding-block: 0.3rem 0.5rem }
-  .flag ~ * .film-strip { padding-block: 0.2rem; background: none }
 }
 
 @media (width < 36rem) {

@@ -43,16 +43,6 @@ span {
 strong { font-size: 1.4rem; line-height: 1.2 }
 small { width: 100%; color: var(--muted-foreground); line-height: 1.25; overflow-wrap: anywhere }
 
-/* On the timer a name gets one line, so that it can't push the call down. The log has it whole. */
-.film-strip:not(.wrapped) bdi {
-  display: inline-block;
-  max-width: 100%;
-  overflow: hidden;
-  text-overflow: ellipsis;
-  vertical-align: bottom;
-  white-space: nowrap;
-}
-
 .drained { background: #2a1812; color: var(--muted-foreground) }
 [aria-current="true"] { background: var(--safelight); color: #fff4e8 }
 [aria-current="true"] small { color: inherit }
@@ -64,4 +54,16 @@ small { width: 100%; color: var(--muted-foreground); line-height: 1.25; overflow
 @media (width < 44rem) or (height < 34rem) {
   span { width: 100%; letter-spacing: 0.03em }
   small { font-size: 0.7rem }
+}
+
+/* In a short window, the clock's flag takes some of its room from the strip. */
+@media (height < 50rem) {
+  :global(.clock-flag ~ *) .film-strip { padding-block: 0.2rem; background: none }
+  :global(.clock-flag ~ *) li { padding-block: 0.1rem }
+  :global(.clock-flag ~ *) small { display: none }
+}
+
+/* On a phone that's on its side, any flag above the strip takes the place of its sprockets. */
+@media (height < 34rem) {
+  :global(.flag ~ *) .film-strip { padding-block: 0.2rem; background: none }
 }

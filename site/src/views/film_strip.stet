@@ -4,6 +4,7 @@ import ../rules/run { Run }
 import ../rules/times
 
 // A bath that has been drained shows the time that it got, and the others the time that they need.
+// A strip that `wraps`, as in the log, has room for each bottle's whole name.
 pub view FilmStrip(run: Run, is_live: Bool = false, wraps: Bool = false) {
   <ol class="film-strip" class.long={run.steps().size > 4} class.wrapped={wraps} aria-label="Baths">
     for index, step in run.steps() key index {
@@ -22,7 +23,7 @@ pub view FilmStrip(run: Run, is_live: Bool = false, wraps: Bool = false) {
           if spent is none and run.is_abandoned {
             "Not poured"
           } else {
-            <BathSource run={run} bath={step.bath}/>
+            <BathSource run={run} bath={step.bath} is_shortened={not wraps}/>
           }
         </small>
       </li>
@@ -30,10 +31,10 @@ pub view FilmStrip(run: Run, is_live: Bool = false, wraps: Bool = false) {
   </ol>
 }
 
-view BathSource(run: Run, bath: Bath) {
+view BathSource(run: Run, bath: Bath, is_shortened: Bool) {
   match run.plan.source(bath) {
     some(source) => {
-      <bdi>{source.label}</bdi>
+      <bdi class.shortened={is_shortened}>{source.label}</bdi>
       if source.wear > 0 { " +{source.wear}%" }
     }
     none if bath.is_water() => "Water"

@@ -25,14 +25,7 @@
 
 /* A long table's name is cut short, and leaves the rolls on its line. */
 .tankful { min-width: 0; white-space: nowrap }
-
-.tankful bdi {
-  display: inline-block;
-  max-width: calc(100% - 4.5em);
-  overflow: hidden;
-  text-overflow: ellipsis;
-  vertical-align: bottom;
-}
+.tankful .shortened { max-width: calc(100% - 4.5em) }
 
 /* The key and the flags stay in sight however the page is scrolled. */
 .dock {

@@ -83,7 +83,8 @@ view Calling(run: Run) {
     <strong class="flag">"Rehearsal. Don't develop real film by this clock."</strong>
   } else {
     <small class="tankful">
-      <bdi>{run.plan.recipe.name}</bdi>" · {run.plan.rolls.with_noun("roll", "rolls")}"
+      <bdi class="shortened">{run.plan.recipe.name}</bdi>
+      " · {run.plan.rolls.with_noun("roll", "rolls")}"
     </small>
   }
   <h2 aria-live="assertive">{calls.headline(run, timer.now)}</h2>
