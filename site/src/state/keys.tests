@@ -56,6 +56,14 @@ test "the space bar begins straight after she has chosen from a list" {
   expect call(tab).starts_with("Pour in the developer")
 }
 
+test "a space on a closed bottle list is the big key, even in the middle of typing a name" {
+  tab = open_tab("/")
+  answer(tab, "Begin")
+  tab.click("Change bottles")
+  for key in ["d", "space"] { tab.press_in("Develop in", key) }
+  expect call(tab).starts_with("Agitate") and rolls_used(tab)[0] == "1 of 4"
+}
+
 test "straight after she has chosen her rolls, the arrows change the temperature and not them" {
   tab = open_tab("/")
   tab.type("Rolls in tank", "2")

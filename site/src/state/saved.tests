@@ -96,13 +96,14 @@ test "on a phone, the news of a full disk leaves the key free" {
   expect not notice.overlaps(tab.bounding_box(css("#big-key")))
 }
 
-test "saved data that can't be read is reported, and kept" {
+test "saved data that can't be read is reported until the first save, and kept" {
   tab = open_tab("/")
   tab.store(:unsent, "darkroom", "fogged")
   tab.reload()
   expect tab.has_text(role(:alert), "couldn't be read")
   answer(tab, "Begin")
   expect tab.stored(:unsent, "darkroom.unread") == "fogged"
+  expect not tab.has_text(css("main"), "couldn't be read")
 }
 
 test "with no network, a reload in mid-roll keeps the clock" {

@@ -83,3 +83,30 @@ test "an edit lengthens a bath that's still to come to ten times its fresh time,
   expect bath_times(tab)[0] == "75:00"
   expect tab.texts(css(".film-strip small"))[0] == "D-76 stock +900%"
 }
+
+test "wear has to be a whole percentage, and Escape or a reload discards a half-typed bottle" {
+  tab = open_tab("/")
+  go_to(tab, "Bottles")
+  tab.click(in_row("D-76 stock", "Edit"))
+  tab.type("% longer per roll", "2.5")
+  tab.click("Save")
+  expect tab.is_visible("Save")
+  tab.type("% longer per roll", "3")
+  if each(true, false) { tab.press("escape") } else { tab.reload() }
+  go_to(tab, "Bottles")
+  tab.click(in_row("D-76 stock", "Edit"))
+  expect tab.value("% longer per roll") == "10"
+}
+
+test "two bottles may share a name" {
+  tab = open_tab("/")
+  edit_bottle(tab, "Citric stop", name: "Rapid fixer")
+  expect tab.texts(css(".film-strip small"))[1..3] == ["Rapid fixer", "Rapid fixer"]
+}
+
+test "an edit in another tab doesn't reach a rehearsal" {
+  (tab, other) = (open_tab("/"), open_tab("/"))
+  tab.click("Rehearse at 10× speed")
+  edit_bottle(other, "D-76 stock", name: "Cloudy", used: 4)
+  expect call(tab) == "Pour in the developer: 600 ml from D-76 stock." and countdown(tab) == "7:30"
+}

@@ -251,3 +251,19 @@ test "a change of bottle in one tab voids the question about abandoning in the o
   expect first.texts(css(".call > h2")) == ["Agitate"]
   expect first.texts(css(".film-strip small"))[2] == "One use" and logged(first)[3] == "In progress"
 }
+
+test "Escape or a tap outside puts the choices away" {
+  tab = open_tab("/")
+  answer(tab, "Begin")
+  tab.click("Change bottles")
+  expect tab.is_visible("Done")
+  if each(true, false) {
+    tab.press("escape")
+  } else {
+    tab.point_at(css("dialog"), -20.0, -20.0)
+    tab.pointer_down()
+    tab.pointer_up()
+  }
+
+  expect not tab.is_visible("Done")
+}

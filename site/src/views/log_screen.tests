@@ -1,4 +1,4 @@
-import test_tabs { css, open_tab, wait }
+import test_tabs { css, open_blank_tab, open_tab, wait }
 import ../hands {
   QuietDevice, abandon_and_clear, answer, bath_times, end_bath_early, enter_reading, go_to,
   pour_developer,
@@ -123,4 +123,16 @@ test "a note on an earlier roll stays with that roll" {
   tab.type("Note", "Thin")
   tab.click("Close")
   expect tab.texts(css("tbody tr")).map(row => row.contains("Thin")) == [false, true]
+}
+
+test "a run is dated by Begin, in her own time zone on the page and in UTC in the CSV" {
+  tab = open_blank_tab()
+  tab.set_time_zone("Pacific/Honolulu")
+  tab.visit("/")
+  answer(tab, "Begin")
+  wait(48h)
+  tab.click("Pouring now")
+  go_to(tab, "Log")
+  tab.click("Download as CSV")
+  expect tab.is_visible("Feb 28, 2027") and tab.downloads()[0].text().contains("2027-03-01T09:00")
 }
